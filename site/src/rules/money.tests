@@ -1,0 +1,21 @@
+test "amounts are read as people write them" {
+  expect read_pence("12") == 1200
+  expect read_pence("12.5") == 1250
+  expect read_pence(".05") == 5
+  expect read_pence("£ 1,250.07") == 125_007
+  expect read_pence("40p") == 40
+  expect read_pence("0") == 0
+}
+
+test "an amount that could be misread is refused" {
+  text =
+    each("", "£", ".", "3.", "12,50", "1.005", "-3", "1.-5", "1.5p", "ten", "99999999999999999999")
+  expect read_pence(text) is none
+}
+
+test "amounts are shown to the penny" {
+  expect pounds(125_007) == "£1,250.07"
+  expect pounds(-5) == "−£0.05"
+}
+
+test "what is shown reads back" (pence: Pence) { expect read_pence(pounds(pence)) == pence }
