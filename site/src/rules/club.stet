@@ -1,0 +1,35 @@
+// Everything that's known before the dividing starts. Members, sets, spaces and lots are referred
+// to by their positions in these lists.
+import ./grade { Grade }
+import ./lots { Lot, Stamp }
+import ./money { Stake }
+
+// A copy below a member's `lowest_grade` doesn't fill a gap of theirs.
+pub data Member { name: Text, stake: Stake, lowest_grade: Grade = :poor }
+
+pub data StampSet { name: Text, spaces: List<Text> }
+
+// One member's page for one set. They already own every space that isn't among the `gaps`.
+pub data AlbumPage { member: Int, set: Int, gaps: List<Int> }
+
+pub data Club {
+  members: List<Member>,
+  sets: List<StampSet>,
+  lots: List<Lot>,
+  pages: List<AlbumPage>,
+} where not members.is_empty()
+
+pub type Owner = member(Int) | leftover
+
+pub fn Club.stakes(self) -> List<Stake> { @members.map(member => member.stake) }
+
+pub fn Club.has_owner(self, owner: Owner) -> Bool {
+  :member(member) = owner else return true
+  0 <= member < @members.size
+}
+
+pub fn Club.fills_gap(self, stamp: Stamp, page: AlbumPage) -> Bool {
+  page.lacks(stamp) and stamp.grade.is_at_least(@members[page.member].lowest_grade)
+}
+
+pub fn AlbumPage.lacks(self, stamp: Stamp) -> Bool { @set == stamp.set and @gaps.has(stamp.space) }

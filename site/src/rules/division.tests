@@ -1,0 +1,41 @@
+import ./club { Member }
+import ./lots { Stamp, bundle }
+import ./money { Pence }
+import ./pins { Pin }
+
+// Ann put in three times what Ben did. The lots are labelled "0", "1" and so on.
+pub fn two_members(values: [Pence]) -> Club {
+  stamps = List.filled_by(values.size, i => Stamp {
+    set: 0,
+    space: i,
+    condition: "fine",
+    grade: :fine,
+    value: values[i],
+    lot: :joined("{i}"),
+  })
+
+  members: List<Member> = [Member { name: "Ann", stake: 300 }, Member { name: "Ben", stake: 100 }]
+  Club { members, sets: [], lots: bundle(stamps), pages: [] }
+}
+
+fn pin(label: Str, member: Text?) -> Pin { Pin { lot: :joined(label), title: label, member } }
+
+test "the latest pin on a lot overrules the proposal, and the rest follow it" {
+  var pins = Pins()
+  pins.add(pin("0", "Ann"))
+  pins.add(pin("2", none))
+  pins.add(pin("0", "Ben"))
+  division = Division(two_members([1, 20, 300, 4000]), pins, List.filled(4, Owner.member(0)))
+  expect division.owners == [:member(1), :member(0), :leftover, :member(0)]
+  expect division.pile(:member(0)) == [1, 3]
+  expect division.value_of(:member(0)) == 4020
+}
+
+test "a pin whose member or lot has gone is kept, and binds nothing" {
+  var pins = Pins()
+  pins.add(pin("0", "Zoe"))
+  pins.add(pin("gone", "Ben"))
+  division = Division(two_members([5]), pins, [:member(0)])
+  expect division.owners == [:member(0)] and not division.is_pinned(0)
+  expect division.pins.all.size == 2
+}

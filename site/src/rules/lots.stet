@@ -1,0 +1,40 @@
+// A lot is the smallest thing that can change hands: a single stamp, a joined pair or a block.
+// The rest of the program only ever hands out lots, so it has no way to tear one apart.
+import json { Json }
+import ./grade { Grade }
+import ./money { Pence }
+
+// This names a lot by what it is and not by its place in the list, so that a pin can still find it
+// after the list has been edited. `ordinal` tells apart singles that are otherwise alike.
+pub type LotId = joined(label: Text) | single(description: Text, ordinal: Int)
+pub LotId is Json
+
+// `set` is a position in the club's sets, and `space` is a position within that set.
+pub data Stamp { set: Int, space: Int, condition: Text, grade: Grade, value: Pence, lot: LotId }
+
+pub data Lot { id: LotId, stamps: List<Stamp> } where not stamps.is_empty()
+
+pub fn Lot.value(self) -> Int { @stamps.sum(stamp => stamp.value) }
+
+pub fn Lot.is_poor(self) -> Bool { @stamps.all(stamp => stamp.grade == :poor) }
+
+// Gathers the stamps that are joined to each other.
+pub fn bundle(stamps: [Stamp]) -> List<Lot> {
+  // Each lot is whole, no lot comes twice, and no stamp is left out.
+  claim every lot in result { lot.stamps == stamps.filter(stamp => stamp.lot == lot.id) }
+  claim every later in 0..result.size {
+    every earlier in 0..later { result[earlier].id != result[later].id }
+  }
+
+  claim every stamp in stamps {
+    any lot in result { lot.id == stamp.lot }
+  }
+
+  var lots = List<Lot>()
+  for stamp in stamps {
+    if lots.any(lot => lot.id == stamp.lot) { continue }
+    lots.push(Lot { id: stamp.lot, stamps: stamps.filter(other => other.lot == stamp.lot) })
+  }
+
+  lots
+}
