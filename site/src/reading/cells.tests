@@ -1,0 +1,16 @@
+test "conditions are read as collectors write them" {
+  expect read_grade("Very  Fine used") == :very_fine
+  expect read_grade("VFU") == :very_fine
+  expect read_grade("mint superb") == :superb
+  expect read_grade("Mint") == :fine
+  expect read_grade("good used") == :good
+  expect read_grade("damaged") == :poor
+  expect read_grade(each("", "lovely", "4.50")) fails Unreadable { .. }
+}
+
+test "an amount that's missing is told apart from one that's mistyped" {
+  expect read_amount("", "stake") fails Unreadable { reason: "The stake is missing." }
+  expect read_amount("4.5.0", "value") fails Unreadable {
+    reason: "The value “4.5.0” isn't an amount such as 12.50 or 40p.",
+  }
+}

@@ -1,0 +1,37 @@
+// Splits pasted text into rows of cells.
+import csv
+import unicode
+
+pub data Row { line: Int, cells: List<Text> }
+
+// Why a row can't be used, in words for the secretary.
+pub data Unreadable { reason: Text }
+
+// A cell that was left off the end of its row is empty.
+pub fn Row.cell(self, column: Int) -> Text { @cells.get(column) else "" }
+
+pub fn Row.is_blank(self) -> Bool { @cells.all(cell => cell.is_empty()) }
+
+// People word their headings in many ways, so one familiar heading is enough, as long as the row
+// has no figures in it.
+pub fn Row.is_heading(self, headings: [Text]) -> Bool {
+  if @cells.any(cell => cell.bytes.any(byte => byte.is_digit())) { return false }
+  @cells.any(cell => headings.any(heading => heading.equals_no_case_ascii(cell)))
+}
+
+pub fn read_row(line: Int, text: Str) -> Row {
+  separator = separator_of(text)
+  leniency = csv.Leniency { quotes: :allow_stray, trim_around_quotes: true }
+  rows = csv.rows(csv.repair(text, separator, leniency), separator) catch _ {
+    fail Unreadable { reason: "Its quotation marks don't pair up." }
+  }
+
+  Row { line, cells: rows.flat_map(cells => cells.map(cell => Text(unicode.trim(cell)))) }
+}
+
+// Each line is judged alone, so that a line with commas can be typed under a pasted spreadsheet.
+fn separator_of(text: Str) -> csv.Separator {
+  if text.has('\t') { return '\t' }
+  (before_first_comma, _) = text.cut(',')
+  if before_first_comma.has(';') { ';' } else { ',' }
+}
