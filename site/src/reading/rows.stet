@@ -2,7 +2,7 @@
 import csv
 import unicode
 
-pub data Row { line: Int, cells: List<Text> }
+pub data Row { separator: csv.Separator, cells: List<Text> }
 
 // Why a row can't be used, in words for the secretary.
 pub data Unreadable { reason: Text }
@@ -19,14 +19,14 @@ pub fn Row.is_heading(self, headings: [Text]) -> Bool {
   @cells.any(cell => headings.any(heading => heading.equals_no_case_ascii(cell)))
 }
 
-pub fn read_row(line: Int, text: Str) -> Row {
+pub fn read_row(text: Str) -> Row {
   separator = separator_of(text)
   leniency = csv.Leniency { quotes: :allow_stray, trim_around_quotes: true }
   rows = csv.rows(csv.repair(text, separator, leniency), separator) catch _ {
     fail Unreadable { reason: "Its quotation marks don't pair up." }
   }
 
-  Row { line, cells: rows.flat_map(cells => cells.map(cell => Text(unicode.trim(cell)))) }
+  Row { separator, cells: rows.flat_map(cells => cells.map(cell => Text(unicode.trim(cell)))) }
 }
 
 // Each line is judged alone, so that a line with commas can be typed under a pasted spreadsheet.

@@ -1,0 +1,153 @@
+// A club that's being put together a row at a time.
+import unicode
+import ../rules/club { AlbumPage, Member, StampSet }
+import ../rules/grade { Grade }
+import ../rules/lots { LotId, Stamp }
+import ../rules/money { Stake, read_pence }
+import ./cells { is_same_name, read_amount, read_grade, read_name }
+import ./rows { Row, Unreadable }
+
+pub type ClubDraft {
+  pub readonly members: List<Member> = [],
+  pub readonly sets: List<StampSet> = [],
+  pub readonly stamps: List<Stamp> = [],
+  pub readonly pages: List<AlbumPage> = [],
+  // A set that's spelled out in the list of sets has just those spaces. Any other set grows as its
+  // stamps are mentioned.
+  spelled_out: Set<Int> = Set(),
+}
+
+pub fn ClubDraft.new() -> ClubDraft { ClubDraft {} }
+
+pub fn ClubDraft.add_set(edit self, row: Row) {
+  name = read_name(row.cell(0), "set's name")
+  spaces = names_from(row, 1)
+  if spaces.is_empty() {
+    fail Unreadable { reason: "List the stamps of {name} after its name." }
+  }
+
+  set = @set_named(name)
+  if @spelled_out.has(set) { fail Unreadable { reason: "{name} is listed twice." } }
+  for space in spaces { _ = @space_named(set, space) }
+  @spelled_out.add(set)
+}
+
+pub fn ClubDraft.add_member(edit self, row: Row) {
+  name = read_name(row.cell(0), "name")
+  if @member_named(name) is not none { fail Unreadable { reason: "{name} is listed twice." } }
+
+  refuse_split_amount(row, 1)
+  stake = Stake.of(read_amount(row.cell(1), "stake"))
+    else fail Unreadable { reason: "A stake has to be at least a penny." }
+  lowest_grade = if row.cell(2).is_empty() { Grade.poor } else { read_grade(row.cell(2)) }
+  @members.push(Member { name, stake, lowest_grade })
+}
+
+pub fn ClubDraft.add_stamp(edit self, row: Row) {
+  (set_name, name) = (read_name(row.cell(0), "set"), read_name(row.cell(1), "stamp"))
+  grade = read_grade(row.cell(2))
+  refuse_split_amount(row, 3)
+  value = read_amount(row.cell(3), "value")
+
+  set = @set_named(set_name)
+  space = @space_named(set, name)
+  (condition, label) = (row.cell(2), row.cell(4))
+  lot = if label.is_empty() { @single(set, space, condition) } else { @joined(set, label) }
+  @stamps.push(Stamp { set, space, condition, grade, value, lot })
+}
+
+// A second row for the same member and set adds to the first.
+pub fn ClubDraft.add_gaps(edit self, row: Row) {
+  name = read_name(row.cell(0), "member")
+  member = @member_named(name)
+    else fail Unreadable { reason: "{name} isn't in the list of members." }
+  set_name = read_name(row.cell(1), "set")
+  missing = names_from(row, 2)
+  if missing.is_empty() {
+    fail Unreadable { reason: "List the stamps that {name} lacks." }
+  }
+
+  set = @set_named(set_name)
+  page = @page_for(member, set)
+  for stamp in missing {
+    space = @space_named(set, stamp)
+    if not @pages[page].gaps.has(space) { @pages[page].gaps.push(space) }
+  }
+}
+
+pub fn ClubDraft.has_stamps_from(self, set_name: Str) -> Bool {
+  set = @sets.find_where(it => is_same_name(it.name, set_name)) else return false
+  @stamps.any(stamp => stamp.set == set)
+}
+
+fn ClubDraft.member_named(self, name: Str) -> Int? {
+  @members.find_where(member => is_same_name(member.name, name))
+}
+
+fn ClubDraft.set_named(edit self, name: Str) -> Int {
+  if @sets.find_where(set => is_same_name(set.name, name)) is some(found) { return found }
+  @sets.push(StampSet { name, spaces: [] })
+  @sets.size - 1
+}
+
+fn ClubDraft.space_named(edit self, set: Int, name: Str) -> Int {
+  if @sets[set].spaces.find_where(space => is_same_name(space, name)) is some(found) {
+    return found
+  }
+
+  if @spelled_out.has(set) {
+    known = @sets[set].spaces.join(", ")
+    fail Unreadable { reason: "{@sets[set].name} has no “{name}”. The list of sets gives {known}." }
+  }
+
+  @sets[set].spaces.push(name)
+  @sets[set].spaces.size - 1
+}
+
+fn ClubDraft.page_for(edit self, member: Int, set: Int) -> Int {
+  if @pages.find_where(page => page.member == member and page.set == set) is some(found) {
+    return found
+  }
+
+  @pages.push(AlbumPage { member, set, gaps: [] })
+  @pages.size - 1
+}
+
+fn ClubDraft.single(self, set: Int, space: Int, condition: Str) -> LotId {
+  alike = @stamps.count(
+    it => it.set == set
+      and it.space == space
+      and it.condition == condition
+      and it.lot is :single(_, _)
+  )
+
+  // No cell holds a line break, so two different stamps can't share a description.
+  :single("{@sets[set].name}\n{@sets[set].spaces[space]}\n{condition}", alike + 1)
+}
+
+fn ClubDraft.joined(self, set: Int, label: Str) -> LotId {
+  lot = LotId.joined(unicode.name_key(label))
+  if @stamps.first_where(stamp => stamp.set != set and stamp.lot == lot) is some(other) {
+    fail Unreadable {
+      reason: "“{label}” already joins stamps of {@sets[other.set].name}. Use a new label.",
+    }
+  }
+
+  lot
+}
+
+// A spreadsheet may have several names in one cell, or a cell for each.
+fn names_from(row: Row, column: Size) -> List<Text> {
+  all = row.cells[min(column, row.cells.size)..].join(",").replace(";", ",")
+  all.split(',').list().map(name => Text(name.trim())).filter(name => not name.is_empty())
+}
+
+// Between commas, 1,250.00 would otherwise be read as £1.
+fn refuse_split_amount(row: Row, column: Int) {
+  next = row.cell(column + 1)
+  if row.separator == ',' and next.size >= 2 and read_pence(next) is not none {
+    fail Unreadable {
+      reason: "“{row.cell(column)},{next}” looks like one amount. Write it with no comma, as in 1250.50.",
+    }
+  }
+}

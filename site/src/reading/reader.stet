@@ -1,0 +1,67 @@
+// Turns the pasted lists into a club.
+import ../rules/club { Club }
+import ../rules/lots { bundle }
+import ./draft { ClubDraft }
+import ./lists { ListKind, Lists, Problem }
+import ./rows { Row, read_row }
+
+// If any row has an error there's no club, since dividing without that row would lose a stamp or
+// cheat a member.
+pub data Reading { club: Club?, problems: List<Problem> }
+
+pub fn read_lists(lists: Lists) -> Reading {
+  var draft = ClubDraft(), problems = List<Problem>()
+
+  // Each list may refer to those before it.
+  for list in [ListKind.sets, ListKind.members, ListKind.stamps, ListKind.gaps] {
+    problems += read_list(edit draft, list, lists.text(list))
+  }
+
+  if draft.stamps.is_empty() { report_empty(edit problems, :stamps) }
+  if draft.members.is_empty() { report_empty(edit problems, :members) }
+  if problems.any(problem => problem.severity == :error) { return Reading { club: none, problems } }
+
+  lots = bundle(draft.stamps)
+  Reading {
+    club: Club { members: draft.members, sets: draft.sets, lots, pages: draft.pages },
+    problems,
+  }
+}
+
+fn read_list(edit draft: ClubDraft, list: ListKind, text: Str) -> List<Problem> {
+  var problems = List<Problem>(), is_first = true
+  for index, written in text.lines() {
+    line = index + 1
+    {
+      row = read_row(written)
+      if row.is_blank() { continue }
+      if replace(edit is_first, false) and row.is_heading(list.headings()) { continue }
+
+      add_row(edit draft, list, row)
+      if list == :gaps and not draft.has_stamps_from(row.cell(1)) {
+        message =
+          "The collection has nothing from “{row.cell(1)}”. Is it spelled the same in both lists?"
+        problems.push(Problem { list, line, message, severity: :doubt })
+      }
+    } catch e {
+      problems.push(Problem { list, line, message: e.reason })
+    }
+  }
+
+  problems
+}
+
+fn add_row(edit draft: ClubDraft, list: ListKind, row: Row) {
+  match list {
+    :stamps => draft.add_stamp(row)
+    :members => draft.add_member(row)
+    :gaps => draft.add_gaps(row)
+    :sets => draft.add_set(row)
+  }
+}
+
+// A list whose rows were all refused already has its explanation.
+fn report_empty(edit problems: List<Problem>, list: ListKind) {
+  if problems.any(problem => problem.list == list) { return }
+  problems.push(Problem { list, line: none, message: "There are no {list.name} yet." })
+}

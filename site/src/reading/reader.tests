@@ -1,0 +1,70 @@
+import ../rules/club { AlbumPage, Member, StampSet }
+
+const birds = Lists {
+  stamps: "Set\tStamp\tCondition\tValue\nBirds\t1d\tFine used\t£1,200\r\n\nbirds, 2D, good, 40p, P\nBirds, 2d, good, .5, p",
+  members: "Ann, 30\nBen, 10.50, very fine",
+  gaps: "ann\tBirds\t2d, 6d\nAnn, Birds, 1d, 2d",
+}
+
+fn errors(lists: Lists) -> List<Text> {
+  reading = read_lists(lists)
+  expect reading.club is none
+  reading.problems.map(problem => "{problem.list.name} {problem.line else 0}: {problem.message}")
+}
+
+test "the lists are read whatever their case, headings and separators" {
+  club = read_lists(birds).club else panic("the lists are valid")
+  expect club.members == [
+    Member { name: "Ann", stake: 3000 },
+    Member { name: "Ben", stake: 1050, lowest_grade: :very_fine },
+  ]
+  expect club.sets == [StampSet { name: "Birds", spaces: ["1d", "2D", "6d"] }]
+  expect club.lots.map(lot => (lot.stamps.size, lot.value())) == [(1, 120_000), (2, 90)]
+  expect club.pages == [AlbumPage { member: 0, set: 0, gaps: [1, 2, 0] }]
+}
+
+test "a set that's spelled out keeps its order, and catches a stamp that isn't in it" {
+  club = read_lists(Lists { ..birds, sets: "Birds, ½d, 6d, 2d, 1d" }).club else panic("it's valid")
+  expect club.sets[0].spaces == ["½d", "6d", "2d", "1d"]
+  expect errors(Lists { ..birds, sets: "Birds, 1d, 2d" })
+    == ["gaps 1: Birds has no “6d”. The list of sets gives 1d, 2d."]
+}
+
+test "two singles that are alike are separate lots" {
+  lists = Lists { ..birds, stamps: "Birds, 1d, fine, 1\nbirds, 1D, fine, 1\nBirds, 1d, Fine, 1" }
+  expect read_lists(lists).club?.lots.size == 3
+}
+
+test "each bad row is reported with its line" {
+  lists = Lists {
+    stamps: "Birds, 1d, fine, 2, pair\n\nShips, 1d, fine, 2, pair\nBirds, 2d, fine, 1,250.00\nBirds",
+    members: "Ann, 30\nANN, 5\nBen, 0",
+    gaps: "Zoe, Birds, 1d\nAnn, Birds",
+    sets: "Trains",
+  }
+
+  expect errors(lists) == [
+    "sets 1: List the stamps of Trains after its name.",
+    "members 2: ANN is listed twice.",
+    "members 3: A stake has to be at least a penny.",
+    "stamps 3: “pair” already joins stamps of Birds. Use a new label.",
+    "stamps 4: “1,250.00” looks like one amount. Write it with no comma, as in 1250.50.",
+    "stamps 5: The stamp is missing.",
+    "gaps 1: Zoe isn't in the list of members.",
+    "gaps 2: List the stamps that Ann lacks.",
+  ]
+}
+
+test "there have to be stamps and members, but needn't be gaps" {
+  expect errors(Lists {})
+    == ["stamps 0: There are no stamps yet.", "members 0: There are no members yet."]
+  expect read_lists(Lists { ..birds, gaps: "" }).club is not none
+}
+
+test "a gap in a set that the collection lacks is doubted, but allowed" {
+  reading = read_lists(Lists { ..birds, gaps: "Ann, Brids, 1d" })
+  expect reading.club is not none
+  expect reading.problems.map(problem => problem.severity) == [:doubt]
+}
+
+test "no text makes the reader panic" (lists: Lists) { _ = read_lists(lists) }
