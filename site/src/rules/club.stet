@@ -32,4 +32,8 @@ pub fn Club.fills_gap(self, stamp: Stamp, page: AlbumPage) -> Bool {
   page.lacks(stamp) and stamp.grade.is_at_least(@members[page.member].lowest_grade)
 }
 
+pub fn Club.is_of_use(self, lot: Lot, page: AlbumPage) -> Bool {
+  lot.stamps.any(stamp => @fills_gap(stamp, page))
+}
+
 pub fn AlbumPage.lacks(self, stamp: Stamp) -> Bool { @set == stamp.set and @gaps.has(stamp.space) }

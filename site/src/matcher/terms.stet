@@ -1,0 +1,79 @@
+// What's settled before the search begins: which lots it may move, and how large each share may be.
+import ../rules/cash { fair_shares }
+import ../rules/club { Club, Owner }
+import ../rules/pins { Pin, pinned_owner }
+
+// Lots that are too poor or too valuable go to the leftover pile.
+pub type Standing = free | pinned(Owner) | too_poor | too_valuable
+
+// `standings` has an entry for each lot. `targets` has the value that each member should get, give
+// or take the cash limit.
+pub data Terms { standings: List<Standing>, targets: List<Int>, cash_limit: Int }
+
+pub table fixed_owner(standing: Standing) -> Owner? {
+  :free                      => none
+  :pinned(owner)             => owner
+  :too_poor or :too_valuable => :leftover
+}
+
+pub fn terms_for(club: Club, pins: [Pin], cash_limit: Int) -> Terms {
+  var standings = List.filled_by(club.lots.size, lot => first_standing(club, pins, lot))
+
+  // Each lot that's set aside makes the shares smaller, so the dearest is judged first.
+  for lot in dearest_first(club) {
+    if standings[lot] != :free { continue }
+    shares = fair_shares(value_to_share(club, standings), club.stakes())
+    if shares.any(share => club.lots[lot].value() <= share + cash_limit) { break }
+    standings[lot] = :too_valuable
+  }
+
+  Terms { targets: targets_for(club, standings, cash_limit), standings, cash_limit }
+}
+
+pub fn dearest_first(club: Club) -> List<Int> {
+  List.filled_by(club.lots.size, lot => Int(lot)).sorted_by(lot => -club.lots[lot].value())
+}
+
+fn first_standing(club: Club, pins: [Pin], position: Int) -> Standing {
+  lot = club.lots[position]
+  if pinned_owner(pins, club, lot.id) is some(owner) { return :pinned(owner) }
+  if lot.is_poor() and not club.pages.any(page => club.is_of_use(lot, page)) {
+    :too_poor
+  } else {
+    :free
+  }
+}
+
+fn value_to_share(club: Club, standings: [Standing]) -> Int {
+  value_where(club, standings, standing => fixed_owner(standing) != :leftover)
+}
+
+fn value_where(club: Club, standings: [Standing], counts: fn(Standing) -> Bool) -> Int {
+  var total = 0
+  for lot, standing in standings {
+    if counts(standing) { total += club.lots[lot].value() }
+  }
+
+  total
+}
+
+// A member whose pins already take them past the limit gets nothing more. The others split what
+// remains by their stakes, so that no one of them bears the whole shortfall.
+fn targets_for(club: Club, standings: [Standing], cash_limit: Int) -> List<Int> {
+  pinned = List.filled_by(club.members.size, member => {
+    value_where(club, standings, standing => standing == :pinned(:member(member)))
+  })
+
+  var sharing = List.filled_by(club.members.size, member => Int(member))
+  var remaining = value_to_share(club, standings), targets = List.filled(sharing.size, 0)
+  loop {
+    shares = fair_shares(remaining, sharing.map(member => club.members[member].stake))
+    for i, member in sharing { targets[member] = shares[i] }
+
+    full = sharing.first_where(member => pinned[member] > targets[member] + cash_limit)
+      else return targets
+    targets[full] = pinned[full]
+    remaining -= pinned[full]
+    sharing.retain(member => member != full)
+  }
+}

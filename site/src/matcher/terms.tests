@@ -1,0 +1,30 @@
+import ./fixtures { club_of, pin }
+
+fn rarities() -> Club {
+  stamps = ["A, 1d, fine, 100", "A, 2d, fine, 30", "A, 3d, fine, 10", "A, 4d, fine, 10"]
+  club_of(["Ann, 1", "Ben, 1"], stamps, [])
+}
+
+test "a lot that no share has room for is left over, and that may leave no room for the next" {
+  terms = terms_for(rarities(), [], 499)
+  expect terms.standings == [:too_valuable, :too_valuable, :free, :free]
+  expect terms.targets == [1000, 1000]
+}
+
+test "a lot that just fits the cash limit is shared out" {
+  expect terms_for(rarities(), [], 500).standings == [:too_valuable, :free, :free, :free]
+}
+
+test "a poor copy is left over unless somebody would take it" {
+  stamps = ["A, 1d, poor, 1", "A, 2d, poor, 1", "A, 3d, poor, 1"]
+  club = club_of(["Ann, 1", "Ben, 1, good"], stamps, ["Ann, A, 1d", "Ben, A, 2d"])
+  expect terms_for(club, [], 500).standings == [:free, :too_poor, :too_poor]
+}
+
+test "when a pin overfills one share, the others split the rest by their stakes" {
+  stamps = ["A, 1d, fine, 100", "A, 2d, fine, 6", "A, 3d, fine, 6"]
+  club = club_of(["Ann, 1", "Ben, 1", "Cy, 3"], stamps, [])
+  terms = terms_for(club, [pin(club, 0, "Ben")], 100)
+  expect terms.standings == [:pinned(:member(1)), :free, :free]
+  expect terms.targets == [300, 10_000, 900]
+}
