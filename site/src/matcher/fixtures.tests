@@ -1,3 +1,4 @@
+import random
 import ../reading/lists { Lists }
 import ../reading/reader { read_lists }
 import ../rules/club { Club }
@@ -15,4 +16,26 @@ pub fn club_of(members: [Str], stamps: [Str], gaps: [Str]) -> Club {
 
 pub fn pin(club: Club, lot: Int, member: Text?) -> Pin {
   Pin { lot: club.lots[lot].id, title: "", member }
+}
+
+// Three members who want the same few stamps, with seven lots between them. That's few enough to
+// try every division.
+pub fn small_club(seed: Int) -> Club {
+  var rng = random.new(seed), stamps = "", gaps = ""
+  for lot in 0..7 {
+    set = rng.below(2)
+    for _ in 0..(if rng.below(4) == 0 { 2 } else { 1 }) {
+      condition = ["poor", "good", "fine", "superb"][rng.below(4)]
+      stamps.add("Set {set}, {rng.below(3)}d, {condition}, {1 + rng.below(12)}, lot {lot}\n")
+    }
+  }
+
+  for name in ["Ann", "Ben", "Cy"] {
+    for set in 0..2 {
+      gaps.add("{name}, Set {set}, {rng.below(3)}d, {rng.below(3)}d\n")
+    }
+  }
+
+  members = "Ann, {1 + rng.below(4)}\nBen, {1 + rng.below(4)}, fine\nCy, 2"
+  read_club(Lists { stamps, members, gaps })
 }
