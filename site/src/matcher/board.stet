@@ -53,12 +53,16 @@ pub fn Board.new(take puzzle: Puzzle) -> Board {
 
 pub fn Board.score(self) -> Score {
   Score {
-    overshoot: @surpluses.sum(surplus => max(0, surplus.abs() - @puzzle.terms.cash_limit)),
+    overshoot: @overshoot(),
     unfinished_sets: @missing.size - @finished_sets.sum(),
     crowding: @finished_sets.sum(sets => sets * sets),
     open_gaps: @open_gaps,
     bother: @surpluses.sum(surplus => max(0, surplus)) + @moved_lots * cost_of_moving,
   }
+}
+
+pub fn Board.overshoot(self) -> Int {
+  @surpluses.sum(surplus => max(0, surplus.abs() - @puzzle.terms.cash_limit))
 }
 
 pub fn Board.give(edit self, lot: Int, owner: Owner) {

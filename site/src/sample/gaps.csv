@@ -1,5 +1,5 @@
 Member, Set, Missing
-Agnes, Aldermark 1887 Crowns, ½d
+Agnes, Aldermark 1887 Crowns, ½d, £1
 Agnes, Aldermark 1935 Castles, 1d, 2d
 Agnes, Bellisar 1899 Clippers, 5c, 25c
 Agnes, Bellisar 1929 Airmail, 5c, 10c, 50c

@@ -7,7 +7,7 @@ Aldermark 1887 Crowns, 1d, fine used, 5.55
 Aldermark 1887 Crowns, 2d, superb used, 16.45
 Aldermark 1887 Crowns, 6d, very fine mint, 30.85
 Aldermark 1887 Crowns, 1s, good used, 21.10
-Aldermark 1887 Crowns, £1, very fine mint, 850.00
+Aldermark 1887 Crowns, £1, very fine mint, 620.00
 Aldermark 1935 Castles, 1d, fine used, 1.20
 Aldermark 1935 Castles, 1d, superb mint, 2.40
 Aldermark 1935 Castles, 2d, very fine mint, 3.60, block A

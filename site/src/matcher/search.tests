@@ -1,0 +1,61 @@
+import ../rules/club { Club }
+import ../sample/sample { sample_lists }
+import ./fixtures { club_of, read_club, small_club }
+import ./terms { terms_for }
+
+fn score_of(puzzle: Puzzle, owners: [Owner]) -> Score {
+  var board = Board(puzzle)
+  board.arrange(owners)
+  board.score()
+}
+
+// Tries every way to give the free lots to three members.
+fn best_possible(puzzle: Puzzle) -> Score {
+  var board = Board(puzzle)
+  deal(edit board)
+  var best = board.score()
+  for way in 0..3.pow(puzzle.free_lots.size) {
+    for digit, lot in puzzle.free_lots { board.give(lot, :member(way / 3.pow(digit) % 3)) }
+    if board.score() < best { best = board.score() }
+  }
+
+  best
+}
+
+fn owners_for(club: Club, cash_limit: Int) -> List<Owner> {
+  search(Puzzle(club, terms_for(club, [], cash_limit), []), 1)
+}
+
+test "on small clubs it finishes as many sets as trying every division does" {
+  set_time_limit(2m)
+  club = small_club(each(0..40))
+  puzzle = Puzzle(club, terms_for(club, [], each(200, 1000)), [])
+  (found, best) = (score_of(puzzle, search(puzzle, 1)), best_possible(puzzle))
+  expect (found.overshoot, found.unfinished_sets) == (best.overshoot, best.unfinished_sets)
+}
+
+test "every draw finishes 31 of the sample's sets within the cash limit" {
+  set_time_limit(2m)
+  club = read_club(sample_lists())
+  puzzle = Puzzle(club, terms_for(club, [], 1000), [])
+  score = score_of(puzzle, search(puzzle, each(1..=6)))
+  expect score.overshoot == 0 and club.pages.size - score.unfinished_sets == 31
+}
+
+test "a stamp goes to whoever it finishes a set for" {
+  stamps = ["A, 1d, fine, 5", "B, 1d, fine, 5"]
+  club = club_of(["Ann, 1", "Ben, 1"], stamps, ["Ann, A, 1d, 2d", "Ben, A, 1d"])
+  expect owners_for(club, 1000) == [:member(1), :member(0)]
+}
+
+test "the cash limit comes before finishing a set" {
+  stamps = ["A, 1d, fine, 30", "B, 1d, fine, 10"]
+  club = club_of(["Ann, 3", "Ben, 1"], stamps, ["Ben, A, 1d"])
+  expect owners_for(club, 1999) == [:member(0), :member(1)]
+  expect owners_for(club, 2000) == [:member(1), :member(0)]
+}
+
+test "worthless stamps, a lone member and nothing to move are all handled" {
+  expect owners_for(club_of(["Ann, 1"], ["A, 1d, fine, 0"], ["Ann, A, 1d"]), 100) == [:member(0)]
+  expect owners_for(club_of(["Ann, 1", "Ben, 1"], ["A, 1d, fine, 90"], []), 100) == [:leftover]
+}
