@@ -2,7 +2,8 @@ import random
 import ../reading/lists { Lists }
 import ../reading/reader { read_lists }
 import ../rules/club { Club }
-import ../rules/pins { Pin }
+import ../rules/pins { Pin, Pins }
+import ./runs { Request }
 
 pub fn lists_of(members: [Str], stamps: [Str], gaps: [Str]) -> Lists {
   Lists { members: members.join("\n"), stamps: stamps.join("\n"), gaps: gaps.join("\n") }
@@ -16,6 +17,12 @@ pub fn club_of(members: [Str], stamps: [Str], gaps: [Str]) -> Club {
 
 pub fn pin(club: Club, lot: Int, member: Text?) -> Pin {
   Pin { lot: club.lots[lot].id, title: "", member }
+}
+
+pub fn request_for(club: Club, chosen: [Pin], cash_limit: Int = 1000) -> Request {
+  var pins = Pins()
+  for each_pin in chosen { pins.add(each_pin) }
+  Request { club, pins, cash_limit, draw: 1 }
 }
 
 // Three members who want the same few stamps, with seven lots between them. That's few enough to

@@ -1,7 +1,7 @@
 // Everything that's known before the dividing starts. Members, sets, spaces and lots are referred
 // to by their positions in these lists.
 import ./grade { Grade }
-import ./lots { Lot, Stamp }
+import ./lots { Lot, LotId, Stamp }
 import ./money { Stake }
 
 // A copy below a member's `lowest_grade` doesn't fill a gap of theirs.
@@ -27,6 +27,8 @@ pub fn Club.has_owner(self, owner: Owner) -> Bool {
   :member(member) = owner else return true
   0 <= member < @members.size
 }
+
+pub fn Club.position_of(self, id: LotId) -> Int? { @lots.find_where(lot => lot.id == id) }
 
 pub fn Club.fills_gap(self, stamp: Stamp, page: AlbumPage) -> Bool {
   page.lacks(stamp) and stamp.grade.is_at_least(@members[page.member].lowest_grade)

@@ -1,0 +1,60 @@
+// The matcher runs once with no pins, and then once more for each pin in turn. What a pin cost is
+// the difference between its run and the one before.
+import ../rules/club { Club, Owner }
+import ../rules/division { Division }
+import ../rules/pins { Pin, Pins }
+import ./puzzle { Puzzle }
+import ./search { search }
+import ./terms { terms_for }
+
+// `draw` seeds the search, and so settles the ties.
+pub data Request { club: Club, pins: Pins, cash_limit: Int, draw: Int }
+
+// `runs[n]` has the owners under the first n pins.
+pub data Outcome { division: Division, cash_limit: Int, draw: Int, runs: List<List<Owner>> }
+
+// An earlier outcome saves time, and makes no difference to the answer.
+pub fn divide(request: Request, earlier: Outcome?) -> Outcome {
+  // No rerun drops a pin or a lot.
+  claim result.division.pins == request.pins and result.division.club == request.club
+
+  var runs = if earlier is some(outcome) {
+    runs_still_good(outcome, request)
+  } else {
+    List<List<Owner>>()
+  }
+
+  for count in runs.size..=request.pins.all.size {
+    runs.push(run(request, request.pins.all[..count], runs.last() else []))
+  }
+
+  division = Division(request.club, request.pins, runs[runs.size - 1])
+  Outcome { division, cash_limit: request.cash_limit, draw: request.draw, runs }
+}
+
+fn run(request: Request, pins: [Pin], previous: [Owner]) -> List<Owner> {
+  if pins.last() is some(newest) and not moves_a_lot(newest, request.club, previous) {
+    return previous
+  }
+
+  terms = terms_for(request.club, pins, request.cash_limit)
+  search(Puzzle(request.club, terms, previous), request.draw)
+}
+
+fn moves_a_lot(pin: Pin, club: Club, owners: [Owner]) -> Bool {
+  lot = club.position_of(pin.lot) else return false
+  pin.owner(club) is some(owner) and owners[lot] != owner
+}
+
+fn runs_still_good(earlier: Outcome, request: Request) -> List<List<Owner>> {
+  if earlier.cash_limit != request.cash_limit or earlier.draw != request.draw { return [] }
+  if earlier.division.club != request.club { return [] }
+
+  var shared = 0
+  for pin in earlier.division.pins.all {
+    if request.pins.all.get(shared) != pin { break }
+    shared += 1
+  }
+
+  earlier.runs[..shared + 1]
+}
