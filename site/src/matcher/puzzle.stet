@@ -40,10 +40,7 @@ fn Puzzle.add_gap(edit self, club: Club, position: Int, space: Int) {
   page = club.pages[position]
   var lots = List<Int>()
   for lot, candidate in club.lots {
-    if not candidate.stamps.any(stamp => stamp.space == space and club.fills_gap(stamp, page)) {
-      continue
-    }
-
+    if not club.fits(candidate, page, space) { continue }
     @fills[lot][page.member].push(@gaps.size)
     if @terms.standings[lot] == :free { lots.push(lot) }
   }

@@ -1,7 +1,7 @@
 // Everything that's known before the dividing starts. Members, sets, spaces and lots are referred
 // to by their positions in these lists.
 import ./grade { Grade }
-import ./lots { Lot, LotId, Stamp }
+import ./lots { Lot, LotId }
 import ./money { Stake }
 
 // A copy below a member's `lowest_grade` doesn't fill a gap of theirs.
@@ -30,12 +30,12 @@ pub fn Club.has_owner(self, owner: Owner) -> Bool {
 
 pub fn Club.position_of(self, id: LotId) -> Int? { @lots.find_where(lot => lot.id == id) }
 
-pub fn Club.fills_gap(self, stamp: Stamp, page: AlbumPage) -> Bool {
-  page.lacks(stamp) and stamp.grade.is_at_least(@members[page.member].lowest_grade)
+// Whether the lot has a stamp for this space, in a condition that the page's member accepts.
+pub fn Club.fits(self, lot: Lot, page: AlbumPage, space: Int) -> Bool {
+  lowest_grade = @members[page.member].lowest_grade
+  lot.stamps.any(stamp => stamp.is_for(page.set, space) and stamp.grade.is_at_least(lowest_grade))
 }
 
 pub fn Club.is_of_use(self, lot: Lot, page: AlbumPage) -> Bool {
-  lot.stamps.any(stamp => @fills_gap(stamp, page))
+  page.gaps.any(space => @fits(lot, page, space))
 }
-
-pub fn AlbumPage.lacks(self, stamp: Stamp) -> Bool { @set == stamp.set and @gaps.has(stamp.space) }

@@ -14,6 +14,8 @@ pub data Stamp { set: Int, space: Int, condition: Text, grade: Grade, value: Pen
 
 pub data Lot { id: LotId, stamps: List<Stamp> } where not stamps.is_empty()
 
+pub fn Stamp.is_for(self, set: Int, space: Int) -> Bool { @set == set and @space == space }
+
 pub fn Lot.value(self) -> Int { @stamps.sum(stamp => stamp.value) }
 
 pub fn Lot.is_poor(self) -> Bool { @stamps.all(stamp => stamp.grade == :poor) }
