@@ -34,7 +34,7 @@ pub fn rebalance(edit board: Board, edit rng: Rng) {
 // the page, it gives those too.
 pub fn bid_for(edit board: Board, lot: Int, page: Int) {
   (holder, gaps) = (board.owners[lot], board.puzzle.gaps_of_page[page])
-  bidder = board.puzzle.gaps[gaps[0]].member
+  bidder = board.puzzle.member_of(page)
   board.give(lot, :member(bidder))
 
   after_first = board.move_count()

@@ -36,6 +36,9 @@ pub fn Puzzle.new(club: Club, terms: Terms, previous: [Owner]) -> Puzzle {
   puzzle
 }
 
+// Every page has at least one gap.
+pub fn Puzzle.member_of(self, page: Int) -> Int { @gaps[@gaps_of_page[page][0]].member }
+
 fn Puzzle.add_gap(edit self, club: Club, position: Int, space: Int) {
   page = club.pages[position]
   var lots = List<Int>()

@@ -1,0 +1,41 @@
+// Why a member who needs a lot didn't get it. The answer comes from handing them the lot and seeing
+// which part of the matcher's own score gets worse.
+import ../matcher/board { Board, Score }
+import ../matcher/moves { bid_for }
+
+pub type Defeat =
+  // The lot finishes the holder's set, and would leave the rival with this many gaps.
+  | still_short(gaps: Int)
+  // It would finish either set. These are the sets that each would then have finished.
+  | has_more_sets(rival: Int, holder: Int)
+  | fills_fewer_gaps
+  // The rival has the better claim, but the shares would stray further beyond the cash limit.
+  | no_room(would_finish: Bool)
+  | tie
+
+// `page` is the rival's. This leaves the board as it was.
+pub fn defeat_of(edit board: Board, lot: Int, page: Int) -> Defeat {
+  :member(holder) = board.owners[lot] else panic("only a member can win a contest")
+  before = board.score()
+  bid_for(edit board, lot, page)
+  defeat = judge(board, before, page, holder)
+  board.take_back_to(0)
+  defeat
+}
+
+fn judge(board: Board, before: Score, page: Int, holder: Int) -> Defeat {
+  after = board.score()
+  if merit(after) < merit(before) { return :no_room(board.missing[page] == 0) }
+  if after.unfinished_sets > before.unfinished_sets { return :still_short(board.missing[page]) }
+  if after.crowding > before.crowding {
+    rival = board.puzzle.member_of(page)
+    return :has_more_sets(board.finished_sets[rival], board.finished_sets[holder])
+  }
+
+  if after.open_gaps > before.open_gaps { :fills_fewer_gaps } else { :tie }
+}
+
+// The parts of a score that are about albums and not about money.
+fn merit(score: Score) -> (Int, Int, Int) {
+  (score.unfinished_sets, score.crowding, score.open_gaps)
+}

@@ -1,0 +1,87 @@
+// Says in words why each lot went where it did.
+import ../matcher/board { Board }
+import ../matcher/puzzle { Puzzle }
+import ../matcher/terms { Standing, terms_for }
+import ../rules/club { AlbumPage }
+import ../rules/division { Division }
+import ./album { gaps_left, space_on }
+import ./contests { Defeat, defeat_of }
+import ./names { listed, owner_name }
+
+// A rival needs the lot, and got neither it nor another copy.
+pub data Rival { member: Int, why_not: Text }
+
+pub data Reason { why: Text, rivals: List<Rival> }
+
+pub fn Reason.is_contested(self) -> Bool { not @rivals.is_empty() }
+
+pub fn Reason.in_full(self) -> Text { ([@why] + @rivals.map(rival => rival.why_not)).join(" ") }
+
+// Gives a reason for each lot, in the lots' order.
+pub fn reasons_for(division: Division, cash_limit: Int) -> List<Reason> {
+  terms = terms_for(division.club, division.pins.all, cash_limit)
+  var board = Board(Puzzle(division.club, terms, []))
+  board.arrange(division.owners)
+  List.filled_by(division.owners.size, lot => Reason {
+    why: why_placed(division, lot, terms.standings[lot]),
+    rivals: rivals_for(division, edit board, lot),
+  })
+}
+
+fn why_placed(division: Division, lot: Int, standing: Standing) -> Text {
+  match standing {
+    :pinned(:leftover) => "Pinned to the leftover pile."
+    :pinned(owner) => "Pinned to {owner_name(division.club, owner)}."
+    :too_valuable => "It's worth more than any share has room for."
+    :too_poor => "It's a poor copy that nobody would mount."
+    :free => why_given(division, lot)
+  }
+}
+
+fn why_given(division: Division, lot: Int) -> Text {
+  (club, owner) = (division.club, division.owners[lot])
+  name = owner_name(club, owner)
+  if club.pages.first_where(page => is_mounted_on(division, lot, page)) is some(page) {
+    is_finished = gaps_left(club, division.owners, page).is_empty()
+    return if is_finished { "It finishes {name}'s set." } else { "It fills a gap for {name}." }
+  }
+
+  "It makes up {name}'s share."
+}
+
+fn is_mounted_on(division: Division, lot: Int, page: AlbumPage) -> Bool {
+  division.club.is_of_use(division.club.lots[lot], page)
+    and page.gaps.any(
+      space => space_on(division.club, division.owners, page, space) == :gained(lot)
+    )
+}
+
+fn rivals_for(division: Division, edit board: Board, lot: Int) -> List<Rival> {
+  club = division.club
+  var rivals = List<Rival>()
+  for member, gaps in copy board.puzzle.fills[lot] {
+    gap = gaps.first_where(it => board.fillers[it] == 0) else continue
+    name = club.members[member].name
+    why_not = if board.puzzle.terms.standings[lot] == :free {
+      defeat = defeat_of(edit board, lot, board.puzzle.gaps[gap].page)
+      describe(defeat, name, owner_name(club, division.owners[lot]))
+    } else {
+      "{name} goes without."
+    }
+
+    rivals.push(Rival { member, why_not })
+  }
+
+  rivals
+}
+
+fn describe(defeat: Defeat, rival: Str, holder: Str) -> Text {
+  match defeat {
+    :still_short(gaps) => "{rival} would still be {gaps.with_noun("stamp", "stamps")} short."
+    :has_more_sets(theirs, holders) => "{rival} could finish with it too, but would then have {theirs.with_noun("set", "sets")} to {holder}'s {holders}."
+    :fills_fewer_gaps => "{rival} would fill fewer gaps."
+    :no_room(true) => "{rival} could finish with it, but that would break the cash limit."
+    :no_room(false) => "{rival} has more use for it, but that would break the cash limit."
+    :tie => "{rival} has an equal claim, and lost the tie-break."
+  }
+}

@@ -1,0 +1,65 @@
+import ../matcher/fixtures { club_of, pin, request_for }
+import ../matcher/runs { divide }
+import ../rules/club { Club }
+import ../rules/pins { Pin }
+
+const equals = ["Ann, 1", "Ben, 1"]
+const two_stamps = ["A, 1d, fine, 5", "B, 1d, fine, 5"]
+
+fn reasons(club: Club, pins: [Pin] = []) -> List<Text> {
+  outcome = divide(request_for(club, pins), none)
+  reasons_for(outcome.division, outcome.cash_limit).map(reason => reason.in_full())
+}
+
+test "finishing a set beats filling a gap" {
+  club = club_of(equals, two_stamps, ["Ann, A, 1d, 2d, 3d", "Ben, A, 1d"])
+  expect reasons(club)
+    == ["It finishes Ben's set. Ann would still be 2 stamps short.", "It makes up Ann's share."]
+}
+
+test "if it would finish either set, it goes to whoever has fewer" {
+  club = club_of(equals, two_stamps, ["Ann, A, 1d", "Ben, A, 1d", "Ann, B, 1d"])
+  expect reasons(club)[0]
+    == "It finishes Ben's set. Ann could finish with it too, but would then have 2 sets to Ben's 0."
+}
+
+test "a rival who needs the same two stamps isn't said to be short" {
+  stamps = ["A, 1d, fine, 3", "A, 2d, fine, 3", "B, 1d, fine, 2"]
+  club = club_of(["Ann, 3", "Ben, 1"], stamps, ["Ann, A, 1d, 2d", "Ben, A, 1d, 2d"])
+  expect reasons(club)[0]
+    == "It finishes Ann's set. Ben has an equal claim, and lost the tie-break."
+}
+
+test "a pair goes where both halves are needed" {
+  stamps = ["A, 1d, fine, 2, p", "A, 2d, fine, 2, p"]
+  club = club_of(equals, stamps, ["Ann, A, 1d, 9d", "Ben, A, 1d, 2d, 9d"])
+  expect reasons(club) == ["It fills a gap for Ben. Ann would fill fewer gaps."]
+}
+
+test "a small share has no room for a dear stamp" {
+  (members, stamps) = (["Ann, 3", "Ben, 1"], ["A, 1d, fine, 30", "B, 1d, fine, 10"])
+  expect reasons(club_of(members, stamps, ["Ben, A, 1d"]))[0]
+    == "It makes up Ann's share. Ben could finish with it, but that would break the cash limit."
+  expect reasons(club_of(members, stamps, ["Ben, A, 1d, 2d"]))[0]
+    == "It makes up Ann's share. Ben has more use for it, but that would break the cash limit."
+}
+
+test "a member who gets another copy isn't a rival" {
+  club = club_of(
+    ["Ann, 1, superb", "Ben, 1"],
+    ["A, 1d, superb, 5", "A, 1d, fine, 5"],
+    ["Ann, A, 1d", "Ben, A, 1d"],
+  )
+  expect reasons(club) == ["It finishes Ann's set.", "It finishes Ben's set."]
+}
+
+test "pins and leftovers say so" {
+  stamps = ["A, 1d, fine, 5", "A, 2d, fine, 500", "A, 3d, poor, 1", "A, 4d, fine, 1"]
+  club = club_of(equals, stamps, ["Ann, A, 1d, 2d"])
+  expect reasons(club, pins: [pin(club, 0, "Ben"), pin(club, 3, none)]) == [
+    "Pinned to Ben. Ann goes without.",
+    "It's worth more than any share has room for. Ann goes without.",
+    "It's a poor copy that nobody would mount.",
+    "Pinned to the leftover pile.",
+  ]
+}
