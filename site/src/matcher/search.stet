@@ -18,7 +18,8 @@ const stiffness = 0.015
 
 data Found { score: Score, owners: List<Owner> }
 
-pub fn search(take puzzle: Puzzle, draw: Int) -> List<Owner> {
+// This is exported so that it runs as Wasm, which app.stet asks for.
+export fn search(puzzle: Puzzle, draw: Int) -> List<Owner> {
   var board = Board(puzzle), rng = random.new(draw)
 
   var best = attempt(edit board, edit rng)

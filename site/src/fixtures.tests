@@ -1,0 +1,34 @@
+import json
+import test_tabs { BrowserTab, open_blank_tab, wait }
+import ./desk { Worksheet }
+import ./reading/lists { Lists }
+
+// This club is small enough to divide by hand. The Ships £5 and the poor 1c are left over, which
+// leaves £60.01 to share as £30.01, £18.00 and £12.00.
+// - Ann gets the Ships pair, which finishes her set, and the Birds 1s that nobody needs: £31.00.
+// - Ben gets the Birds 6d, which finishes his set: £16.00. Ann needs it too, but also lacks the 9d.
+// - Cy gets the Birds 1d, which finishes his set: £13.01.
+pub const small_lists = Lists {
+  members: "Ann, 50\nBen, 30\nCy, 20, fine",
+  stamps: """
+    Birds, 1d, fine used, 13.01
+    Birds, 6d, good, 16
+    Birds, 1s, superb mint, 21
+    Ships, 2c, fine, 4, pair
+    Ships, 5c, fine, 6, pair
+    Ships, £5, fine, 200
+    Ships, 1c, poor, 0.10
+    """,
+  gaps: "Ann, Birds, 6d, 9d\nAnn, Ships, 2c, 5c\nBen, Birds, 6d\nCy, Birds, 1d\nCy, Ships, 1c",
+  sets: "Birds, 1d, 6d, 9d, 1s\nShips, 1c, 2c, 5c, £5",
+}
+
+pub fn open_with(lists: Lists) -> BrowserTab {
+  tab = open_blank_tab()
+  tab.store(:local, "worksheet", json.encode(Worksheet { lists }))
+  tab.visit("/")
+  wait_for_matcher()
+  tab
+}
+
+pub fn wait_for_matcher() { wait(100ms) }

@@ -1,0 +1,38 @@
+// Everything that the page shows about one division. It's worked out in one go, so the page never
+// mixes figures from two runs.
+import ../matcher/runs { Outcome, Request, divide }
+import ../rules/club { AlbumPage, Club }
+import ../rules/division { Division }
+import ../rules/settlement { Settlement, settle }
+import ./album { finished_pages }
+import ./pin_costs { PinCost, lost_to_pins, pin_costs }
+import ./reasons { Reason, reasons_for }
+
+pub data Report {
+  outcome: Outcome,
+  settlement: Settlement,
+  reasons: List<Reason>,
+  finished: List<AlbumPage>,
+  lost: List<AlbumPage>,
+  pin_costs: List<PinCost>,
+}
+
+pub fn report_on(request: Request, earlier: Outcome?) -> Report {
+  claim result.outcome.division.club == request.club
+    and result.outcome.division.pins == request.pins
+  claim result.settlement == settle(result.outcome.division)
+
+  outcome = divide(request, earlier)
+  Report {
+    settlement: settle(outcome.division),
+    reasons: reasons_for(outcome.division, outcome.cash_limit),
+    finished: finished_pages(request.club, outcome.division.owners),
+    lost: lost_to_pins(outcome),
+    pin_costs: pin_costs(outcome),
+    outcome,
+  }
+}
+
+pub fn Report.division(self) -> read Division { @outcome.division }
+
+pub fn Report.club(self) -> read Club { @outcome.division.club }

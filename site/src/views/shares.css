@@ -1,0 +1,30 @@
+.shares {
+  display: grid;
+  grid-template-columns: repeat(auto-fit, minmax(10.25rem, 1fr));
+  gap: 0.75rem;
+}
+
+.share {
+  padding: 0.6rem 0.8rem 0.7rem;
+  border: 1px solid var(--border);
+  border-top: 4px solid var(--owner);
+  border-radius: var(--radius);
+  background: var(--card);
+  font-size: 0.8rem;
+}
+
+.share.owner-none { background: none; }
+
+header { display: flex; flex-wrap: wrap; align-items: baseline; justify-content: space-between; column-gap: 0.5rem; }
+h2 { margin: 0; color: var(--owner); font-size: 1.15rem; overflow-wrap: anywhere; }
+p { margin: 0; }
+.cash { font-weight: 600; }
+.headline b { font: 700 1.6rem/1.3 var(--font-heading); }
+
+dl { display: grid; grid-template-columns: 1fr auto; gap: 0 0.25rem; margin: 0; }
+dt { color: var(--muted-foreground); font: inherit; }
+dd { margin: 0; text-align: end; font-variant-numeric: tabular-nums; }
+
+@media (width < 40rem) {
+  header { flex-direction: column; }
+}

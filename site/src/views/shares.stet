@@ -1,0 +1,52 @@
+// A card for each member's share, and one for the leftover pile.
+import ../report/report { Report }
+import ../rules/money { pounds }
+import ./owner { color_class }
+
+pub view Shares(report: Report) {
+  <section class="shares" aria-label="Shares">
+    for member in 0..report.club().members.size { <Share report={report} member={member}/> }
+    <Leftovers report={report}/>
+  </section>
+}
+
+pub fn balance_in_words(balance: Int) -> Text {
+  if balance == 0 { return "all square" }
+  if balance > 0 { "pays {pounds(balance)}" } else { "is paid {pounds(-balance)}" }
+}
+
+view Share(report: Report, member: Int) {
+  club = report.club()
+  stake = club.members[member].stake
+  percent = 100.0 * F64(stake) / F64(club.stakes().sum())
+  finished = report.finished.count(page => page.member == member)
+  collected = club.pages.count(page => page.member == member)
+
+  <article class="share {color_class(:member(member))}">
+    <header>
+      <h2>{club.members[member].name}</h2>
+      <span class="cash">{balance_in_words(report.settlement.balances[member])}</span>
+    </header>
+    <p class="headline"><b>"{finished}"</b>" of {collected.with_noun("set", "sets")} finished"</p>
+    <dl>
+      <dt>"Stake, {percent.to_fixed(1)}%"</dt><dd>{pounds(stake)}</dd>
+      <dt>"Fair share"</dt><dd>{pounds(report.settlement.fair[member])}</dd>
+      <dt>"Gets in stamps"</dt><dd>{pounds(report.settlement.received[member])}</dd>
+    </dl>
+  </article>
+}
+
+view Leftovers(report: Report) {
+  division = report.division()
+
+  <article class="share owner-none">
+    <header>
+      <h2>"Left over"</h2>
+      <span class="cash">{pounds(division.value_of(:leftover))}</span>
+    </header>
+    <p class="headline">
+      <b>"{division.pile(:leftover).size}"</b>" of {division.owners.size.with_noun("lot", "lots")}"
+    </p>
+    <p class="muted">"What's left over is in nobody's share, and still belongs to you all."</p>
+  </article>
+}
