@@ -12,7 +12,8 @@
   --gilt: #e6c875;
 }
 
-body { background: var(--desk); }
+html, body { background: var(--desk); }
+h2, h3 { font-family: var(--font-heading); }
 
 .owner-0 { --owner: light-dark(#b02a3c, #f28b96); }
 .owner-1 { --owner: light-dark(#24569f, #8ab4f5); }
@@ -62,6 +63,7 @@ main { display: grid; grid-template-columns: minmax(0, 1fr); gap: 1rem; padding-
   background: var(--card);
 }
 
+.panel > header { display: flex; flex-wrap: wrap; align-items: center; justify-content: space-between; gap: 0.4rem 1rem; }
 .panel h2 { font-size: 1.25rem; }
 .panel :is(h2, p) { margin: 0; }
 
@@ -69,3 +71,8 @@ main { display: grid; grid-template-columns: minmax(0, 1fr); gap: 1rem; padding-
   .workspace { grid-template-columns: minmax(0, 1fr); }
   .workspace > aside { order: -1; grid-template-columns: repeat(auto-fit, minmax(17rem, 1fr)); }
 }
+
+/* These restyle extra/data_table, whose elements a view's own sheet doesn't reach. */
+.panel :is(tr, th) { --row-background: var(--card); background: var(--card); }
+.album th { color: var(--foreground); font-weight: 600; }
+.album :is(td, th) { height: auto; padding: 2px 4px; }

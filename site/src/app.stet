@@ -1,7 +1,9 @@
 import icons { Icon }
 import site
+import widgets/tooltips
 import ./desk
 import ./report/report { Report }
+import ./views/album_table { AlbumTable }
 import ./views/cash_panel { CashPanel }
 import ./views/shares { Shares }
 
@@ -26,12 +28,14 @@ view Page() {
         <p class="empty">"Sorting the stamps…"</p>
       }
     </main>
+    <tooltips.Tooltips/>
   </div>
 }
 
 view Proposal(report: Report) {
   <Shares report={report}/>
   <div class="workspace">
+    <AlbumTable report={report}/>
     <aside><CashPanel report={report}/></aside>
   </div>
 }

@@ -1,4 +1,4 @@
-import test_tabs { css, open_tab }
+import test_tabs { BrowserTab, css, open_tab }
 import ./fixtures { open_with, small_lists, wait_for_matcher }
 import ./reading/lists { Lists }
 
@@ -26,4 +26,38 @@ test "each share and payment is as worked out by hand" {
 test "saved lists that can't be read are reported" {
   tab = open_with(Lists { ..small_lists, members: "Ann" })
   expect tab.has_text(css("main"), "The saved lists have a mistake in them.")
+}
+
+// Reads a strip back as the spaces that are owned, gained and missing.
+fn strip(tab: BrowserTab, label: Str) -> List<Text> {
+  ["owned", "gained", "missing"].map(
+    state => tab.texts(css("[aria-label=\"{label}\"] .{state}")).join(" ")
+  )
+}
+
+fn tip(tab: BrowserTab, label: Str, space: Str) -> Text? {
+  tab.attribute(css("[aria-label^=\"{label}\"] .space", text: space), "data-tip")
+}
+
+test "the album marks each space as owned, gained or missing" {
+  tab = open_with(small_lists)
+  expect tab.is_visible("3 of 5 sets finished")
+  expect strip(tab, "Ann's Birds") == ["1d 1s", "", "6d 9d"]
+  expect strip(tab, "Ann's Ships, finished") == ["1c £5", "2c 5c", ""]
+  expect strip(tab, "Ben's Birds, finished") == ["1d 9d 1s", "6d", ""]
+  expect strip(tab, "Cy's Birds, finished") == ["6d 9d 1s", "1d", ""]
+  expect strip(tab, "Cy's Ships") == ["2c 5c £5", "", "1c"]
+  expect tab.count(css(".album .strip")) == 5 and tab.count(css(".album .finished")) == 3
+  expect tab.texts(css(".album th")) == ["Set", "Ann", "Ben", "Cy"]
+  expect tab.texts(css(".album td:nth-child(3) .gained")) == ["6d"]
+  expect tab.texts(css(".album .contested")) == ["6d"]
+}
+
+test "an empty space says why it's empty" {
+  tab = open_with(small_lists)
+  expect tip(tab, "Ann's Birds", "6d")
+    == "6d: It finishes Ben's set. Ann would still be 1 stamp short."
+  expect tip(tab, "Ann's Birds", "9d") == "9d: The collection has no copy."
+  expect tip(tab, "Cy's Ships", "1c")
+    == "1c: Cy takes nothing below fine, and no copy is that good."
 }

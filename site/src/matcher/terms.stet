@@ -31,7 +31,7 @@ pub fn terms_for(club: Club, pins: [Pin], cash_limit: Int) -> Terms {
 }
 
 pub fn dearest_first(club: Club) -> List<Int> {
-  List.filled_by(club.lots.size, lot => Int(lot)).sorted_by(lot => -club.lots[lot].value())
+  club.lot_positions().sorted_by(lot => -club.lots[lot].value())
 }
 
 fn first_standing(club: Club, pins: [Pin], position: Int) -> Standing {

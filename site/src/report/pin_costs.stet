@@ -38,8 +38,7 @@ fn state_of(pin: Pin, club: Club, before: [Owner], after: [Owner]) -> PinState {
   :held(Effect {
     lost: finished_only_in(club, before, after),
     won: finished_only_in(club, after, before),
-    other_lots_moved: List
-      .filled_by(before.size, lot => lot)
+    other_lots_moved: club.lot_positions()
       .count(lot => lot != pinned and before[lot] != after[lot]),
     cash_before: cash_under(club, before),
     cash_after: cash_under(club, after),

@@ -28,7 +28,14 @@ pub fn Club.has_owner(self, owner: Owner) -> Bool {
   0 <= member < @members.size
 }
 
+pub fn Club.lot_positions(self) -> List<Int> { List.filled_by(@lots.size, lot => Int(lot)) }
+
 pub fn Club.position_of(self, id: LotId) -> Int? { @lots.find_where(lot => lot.id == id) }
+
+// The positions of the lots that have a stamp for this space.
+pub fn Club.copies_of(self, set: Int, space: Int) -> List<Int> {
+  @lot_positions().filter(lot => @lots[lot].stamps.any(stamp => stamp.is_for(set, space)))
+}
 
 // Whether the lot has a stamp for this space, in a condition that the page's member accepts.
 pub fn Club.fits(self, lot: Lot, page: AlbumPage, space: Int) -> Bool {
