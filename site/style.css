@@ -51,7 +51,7 @@ h2, h3 { font-family: var(--font-heading); }
 main { display: grid; grid-template-columns: minmax(0, 1fr); gap: 1rem; padding-block: 1rem 3rem; }
 
 .workspace { display: grid; grid-template-columns: minmax(0, 1fr) 17rem; align-items: start; gap: 1rem; }
-.workspace > aside { display: grid; align-items: start; gap: 1rem; }
+.sheets, .workspace > aside { display: grid; grid-template-columns: minmax(0, 1fr); align-items: start; gap: 1rem; }
 
 .panel {
   display: grid;

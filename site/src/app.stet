@@ -5,6 +5,7 @@ import ./desk
 import ./report/report { Report }
 import ./views/album_table { AlbumTable }
 import ./views/cash_panel { CashPanel }
+import ./views/contested { Contested }
 import ./views/shares { Shares }
 
 const config = site.Config { base: "./", wasm: ["site/src/matcher/search"] }
@@ -35,7 +36,10 @@ view Page() {
 view Proposal(report: Report) {
   <Shares report={report}/>
   <div class="workspace">
-    <AlbumTable report={report}/>
+    <div class="sheets">
+      <AlbumTable report={report}/>
+      <Contested report={report}/>
+    </div>
     <aside><CashPanel report={report}/></aside>
   </div>
 }

@@ -61,3 +61,12 @@ test "an empty space says why it's empty" {
   expect tip(tab, "Cy's Ships", "1c")
     == "1c: Cy takes nothing below fine, and no copy is that good."
 }
+
+test "a contested lot has its reason beside it" {
+  tab = open_with(small_lists)
+  expect tab.is_visible("1 contested lot")
+  expect tab.texts(css(".contests h3")) == ["Birds 6d"]
+  expect tab.texts(css(".contests .facts")) == ["good · £16.00 → Ben"]
+  expect tab.texts(css(".contests .reason"))
+    == ["It finishes Ben's set. Ann would still be 1 stamp short."]
+}
