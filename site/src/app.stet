@@ -6,6 +6,8 @@ import ./report/report { Report }
 import ./views/album_table { AlbumTable }
 import ./views/cash_panel { CashPanel }
 import ./views/contested { Contested }
+import ./views/pin_panel { PinPanel }
+import ./views/pin_sheet { PinSheet }
 import ./views/shares { Shares }
 
 const config = site.Config { base: "./", wasm: ["site/src/matcher/search"] }
@@ -40,6 +42,7 @@ view Proposal(report: Report) {
       <AlbumTable report={report}/>
       <Contested report={report}/>
     </div>
-    <aside><CashPanel report={report}/></aside>
+    <aside><CashPanel report={report}/><PinPanel report={report}/></aside>
   </div>
+  <PinSheet report={report}/>
 }

@@ -6,7 +6,8 @@ import ./matcher/runs { Request }
 import ./reading/lists { Lists }
 import ./reading/reader { read_lists }
 import ./report/report { Report, report_on }
-import ./rules/pins { Pins }
+import ./rules/lots { LotId }
+import ./rules/pins { Pin, Pins }
 import ./sample/sample { sample_lists }
 
 // Stamps can seldom be shared to the penny, so a limit of nothing could hardly ever be met.
@@ -54,3 +55,9 @@ task keep_dividing {
 
   @is_dividing = false
 }
+
+pub fn add_pin(pin: Pin) { revise(it => it.pins.add(pin)) }
+
+pub fn remove_pin(lot: LotId) { revise(it => it.pins.remove(lot)) }
+
+fn revise(change: pure fn(edit Worksheet)) { @saved.change(change) }

@@ -1,5 +1,5 @@
 import json
-import test_tabs { BrowserTab, open_blank_tab, wait }
+import test_tabs { BrowserTab, css, open_blank_tab, wait }
 import ./desk { Worksheet }
 import ./reading/lists { Lists }
 
@@ -32,3 +32,14 @@ pub fn open_with(lists: Lists) -> BrowserTab {
 }
 
 pub fn wait_for_matcher() { wait(100ms) }
+
+pub fn click_space(tab: BrowserTab, page: Str, space: Str) {
+  tab.click(css("[aria-label^=\"{page}\"] .space", text: space))
+}
+
+pub fn pin(tab: BrowserTab, page: Str, space: Str, owner: Str) {
+  click_space(tab, page, space)
+  tab.click("Pin to {owner}")
+  wait_for_matcher()
+  tab.click("Done")
+}

@@ -12,8 +12,7 @@ pub fn page_name(club: Club, page: AlbumPage) -> Text {
 
 pub fn stamp_name(club: Club, stamp: Stamp) -> Text { club.sets[stamp.set].spaces[stamp.space] }
 
-// The stamps in a lot are all from one set.
-pub fn set_name(club: Club, lot: Lot) -> Text { club.sets[lot.stamps[0].set].name }
+pub fn set_name(club: Club, lot: Lot) -> Text { club.sets[lot.set()].name }
 
 // This gives a name such as "6d", "1d + 2d pair" or "2d block of 4".
 pub fn short_name(club: Club, lot: Lot) -> Text {

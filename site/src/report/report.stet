@@ -13,6 +13,7 @@ pub data Report {
   settlement: Settlement,
   reasons: List<Reason>,
   finished: List<AlbumPage>,
+  finished_without_pins: Int,
   lost: List<AlbumPage>,
   pin_costs: List<PinCost>,
 }
@@ -27,6 +28,7 @@ pub fn report_on(request: Request, earlier: Outcome?) -> Report {
     settlement: settle(outcome.division),
     reasons: reasons_for(outcome.division, outcome.cash_limit),
     finished: finished_pages(request.club, outcome.division.owners),
+    finished_without_pins: finished_pages(request.club, outcome.runs[0]).size,
     lost: lost_to_pins(outcome),
     pin_costs: pin_costs(outcome),
     outcome,

@@ -32,6 +32,10 @@ pub fn Club.lot_positions(self) -> List<Int> { List.filled_by(@lots.size, lot =>
 
 pub fn Club.position_of(self, id: LotId) -> Int? { @lots.find_where(lot => lot.id == id) }
 
+pub fn Club.page_of(self, member: Int, set: Int) -> AlbumPage? {
+  @pages.first_where(page => page.member == member and page.set == set)
+}
+
 // The positions of the lots that have a stamp for this space.
 pub fn Club.copies_of(self, set: Int, space: Int) -> List<Int> {
   @lot_positions().filter(lot => @lots[lot].stamps.any(stamp => stamp.is_for(set, space)))

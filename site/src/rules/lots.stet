@@ -16,6 +16,9 @@ pub data Lot { id: LotId, stamps: List<Stamp> } where not stamps.is_empty()
 
 pub fn Stamp.is_for(self, set: Int, space: Int) -> Bool { @set == set and @space == space }
 
+// The stamps in a lot are all from one set.
+pub fn Lot.set(self) -> Int { @stamps[0].set }
+
 pub fn Lot.value(self) -> Int { @stamps.sum(stamp => stamp.value) }
 
 pub fn Lot.is_poor(self) -> Bool { @stamps.all(stamp => stamp.grade == :poor) }

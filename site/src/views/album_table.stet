@@ -8,6 +8,7 @@ import ../report/report { Report }
 import ../report/space_notes { note_on }
 import ../rules/club { AlbumPage, Club }
 import ./owner { color_class }
+import ./pin_sheet { show_copies }
 
 data SetRow { set: Int, name: Text }
 SetRow is fields.Fields
@@ -47,13 +48,13 @@ fn columns_for(club: Club) -> List<data_table.Column> {
 }
 
 view Cell(report: Report, row: SetRow, member: Int?) {
-  if member is none {
-    <span class="set-name">{row.name}</span>
-  } else if report.club().pages.first_where(it => it.set == row.set and member == it.member)
-      is some(page) {
-    <Strip report={report} page={page}/>
-  } else {
-    <span class="sr-only uncollected">"Not collected"</span>
+  match member {
+    none => <span class="set-name">{row.name}</span>
+    some(collector) => if report.club().page_of(collector, row.set) is some(page) {
+      <Strip report={report} page={page}/>
+    } else {
+      <span class="sr-only uncollected">"Not collected"</span>
+    }
   }
 }
 
@@ -92,6 +93,7 @@ view AlbumSpace(report: Report, page: AlbumPage, space: Int, name: Str) {
       class.contested={state is :gained(lot) and report.reasons[lot].is_contested()}
       aria-label="{name}, {if is_gained { "newly gained" } else { "still missing" }}"
       data-tip={tip}
+      on.click={show_copies(division.club, page.set, space)}
     >
       {name}
       if state is :gained(lot) and division.is_pinned(lot) {

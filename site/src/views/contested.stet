@@ -2,6 +2,7 @@
 import ../matcher/terms { dearest_first }
 import ../report/report { Report }
 import ./lot_summary { LotSummary }
+import ./pin_sheet { PinButton }
 
 pub view Contested(report: Report) {
   live lots = dearest_first(report.club()).filter(lot => report.reasons[lot].is_contested())
@@ -19,7 +20,11 @@ pub view Contested(report: Report) {
     </header>
     <ul class="contests">
       for lot in @lots {
-        <li><LotSummary report={report} position={lot}/></li>
+        <li>
+          <LotSummary report={report} position={lot}>
+            <PinButton club={report.club()} lot={report.club().lots[lot]}/>
+          </LotSummary>
+        </li>
       }
     </ul>
   </section>
