@@ -30,12 +30,14 @@ pub fn rebalance(edit board: Board, edit rng: Rng) {
   if board.overshoot() > 0 { pass_down(edit board, edit rng, may_open_gaps: true) }
 }
 
-// Gives a lot to the member whose page this is. If more of the same holder's lots would then finish
-// the page, it gives those too.
+// Gives a lot to the member whose page this is. If that breaks up its holder's set, and more of the
+// holder's lots would finish the bidder's instead, it gives those too.
 pub fn bid_for(edit board: Board, lot: Int, page: Int) {
   (holder, gaps) = (board.owners[lot], board.puzzle.gaps_of_page[page])
   bidder = board.puzzle.member_of(page)
+  finished_before = board.finished_sets.sum()
   board.give(lot, :member(bidder))
+  if board.finished_sets.sum() >= finished_before { return }
 
   after_first = board.move_count()
   for gap in gaps {

@@ -78,9 +78,9 @@ fn rivals_for(division: Division, edit board: Board, lot: Int) -> List<Rival> {
 fn describe(defeat: Defeat, rival: Str, holder: Str) -> Text {
   match defeat {
     :still_short(gaps) => "{rival} would still be {gaps.with_noun("stamp", "stamps")} short."
-    :has_more_sets(theirs, holders) => "{rival} could finish with it too, but would then have {theirs.with_noun("set", "sets")} to {holder}'s {holders}."
+    :has_more_sets(theirs, holders) => "{rival} could finish it instead, but would then have {theirs.with_noun("set", "sets")} to {holder}'s {holders}."
     :fills_fewer_gaps => "{rival} would fill fewer gaps."
-    :no_room(true) => "{rival} could finish with it, but that would break the cash limit."
+    :no_room(true) => "{rival} could finish the set, but that would break the cash limit."
     :no_room(false) => "{rival} has more use for it, but that would break the cash limit."
     :tie => "{rival} has an equal claim, and lost the tie-break."
   }

@@ -20,7 +20,7 @@ test "finishing a set beats filling a gap" {
 test "if it would finish either set, it goes to whoever has fewer" {
   club = club_of(equals, two_stamps, ["Ann, A, 1d", "Ben, A, 1d", "Ann, B, 1d"])
   expect reasons(club)[0]
-    == "It finishes Ben's set. Ann could finish with it too, but would then have 2 sets to Ben's 0."
+    == "It finishes Ben's set. Ann could finish it instead, but would then have 2 sets to Ben's 0."
 }
 
 test "a rival who needs the same two stamps isn't said to be short" {
@@ -39,8 +39,15 @@ test "a pair goes where both halves are needed" {
 test "a small share has no room for a dear stamp" {
   (members, stamps) = (["Ann, 3", "Ben, 1"], ["A, 1d, fine, 30", "B, 1d, fine, 10"])
   expect reasons(club_of(members, stamps, ["Ben, A, 1d"]))[0]
-    == "It makes up Ann's share. Ben could finish with it, but that would break the cash limit."
+    == "It makes up Ann's share. Ben could finish the set, but that would break the cash limit."
   expect reasons(club_of(members, stamps, ["Ben, A, 1d, 2d"]))[0]
+    == "It makes up Ann's share. Ben has more use for it, but that would break the cash limit."
+}
+
+test "a lot that its holder doesn't need is judged apart from the holder's set" {
+  stamps = ["A, 1d, fine, 30", "A, 2d, fine, 1", "B, 1d, fine, 10"]
+  club = club_of(["Ann, 3", "Ben, 1"], stamps, ["Ann, A, 2d", "Ben, A, 1d, 2d"])
+  expect reasons(club)[0]
     == "It makes up Ann's share. Ben has more use for it, but that would break the cash limit."
 }
 
