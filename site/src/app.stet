@@ -1,11 +1,14 @@
 import icons { Icon }
 import site
+import widgets/shortcuts
+import widgets/toasts
 import widgets/tooltips
 import ./desk
 import ./report/report { Report }
 import ./views/album_table { AlbumTable }
 import ./views/cash_panel { CashPanel }
 import ./views/contested { Contested }
+import ./views/controls { Controls, commands, run_shortcut }
 import ./views/pin_panel { PinPanel }
 import ./views/pin_sheet { PinSheet }
 import ./views/shares { Shares }
@@ -13,12 +16,15 @@ import ./views/shares { Shares }
 const config = site.Config { base: "./", wasm: ["site/src/matcher/search"] }
 
 view Page() {
-  <div class="page">
+  var keys = shortcuts.Listener()
+
+  <div on.keydown={if @keys.press(event, commands) is some(shortcut) { run_shortcut(shortcut) }}>
     <header class="masthead">
       <hgroup>
         <h1><Icon name={icons.stamp}/>"Share Alike"</h1>
         <p>"Divide a jointly bought stamp collection"</p>
       </hgroup>
+      <Controls/>
     </header>
     <main>
       if desk.report is some(report) {
@@ -31,6 +37,7 @@ view Page() {
         <p class="empty">"Sorting the stamps…"</p>
       }
     </main>
+    <toasts.ToastList/>
     <tooltips.Tooltips/>
   </div>
 }

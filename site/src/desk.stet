@@ -2,10 +2,13 @@
 import json { Json }
 import storage
 import worker
-import ./matcher/runs { Request }
+import extra/undo
+import widgets/toasts
+import ./matcher/runs { Outcome, Request }
 import ./reading/lists { Lists }
 import ./reading/reader { read_lists }
 import ./report/report { Report, report_on }
+import ./rules/club { Club }
 import ./rules/lots { LotId }
 import ./rules/pins { Pin, Pins }
 import ./sample/sample { sample_lists }
@@ -23,7 +26,16 @@ pub data Worksheet {
 
 pub Worksheet is Json
 
-live saved = storage.slot("worksheet", Worksheet { lists: sample_lists() })
+var history = undo.History<Worksheet>.new(max_steps: 100)
+pub live can_undo = @history.can_undo()
+pub live can_redo = @history.can_redo()
+
+// Undo would erase what another tab has done, so a change there ends the history.
+live saved = storage.slot(
+  "worksheet",
+  Worksheet { lists: sample_lists() },
+  on.outside_change: @history.clear(),
+)
 
 pub live worksheet = @saved.value
 pub live lists = @worksheet.lists
@@ -38,26 +50,57 @@ pub var is_dividing = false
 task keep_dividing {
   restart on @worksheet
 
-  @is_dividing = @club is not none
-  if @club is some(club) {
-    request = Request {
-      club,
-      pins: @worksheet.pins,
-      cash_limit: @worksheet.cash_limit * 100,
-      draw: @worksheet.draw,
-    }
-
-    earlier = @report?.outcome
-    @report = await worker.run(() => report_on(request, earlier)) else report_on(request, earlier)
-  } else {
-    @report = none
+  valid_club = @club else {
+    (@report, @is_dividing) = (none, false)
+    return
   }
 
-  @is_dividing = false
+  @is_dividing = true
+  (request, earlier) = (@worksheet.request_for(valid_club), @report?.outcome)
+
+  // If the browser won't start a worker, the page does the work itself.
+  next = await worker.run(() => report_on(request, earlier)) else report_on(request, earlier)
+  if earlier is some(last) and is_rerun(last, next.outcome) { toasts.show(rerun_news(last, next)) }
+  (@report, @is_dividing) = (next, false)
 }
 
 pub fn add_pin(pin: Pin) { revise(it => it.pins.add(pin)) }
 
 pub fn remove_pin(lot: LotId) { revise(it => it.pins.remove(lot)) }
 
-fn revise(change: pure fn(edit Worksheet)) { @saved.change(change) }
+pub fn rerun() { revise(it => it.draw += 1) }
+
+pub fn set_cash_limit(limit: WholePounds) { revise(it => it.cash_limit = limit) }
+
+pub fn step_back() {
+  var sheet = copy @worksheet
+  if @history.undo(edit sheet) { @saved.set(sheet) }
+}
+
+pub fn step_forward() {
+  var sheet = copy @worksheet
+  if @history.redo(edit sheet) { @saved.set(sheet) }
+}
+
+fn revise(change: pure fn(edit Worksheet)) {
+  before = @worksheet
+  @saved.change(change)
+  if @worksheet != before { @history.record(before) }
+}
+
+fn Worksheet.request_for(self, club: Club) -> Request {
+  Request { club, pins: @pins, cash_limit: @cash_limit * 100, draw: @draw }
+}
+
+fn is_rerun(last: Outcome, next: Outcome) -> Bool {
+  next.draw > last.draw and next.division.club == last.division.club
+}
+
+// A rerun often changes nothing, so without this it would look as if the button hadn't worked.
+fn rerun_news(last: Outcome, next: Report) -> Text {
+  moved = next.club()
+    .lot_positions()
+    .count(lot => last.division.owners[lot] != next.division().owners[lot])
+  if moved == 0 { return "The rerun came to the same division." }
+  "The rerun moved {moved.with_noun("lot", "lots")}, and finishes {next.finished.size.with_noun("set", "sets")}."
+}

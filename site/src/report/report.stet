@@ -35,6 +35,16 @@ pub fn report_on(request: Request, earlier: Outcome?) -> Report {
   }
 }
 
+// The names of those who pay, or are paid, more than the cash limit.
+pub fn Report.over_limit(self) -> List<Text> {
+  var names = List<Text>()
+  for member, balance in @settlement.balances {
+    if balance.abs() > @outcome.cash_limit { names.push(@club().members[member].name) }
+  }
+
+  names
+}
+
 pub fn Report.division(self) -> read Division { @outcome.division }
 
 pub fn Report.club(self) -> read Club { @outcome.division.club }

@@ -9,3 +9,8 @@
   border-bottom: 3px double var(--input);
   text-align: center;
 }
+
+.limit { display: grid; grid-template-columns: 1fr 6rem; align-items: center; gap: 0.3rem; }
+.limit label { font-weight: 600; }
+.limit input { min-width: 0; }
+.limit small { grid-column: 1 / -1; line-height: 1.35; }

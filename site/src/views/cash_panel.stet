@@ -1,4 +1,6 @@
 // Who pays whom.
+import ../desk
+import ../report/names { listed }
 import ../report/report { Report }
 import ../rules/money { pounds }
 import ./owner { OwnerTag }
@@ -23,5 +25,30 @@ pub view CashPanel(report: Report) {
     <p class="balance">
       "{pounds(settlement.cash_in())} paid in = {pounds(settlement.cash_out())} paid out"
     </p>
+    <CashLimit/>
+    over_limit = report.over_limit()
+    if not over_limit.is_empty() {
+      <p class="alert warning">
+        "The cash is over the limit for {listed(over_limit)}. This is the closest division that was found."
+      </p>
+    }
   </section>
+}
+
+view CashLimit() {
+  <div class="limit">
+    <label for="cash-limit">"Cash limit"</label>
+    <span class="input">
+      "£"
+      <input
+        id="cash-limit"
+        inputmode="numeric"
+        value={desk.worksheet.cash_limit}
+        on.change={desk.set_cash_limit(value)}
+      />
+    </span>
+    <small class="muted">
+      "The most that anyone should pay or be paid. A higher limit may finish more sets."
+    </small>
+  </div>
 }
