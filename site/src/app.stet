@@ -1,5 +1,6 @@
 import icons { Icon }
 import site
+import widgets/dialog
 import widgets/shortcuts
 import widgets/toasts
 import widgets/tooltips
@@ -9,6 +10,7 @@ import ./views/album_table { AlbumTable }
 import ./views/cash_panel { CashPanel }
 import ./views/contested { Contested }
 import ./views/controls { Controls, commands, run_shortcut }
+import ./views/list_editor { Editing, ListEditor }
 import ./views/pin_panel { PinPanel }
 import ./views/pin_sheet { PinSheet }
 import ./views/shares { Shares }
@@ -17,6 +19,7 @@ const config = site.Config { base: "./", wasm: ["site/src/matcher/search"] }
 
 view Page() {
   var keys = shortcuts.Listener()
+  var editing: Editing? = none
 
   <div on.keydown={if @keys.press(event, commands) is some(shortcut) { run_shortcut(shortcut) }}>
     <header class="masthead">
@@ -24,7 +27,7 @@ view Page() {
         <h1><Icon name={icons.stamp}/>"Share Alike"</h1>
         <p>"Divide a jointly bought stamp collection"</p>
       </hgroup>
-      <Controls/>
+      <Controls on.open_lists={@editing = value}/>
     </header>
     <main>
       if desk.report is some(report) {
@@ -37,6 +40,10 @@ view Page() {
         <p class="empty">"Sorting the stamps…"</p>
       }
     </main>
+    if @editing is some(editing) {
+      <ListEditor editing={editing} on.close={@editing = none}/>
+    }
+    <dialog.ConfirmDialog/>
     <toasts.ToastList/>
     <tooltips.Tooltips/>
   </div>

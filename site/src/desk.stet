@@ -72,6 +72,10 @@ pub fn rerun() { revise(it => it.draw += 1) }
 
 pub fn set_cash_limit(limit: WholePounds) { revise(it => it.cash_limit = limit) }
 
+pub fn set_lists(edited: Lists) { revise(it => it.lists = copy edited) }
+
+pub fn start_over(fresh: Lists) { revise(it => it = Worksheet { lists: copy fresh }) }
+
 pub fn step_back() {
   var sheet = copy @worksheet
   if @history.undo(edit sheet) { @saved.set(sheet) }

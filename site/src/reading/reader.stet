@@ -9,6 +9,8 @@ import ./rows { Row, read_row }
 // cheat a member.
 pub data Reading { club: Club?, problems: List<Problem> }
 
+pub fn Reading.errors(self) -> List<Problem> { @problems.filter(it => it.severity == :error) }
+
 pub fn read_lists(lists: Lists) -> Reading {
   var draft = ClubDraft(), problems = List<Problem>()
 

@@ -2,6 +2,7 @@
 import icons { Icon }
 import widgets/shortcuts { Command }
 import ../desk
+import ./list_editor { Editing }
 
 pub type Shortcut = undo | redo
 
@@ -17,7 +18,7 @@ pub fn run_shortcut(shortcut: Shortcut) {
   }
 }
 
-pub view Controls() {
+pub view Controls(on.open_lists: Editing) {
   <div class="controls">
     <span role="status">
       if desk.is_dividing { "Dividing…" }
@@ -44,6 +45,10 @@ pub view Controls() {
     </button>
     <button data-tip="Search again with fresh tie-breaks. Pins stay put." on.click={desk.rerun()}>
       <Icon name={icons.refresh_cw}/>"Rerun"
+    </button>
+    <button on.click={on.open_lists(:these_lists)}><Icon name={icons.pencil}/>"Edit lists"</button>
+    <button class="gilt" on.click={on.open_lists(:new_collection)}>
+      <Icon name={icons.clipboard_paste}/>"Paste a new collection"
     </button>
   </div>
 }

@@ -1,0 +1,90 @@
+import test_tabs { BrowserTab, css, role, wait }
+import ./fixtures { open_with, pin, small_lists, wait_for_matcher }
+
+with test_tabs
+
+fn fill(tab: BrowserTab, list: Str, text: Str) {
+  tab.click(role(:tab, list))
+  tab.type("List of {list.lower_ascii()}", text)
+}
+
+fn divide(tab: BrowserTab) {
+  tab.click("Divide")
+  wait_for_matcher()
+}
+
+fn edit_list(tab: BrowserTab, list: Str, text: Str) {
+  tab.click("Edit lists")
+  fill(tab, list, text)
+  divide(tab)
+}
+
+test "a new collection is pasted in and divided, and Undo brings the old one back" {
+  tab = open_with(small_lists)
+  pin(tab, "Ann's Birds", "6d", "Ann")
+  tab.click("Paste a new collection")
+  tab.paste(
+    "List of stamps",
+    "Set\tStamp\tCondition\tValue\nOwls\t1d\tFine\t£3\nOwls\t2d\tGood\t£5.50",
+  )
+  fill(tab, "Members", "Di, 10\nEd, 10")
+  fill(tab, "Gaps", "Di, Owls, 2d")
+  wait(1s)
+  expect tab.is_visible("2 stamps worth £8.50, for 2 members.")
+  divide(tab)
+  expect tab.texts(css(".payments li")) == ["Di pays Ed £1.25"] and tab.count(css(".pins li")) == 0
+
+  tab.click("Undo")
+  wait_for_matcher()
+  expect tab.is_visible("Sets finished: 2 with pins, 3 without.")
+}
+
+test "a mistake is shown by its line, and nothing is divided until it's mended" {
+  tab = open_with(small_lists)
+  tab.click("Edit lists")
+  fill(tab, "Gaps", "Ann, Birds, 6d\nBem, Birds, 6d")
+  tab.click(role(:tab, "Sets"))
+  divide(tab)
+  expect tab.texts(css(".problems li")) == ["Line 2: Bem isn't in the list of members."]
+  tab.type("List of gaps", "")
+  divide(tab)
+  expect tab.is_visible("Nobody has listed a gap, so the stamps are shared by value alone.")
+}
+
+test "half-finished edits aren't thrown away without asking" {
+  tab = open_with(small_lists)
+  tab.click("Edit lists")
+  fill(tab, "Members", "Ann")
+  tab.press_in("Divide", "escape")
+  tab.click("Keep editing")
+  expect tab.value("List of members") == "Ann"
+  tab.click("Cancel")
+  tab.click("Discard")
+  expect tab.count(css("dialog")) == 0 and tab.is_disabled("Undo")
+}
+
+test "a pin follows its stamp when the list is reordered and revalued" {
+  tab = open_with(small_lists)
+  pin(tab, "Ann's Birds", "6d", "Ann")
+  edit_list(tab, "Stamps", small_lists.stamps.replace("16", "15").lines().reversed().join("\n"))
+  edit_list(tab, "Members", small_lists.members.lines().reversed().join("\n"))
+  expect tab.texts(css(".contests .facts")) == ["good · £15.00 → Ann"]
+}
+
+test "a pin waits while its stamp is out of the list" {
+  tab = open_with(small_lists)
+  pin(tab, "Ann's Birds", "6d", "Ann")
+  edit_list(tab, "Stamps", small_lists.stamps.replace("Birds, 6d, good, 16", ""))
+  expect tab.has_text(css(".pins"), "This lot is no longer in the list.")
+  edit_list(tab, "Stamps", small_lists.stamps)
+  expect tab.has_text(css(".pins"), "Lost: Ben's Birds")
+}
+
+test "a list can be opened from a file" {
+  tab = open_with(small_lists)
+  tab.click("Edit lists")
+  tab.add_file("stamps.csv", "text/csv", "\u{feff}Birds,1d,fine,2\r\n".bytes)
+  tab.type(css("input[type=file]"), "stamps.csv")
+  wait(1s)
+  expect tab.is_visible("1 stamp worth £2.00, for 3 members.")
+}

@@ -1,0 +1,165 @@
+// The dialog in which the lists are pasted and corrected. Nothing changes until they're accepted.
+import uploads
+import extra/code_view
+import widgets/dialog
+import widgets/tabs
+import widgets/toasts
+import ../desk
+import ../reading/lists { ListKind, Lists, Problem }
+import ../reading/reader { Reading, read_lists }
+import ../rules/money { pounds }
+import ../sample/sample { sample_lists }
+
+const most_problems_shown = 20
+
+// A new collection starts with empty lists, and with no pins.
+pub type Editing = these_lists | new_collection
+
+pub view ListEditor(editing: Editing, on.close) {
+  var original = if editing == :these_lists { desk.lists } else { Lists {} }
+  var draft = @original
+  var kind = ListKind.stamps
+  var reading = read_lists(@original)
+
+  task check_after_typing {
+    restart on @draft
+
+    await sleep(300ms)
+    @reading = read_lists(@draft)
+  }
+
+  fn accept() {
+    @reading = read_lists(@draft)
+    if @reading.errors().first() is some(error) {
+      @kind = error.list
+      return
+    }
+
+    if editing == :these_lists { desk.set_lists(@draft) } else { desk.start_over(@draft) }
+    on.close()
+  }
+
+  action cancel() {
+    skip if running
+
+    if @draft == @original
+        or await dialog.confirm(
+          "Discard your changes?",
+          accept: "Discard",
+          decline: "Keep editing",
+          is_destructive: true,
+        ) {
+      await on.close()
+    }
+  }
+
+  <dialog.AlertDialog class="editor" aria-label="Lists" on.close={cancel()}>
+    <header>
+      <h2>
+        if editing == :these_lists { "Edit the lists" } else { "A new collection" }
+      </h2>
+      if @draft == Lists {} {
+        <button class="link" on.click={@draft = sample_lists()}>"Fill in the sample"</button>
+      }
+    </header>
+    <tabs.Tabs
+      id="lists"
+      aria-label="Which list"
+      items={ListKind.all}
+      selected={@kind}
+      on.select={@kind = value}
+    >
+      view label(list) {
+        {list.title}
+        if @reading.errors().any(error => error.list == list and error.line is not none) {
+          <span class="badge danger">"to mend"</span>
+        }
+      }
+    </tabs.Tabs>
+    <tabs.Panel id="lists">
+      problems = @reading.problems.filter(problem => problem.list == @kind)
+      match @kind {
+        :stamps => <ListField kind={@kind} text={edit @draft.stamps} problems={problems}/>
+        :members => <ListField kind={@kind} text={edit @draft.members} problems={problems}/>
+        :gaps => <ListField kind={@kind} text={edit @draft.gaps} problems={problems}/>
+        :sets => <ListField kind={@kind} text={edit @draft.sets} problems={problems}/>
+      }
+    </tabs.Panel>
+    <footer>
+      <p class="tally muted" role="status">{tally(@reading)}</p>
+      <button on.click={cancel()}>"Cancel"</button>
+      <button class="primary" on.click={accept()}>"Divide"</button>
+    </footer>
+  </dialog.AlertDialog>
+}
+
+view ListField(kind: ListKind, edit text: Text, problems: List<Problem>) {
+  action open_file(files: List<File>) {
+    restart if running
+
+    file = files.first() else return
+    @text = await Files.read_text(file) else return toasts.show(
+      "That isn't a text file. Save it as CSV in UTF-8, or paste its cells.",
+      kind: :error,
+    )
+  }
+
+  <div class="list-field">
+    <header>
+      <p><b>{kind.headings().join(", ")}</b><br/><span class="muted">{advice(kind)}</span></p>
+      <uploads.FileButton
+        class="small"
+        accept=".csv,.tsv,.txt"
+        multiple={false}
+        on.files={open_file(value)}
+      >
+        "Open a file"
+      </uploads.FileButton>
+    </header>
+    <code_view.CodeField
+      aria-label="List of {kind.name}"
+      value={edit @text}
+      placeholder={example(kind)}
+      marks={marks_for(@text, problems)}
+      indent={"\t"}
+    />
+    <ul class="problems" aria-live="polite">
+      for i, problem in problems[..min(problems.size, most_problems_shown)] key i {
+        <li class={if problem.severity == :error { "danger" } else { "warning" }}>
+          if problem.line is some(line) { "Line {line}: " }
+          {problem.message}
+        </li>
+      }
+    </ul>
+  </div>
+}
+
+table advice(kind: ListKind) -> Str {
+  :stamps  => "Paste from a spreadsheet, or type a stamp on each line. Give the stamps of a pair or a block the same label under Joined."
+  :members => "A stake is what they paid in. A copy below their lowest condition, if they have one, won't fill a gap of theirs."
+  :gaps    => "Give a line to each set that a member is collecting. They're taken to own the rest of that set."
+  :sets    => "This list is optional. Spell out a set to see all its spaces in order, and to catch mistyped stamps."
+}
+
+table example(kind: ListKind) -> Str {
+  :stamps  => "Drovia 1908 Peaks, 2k, fine used, 1.60\nDrovia 1908 Peaks, 5k, superb mint, 4.50, pair A\nDrovia 1908 Peaks, 10k, superb mint, 8.00, pair A"
+  :members => "Agnes, 420\nCressida, 240, fine"
+  :gaps    => "Agnes, Drovia 1908 Peaks, 2k, 50k"
+  :sets    => "Drovia 1908 Peaks, 2k, 5k, 10k, 20k, 50k"
+}
+
+fn marks_for(text: Str, problems: [Problem]) -> List<code_view.Mark> {
+  lines = text.lines()
+  problems.filter_map(problem => {
+    line = try problem.line
+    code_view.Mark { line, start: 0, end: (try lines.get(line - 1)).size }
+  })
+}
+
+fn tally(reading: Reading) -> Text {
+  club = reading.club
+    else return "{reading.errors().size.with_noun("thing", "things")} to see to before dividing."
+  stamps = club.lots.sum(lot => Int(lot.stamps.size)).with_noun("stamp", "stamps")
+  worth = pounds(club.lots.sum(lot => lot.value()))
+  "{stamps} worth {worth}, for {club.members.size.with_noun("member", "members")}."
+}
