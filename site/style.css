@@ -67,12 +67,24 @@ main { display: grid; grid-template-columns: minmax(0, 1fr); gap: 1rem; padding-
 .panel h2 { font-size: 1.25rem; }
 .panel :is(h2, p) { margin: 0; }
 
+.method { color: var(--muted-foreground); font-size: 0.83rem; }
+.method h2 { color: var(--foreground); }
+.method ol, .method li { margin: 0; }
+
+@media print {
+  html, body { background: none; }
+  .screen-only, .masthead { display: none !important; }
+  .workspace { display: block; }
+  .album { print-color-adjust: exact; }
+}
+
 @media (width < 75rem) {
   .workspace { grid-template-columns: minmax(0, 1fr); }
-  .workspace > aside { order: -1; grid-template-columns: repeat(auto-fit, minmax(17rem, 1fr)); }
+  .workspace > aside { grid-template-columns: repeat(auto-fit, minmax(17rem, 1fr)); }
 }
 
 /* These restyle extra/data_table, whose elements a view's own sheet doesn't reach. */
 .panel :is(tr, th) { --row-background: var(--card); background: var(--card); }
 .album th { color: var(--foreground); font-weight: 600; }
 .album :is(td, th) { height: auto; padding: 2px 4px; }
+.lots :is(td, th) { padding-inline: 6px; font-size: 0.8rem; }

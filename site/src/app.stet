@@ -2,6 +2,7 @@ import icons { Icon }
 import site
 import widgets/dialog
 import widgets/shortcuts
+import widgets/tabs
 import widgets/toasts
 import widgets/tooltips
 import ./desk
@@ -11,11 +12,20 @@ import ./views/cash_panel { CashPanel }
 import ./views/contested { Contested }
 import ./views/controls { Controls, commands, run_shortcut }
 import ./views/list_editor { Editing, ListEditor }
+import ./views/lot_table { LotTable }
+import ./views/method { Method }
 import ./views/pin_panel { PinPanel }
 import ./views/pin_sheet { PinSheet }
 import ./views/shares { Shares }
+import ./views/slips { Slips }
 
 const config = site.Config { base: "./", wasm: ["site/src/matcher/search"] }
+
+table Section | title: Str {
+  albums      | "Albums"
+  lots        | "Every lot"
+  slips       | "Hand-out slips"
+}
 
 view Page() {
   var keys = shortcuts.Listener()
@@ -50,13 +60,37 @@ view Page() {
 }
 
 view Proposal(report: Report) {
+  var section = Section.albums
+
   <Shares report={report}/>
   <div class="workspace">
-    <div class="sheets">
-      <AlbumTable report={report}/>
-      <Contested report={report}/>
+    <div>
+      <tabs.Tabs
+        id="sections"
+        class="screen-only"
+        aria-label="Sections"
+        items={Section.all}
+        selected={@section}
+        on.select={@section = value}
+      >
+        view label(item) { {item.title} }
+      </tabs.Tabs>
+      <tabs.Panel id="sections" class="sheets">
+        match @section {
+          :albums => {
+            <AlbumTable report={report}/>
+            <Contested report={report}/>
+          }
+          :lots => <LotTable report={report}/>
+          :slips => <Slips report={report}/>
+        }
+      </tabs.Panel>
     </div>
-    <aside><CashPanel report={report}/><PinPanel report={report}/></aside>
+    <aside class="screen-only">
+      <CashPanel report={report}/>
+      <PinPanel report={report}/>
+      <Method/>
+    </aside>
   </div>
   <PinSheet report={report}/>
 }

@@ -1,0 +1,42 @@
+// Every lot in the collection, to search, sort and download.
+import browser
+import icons { Icon }
+import extra/data_table { column }
+import ../report/lot_rows { LotRow, as_spreadsheet, lot_rows }
+import ../report/report { Report }
+import ../rules/money { pounds }
+import ./owner { OwnerTag }
+import ./pin_sheet { PinButton }
+
+pub view LotTable(report: Report) {
+  live rows = lot_rows(report)
+  live columns = [
+    column("set", "Set"),
+    column("name", "Lot", cell_class: "wrap"),
+    column("condition", "Condition"),
+    column("value", "Value"),
+    column("owner", "Goes to", filter: true),
+    column("reason", "Why", sortable: false, cell_class: "wrap"),
+    data_table.actions_column("Pin", width: 84),
+  ]
+  live table = data_table.table(@rows, row => "{row.position}", @columns)
+
+  <section class="panel" aria-label="Every lot">
+    <data_table.Toolbar table={@table}>
+      <button on.click={Files.download(File([as_spreadsheet(@rows)], "division.csv"))}>
+        <Icon name={icons.download}/>"Download all"
+      </button>
+    </data_table.Toolbar>
+    <data_table.Table table={@table} label="Lots" class="lots">
+      view cell(row, field) {
+        match field {
+          "value" => "{pounds(row.value.units)}"
+          "owner" => <OwnerTag club={report.club()} owner={report.division().owners[row.position]}/>
+          "actions" => <PinButton club={report.club()} lot={report.club().lots[row.position]}/>
+          else => "{@table.cell_text(row, field)}"
+        }
+      }
+    </data_table.Table>
+    <data_table.Footer table={@table}/>
+  </section>
+}
