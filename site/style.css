@@ -8,6 +8,7 @@
   --desk: light-dark(#f3eddf, #171612);
   --card: light-dark(#fffdf7, #22201b);
   --border: light-dark(#ddd3bd, #3b372e);
+  --secondary: light-dark(#ece3cf, #332f27);
   --binding: #173f34;
   --gilt: #e6c875;
 }
@@ -53,6 +54,8 @@ main { display: grid; grid-template-columns: minmax(0, 1fr); gap: 1rem; padding-
 .workspace { display: grid; grid-template-columns: minmax(0, 1fr) 17rem; align-items: start; gap: 1rem; }
 .sheets, .workspace > aside { display: grid; grid-template-columns: minmax(0, 1fr); align-items: start; gap: 1rem; }
 
+.sheets { margin-top: 0.6rem; }
+
 .panel {
   display: grid;
   grid-template-columns: minmax(0, 1fr);
@@ -81,6 +84,10 @@ main { display: grid; grid-template-columns: minmax(0, 1fr); gap: 1rem; padding-
 @media (width < 75rem) {
   .workspace { grid-template-columns: minmax(0, 1fr); }
   .workspace > aside { grid-template-columns: repeat(auto-fit, minmax(17rem, 1fr)); }
+
+  /* In one column, the cash and the pins come before the long list of contested lots. */
+  .workspace > div, .sheets { display: contents; }
+  .contested-panel { order: 1; }
 }
 
 /* These restyle extra/data_table, whose elements a view's own sheet doesn't reach. */
@@ -88,3 +95,8 @@ main { display: grid; grid-template-columns: minmax(0, 1fr); gap: 1rem; padding-
 .album th { color: var(--foreground); font-weight: 600; }
 .album :is(td, th) { height: auto; padding: 2px 4px; }
 .lots :is(td, th) { padding-inline: 6px; font-size: 0.8rem; }
+
+@media (width < 40rem) {
+  .album td { flex-basis: 100%; }
+  .album td:has(.uncollected) { display: none; }
+}

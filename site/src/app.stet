@@ -36,10 +36,16 @@ view Page() {
       <hgroup>
         <h1><Icon name={icons.stamp}/>"Share Alike"</h1>
         <p>"Divide a jointly bought stamp collection"</p>
+        if desk.is_sample { <span class="badge">"Showing a sample club"</span> }
       </hgroup>
       <Controls on.open_lists={@editing = value}/>
     </header>
     <main>
+      if desk.is_save_unreadable {
+        <p class="alert warning">
+          "The work that was saved in this browser couldn't be read, so this is the sample."
+        </p>
+      }
       if desk.report is some(report) {
         <Proposal report={report}/>
       } else if desk.club is none {

@@ -1,4 +1,4 @@
-import test_tabs { BrowserTab, css, open_tab }
+import test_tabs { BrowserTab, css, open_blank_tab, open_tab, role }
 import ./fixtures { open_with, small_lists, wait_for_matcher }
 import ./reading/lists { Lists }
 
@@ -69,4 +69,25 @@ test "a contested lot has its reason beside it" {
   expect tab.texts(css(".contests .facts")) == ["good · £16.00 → Ben"]
   expect tab.texts(css(".contests .reason"))
     == ["It finishes Ben's set. Ann would still be 1 stamp short."]
+}
+
+test "a save that's damaged is reported" {
+  tab = open_blank_tab()
+  tab.store(:local, "worksheet", "[")
+  tab.visit("/")
+  expect tab.has_text(css(".alert"), "couldn't be read") and tab.is_visible("Showing a sample club")
+}
+
+test "every section fits a phone" {
+  tab = open_with(small_lists)
+  tab.resize(360, 800)
+  for section in ["Every lot", "Hand-out slips", "Albums"] {
+    tab.click(role(:tab, section))
+    expect not tab.overflows_horizontally(css("html"))
+  }
+}
+
+test "clicking about at random breaks nothing" {
+  set_time_limit(2m)
+  open_with(small_lists).run_random_steps(80)
 }

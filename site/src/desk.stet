@@ -39,6 +39,8 @@ live saved = storage.slot(
 
 pub live worksheet = @saved.value
 pub live lists = @worksheet.lists
+pub live is_sample = @lists == sample_lists()
+pub live is_save_unreadable = @saved.is_unreadable
 
 // This is none only if what was saved has been changed by something other than this page.
 pub live club = read_lists(@lists).club

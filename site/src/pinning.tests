@@ -67,3 +67,11 @@ test "a stamp that isn't in the collection can't be pinned" {
   click_space(tab, "Ann's Birds", "9d")
   expect tab.has_text(css("dialog"), "there's nothing to pin") and tab.count(css(".choice")) == 0
 }
+
+test "pins still work when the browser can't save them" {
+  tab = open_with(small_lists)
+  tab.set_storage_full(true)
+  pin(tab, "Ann's Birds", "6d", "Ann")
+  pin(tab, "Cy's Birds", "1d", "Cy")
+  expect tab.count(css(".pins li")) == 2
+}

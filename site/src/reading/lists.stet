@@ -17,6 +17,8 @@ pub type Severity = error | doubt
 // `line` is none if the problem is with the list as a whole.
 pub data Problem { list: ListKind, line: Int?, message: Text, severity: Severity = :error }
 
+pub fn Problem.is_bad_row(self) -> Bool { @severity == :error and @line is not none }
+
 pub fn Lists.text(self, kind: ListKind) -> Str {
   match kind {
     :stamps => @stamps

@@ -7,7 +7,7 @@ import ../report/names { page_name }
 import ../report/report { Report }
 import ../report/space_notes { note_on }
 import ../rules/club { AlbumPage, Club }
-import ./owner { color_class }
+import ./owner { OwnerTag, color_class }
 import ./pin_sheet { show_copies }
 
 data SetRow { set: Int, name: Text }
@@ -51,6 +51,7 @@ view Cell(report: Report, row: SetRow, member: Int?) {
   match member {
     none => <span class="set-name">{row.name}</span>
     some(collector) => if report.club().page_of(collector, row.set) is some(page) {
+      <span class="collector"><OwnerTag club={report.club()} owner={:member(collector)}/></span>
       <Strip report={report} page={page}/>
     } else {
       <span class="sr-only uncollected">"Not collected"</span>

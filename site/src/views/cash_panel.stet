@@ -39,7 +39,7 @@ view CashLimit() {
   <div class="limit">
     <label for="cash-limit">"Cash limit"</label>
     <span class="input">
-      "£"
+      <span>"£"</span>
       <input
         id="cash-limit"
         inputmode="numeric"

@@ -7,7 +7,7 @@ import ./pin_sheet { PinButton }
 pub view Contested(report: Report) {
   live lots = dearest_first(report.club()).filter(lot => report.reasons[lot].is_contested())
 
-  <section class="panel" aria-label="Contested lots">
+  <section class="panel contested-panel" aria-label="Contested lots">
     <header>
       <h2>{@lots.size.with_noun("contested lot", "contested lots")}</h2>
       <p class="muted">

@@ -71,7 +71,7 @@ pub view ListEditor(editing: Editing, on.close) {
     >
       view label(list) {
         {list.title}
-        if @reading.errors().any(error => error.list == list and error.line is not none) {
+        if @reading.problems.any(problem => problem.list == list and problem.is_bad_row()) {
           <span class="badge danger">"to mend"</span>
         }
       }
@@ -125,7 +125,7 @@ view ListField(kind: ListKind, edit text: Text, problems: List<Problem>) {
     />
     <ul class="problems" aria-live="polite">
       for i, problem in problems[..min(problems.size, most_problems_shown)] key i {
-        <li class={if problem.severity == :error { "danger" } else { "warning" }}>
+        <li class={if problem.is_bad_row() { "danger" } else { "warning" }}>
           if problem.line is some(line) { "Line {line}: " }
           {problem.message}
         </li>

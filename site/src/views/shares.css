@@ -1,10 +1,7 @@
-.shares {
-  display: grid;
-  grid-template-columns: repeat(auto-fit, minmax(10.25rem, 1fr));
-  gap: 0.75rem;
-}
+.shares { display: flex; flex-wrap: wrap; gap: 0.75rem; }
 
 .share {
+  flex: 1 1 10rem;
   padding: 0.6rem 0.8rem 0.7rem;
   border: 1px solid var(--border);
   border-top: 4px solid var(--owner);
