@@ -75,9 +75,16 @@ test "a pin waits while its stamp is out of the list" {
   tab = open_with(small_lists)
   pin(tab, "Ann's Birds", "6d", "Ann")
   edit_list(tab, "Stamps", small_lists.stamps.replace("Birds, 6d, good, 16", ""))
-  expect tab.has_text(css(".pins"), "This lot is no longer in the list.")
+  expect tab.has_text(css(".pins"), "This lot has changed or left the list.")
   edit_list(tab, "Stamps", small_lists.stamps)
   expect tab.has_text(css(".pins"), "Lost: Ben's Birds")
+}
+
+test "a pin on a pair holds when the pair turns out to be a block" {
+  tab = open_with(small_lists)
+  pin(tab, "Ann's Ships", "2c", "Ben")
+  edit_list(tab, "Stamps", small_lists.stamps + ", pair")
+  expect tab.texts(css(".pins h3")) == ["Ships 2c + 5c + 1c block of 3 → Ben"]
 }
 
 test "a list can be opened from a file" {

@@ -6,6 +6,7 @@ import ../rules/lots { LotId, Stamp }
 import ../rules/money { Stake, read_pence }
 import ./cells { is_same_name, read_amount, read_grade, read_name }
 import ./rows { Row, Unreadable }
+import ./singles { single_id }
 
 pub type ClubDraft {
   pub readonly members: List<Member> = [],
@@ -52,7 +53,7 @@ pub fn ClubDraft.add_stamp(edit self, row: Row) {
   set = @set_named(set_name)
   space = @space_named(set, name)
   (condition, label) = (row.cell(2), row.cell(4))
-  lot = if label.is_empty() { @single(set, space, condition) } else { @joined(set, label) }
+  lot = if label.is_empty() { single_id(set_name, name, condition) } else { @joined(set, label) }
   @stamps.push(Stamp { set, space, condition, grade, value, lot })
 }
 
@@ -111,18 +112,6 @@ fn ClubDraft.page_for(edit self, member: Int, set: Int) -> Int {
 
   @pages.push(AlbumPage { member, set, gaps: [] })
   @pages.size - 1
-}
-
-fn ClubDraft.single(self, set: Int, space: Int, condition: Str) -> LotId {
-  alike = @stamps.count(
-    it => it.set == set
-      and it.space == space
-      and it.condition == condition
-      and it.lot is :single(_, _)
-  )
-
-  // No cell holds a line break, so two different stamps can't share a description.
-  :single("{@sets[set].name}\n{@sets[set].spaces[space]}\n{condition}", alike + 1)
 }
 
 fn ClubDraft.joined(self, set: Int, label: Str) -> LotId {

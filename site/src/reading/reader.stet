@@ -4,6 +4,7 @@ import ../rules/lots { bundle }
 import ./draft { ClubDraft }
 import ./lists { ListKind, Lists, Problem }
 import ./rows { Row, read_row }
+import ./singles { tell_apart }
 
 // If any row has an error there's no club, since dividing without that row would lose a stamp or
 // cheat a member.
@@ -23,7 +24,7 @@ pub fn read_lists(lists: Lists) -> Reading {
   if draft.members.is_empty() { report_empty(edit problems, :members) }
   if problems.any(problem => problem.severity == :error) { return Reading { club: none, problems } }
 
-  lots = bundle(draft.stamps)
+  lots = bundle(tell_apart(draft.stamps))
   Reading {
     club: Club { members: draft.members, sets: draft.sets, lots, pages: draft.pages },
     problems,

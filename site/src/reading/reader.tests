@@ -35,6 +35,14 @@ test "two singles that are alike are separate lots" {
   expect read_lists(lists).club?.lots.size == 3
 }
 
+test "copies that differ only in value keep their ids when the list is sorted" {
+  before = read_lists(Lists { ..birds, stamps: "Birds, 1d, fine, 1\nBirds, 1d, fine, 9" }).club
+    else panic("it's valid")
+  after = read_lists(Lists { ..birds, stamps: "BIRDS, 1d, Fine, 9\nBirds, 1d, fine, 1" }).club
+    else panic("it's valid")
+  expect after.lots.map(lot => lot.id) == before.lots.map(lot => lot.id).reversed()
+}
+
 test "each bad row is reported with its line" {
   lists = Lists {
     stamps: "Birds, 1d, fine, 2, pair\n\nShips, 1d, fine, 2, pair\nBirds, 2d, fine, 1,250.00\nBirds",

@@ -1,6 +1,6 @@
 // The pins, each with what it cost.
 import ../desk
-import ../report/names { page_name }
+import ../report/names { full_name, page_name }
 import ../report/pin_costs { Effect, PinCost }
 import ../report/report { Report }
 import ../rules/club { Club }
@@ -23,7 +23,7 @@ pub view PinPanel(report: Report) {
         for cost in report.pin_costs key cost.pin.lot {
           <li>
             <header>
-              <h3>"{cost.pin.title} → {cost.pin.member else "Leftover pile"}"</h3>
+              <h3>"{title_of(report.club(), cost.pin)} → {cost.pin.member else "Leftover pile"}"</h3>
               <UnpinButton pin={cost.pin}/>
             </header>
             <PinEffect club={report.club()} cost={cost}/>
@@ -44,7 +44,7 @@ pub view PinEffect(club: Club, cost: PinCost) {
   <div class="effect">
     match cost.state {
       :lot_is_gone => <p class="warning">
-        "This lot is no longer in the list. The pin will hold again if it comes back."
+        "This lot has changed or left the list. The pin will hold again if it comes back."
       </p>
       :member_is_gone => <p class="warning">
         "This member is no longer in the list. The pin will hold again if they come back."
@@ -59,6 +59,11 @@ pub view PinEffect(club: Club, cost: PinCost) {
       }
     }
   </div>
+}
+
+// A block may have gained or lost stamps since it was pinned.
+fn title_of(club: Club, pin: Pin) -> Text {
+  if club.position_of(pin.lot) is some(lot) { full_name(club, club.lots[lot]) } else { pin.title }
 }
 
 fn verdict(effect: Effect) -> Text {

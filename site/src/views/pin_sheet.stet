@@ -84,7 +84,7 @@ view Choice(club: Club, lot: Lot, owner: Owner) {
     member: if owner == :leftover { none } else { name },
   }
 
-  is_pinned = desk.worksheet.pins.all.has(pin)
+  is_pinned = desk.worksheet.pins.all.any(it => it.lot == pin.lot and it.member == pin.member)
 
   <button
     class="choice {color_class(owner)}"

@@ -1,0 +1,28 @@
+// Gives each single stamp an id of its own, so that a pin stays with the right copy when the list
+// is edited.
+import unicode
+import ../rules/lots { LotId, Stamp }
+
+// Copies that are alike share this id until they have been through `tell_apart`.
+pub fn single_id(set: Str, stamp: Str, condition: Str) -> LotId {
+  // No cell holds a line break, so two different stamps can't share a description.
+  :single(unicode.name_key("{set}\n{stamp}\n{condition}"), 1)
+}
+
+// A value is part of an id only if nothing else tells two copies apart, so most stamps can be
+// revalued and keep their pins. Copies that match in value too are just numbered.
+pub fn tell_apart(take stamps: List<Stamp>) -> List<Stamp> {
+  var values = Map<LotId, Set<Int>>(), counts = Map<Text, Int>()
+  for stamp in stamps { values.get_or_insert(stamp.lot, Set()).add(stamp.value) }
+
+  for edit stamp in stamps {
+    :single(description, _) = stamp.lot else continue
+    is_ambiguous = values.get(stamp.lot) is some(alike) and alike.size > 1
+    exact = if is_ambiguous { "{description}\n{stamp.value}" } else { "{description}" }
+    edit count = counts.get_or_insert(exact, 0)
+    count += 1
+    stamp.lot = :single(exact, count)
+  }
+
+  stamps
+}
