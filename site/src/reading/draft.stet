@@ -46,6 +46,10 @@ pub fn ClubDraft.add_member(edit self, row: Row) {
 
 pub fn ClubDraft.add_stamp(edit self, row: Row) {
   (set_name, name) = (read_name(row.cell(0), "set"), read_name(row.cell(1), "stamp"))
+  if name.has(',') or name.has(';') {
+    fail Unreadable { reason: "In a list of gaps, “{name}” would read as two stamps. Reword it." }
+  }
+
   grade = read_grade(row.cell(2))
   refuse_split_amount(row, 3)
   value = read_amount(row.cell(3), "value")

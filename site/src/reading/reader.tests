@@ -63,6 +63,11 @@ test "each bad row is reported with its line" {
   ]
 }
 
+test "a stamp can't have a name that no gap could refer to" {
+  expect errors(Lists { ..birds, stamps: "Birds\t1d, red\tfine\t1", gaps: "" })
+    == ["stamps 1: In a list of gaps, “1d, red” would read as two stamps. Reword it."]
+}
+
 test "there have to be stamps and members, but needn't be gaps" {
   expect errors(Lists {})
     == ["stamps 0: There are no stamps yet.", "members 0: There are no members yet."]
