@@ -1,5 +1,6 @@
 import test_tabs { css }
 import ./fixtures { click_space, open_with, pin, small_lists, wait_for_matcher }
+import ./reading/lists { Lists }
 
 with test_tabs
 
@@ -74,4 +75,11 @@ test "pins still work when the browser can't save them" {
   pin(tab, "Ann's Birds", "6d", "Ann")
   pin(tab, "Cy's Birds", "1d", "Cy")
   expect tab.count(css(".pins li")) == 2
+}
+
+test "a pin that finishes someone else's set shows both sides" {
+  tab = open_with(Lists { ..small_lists, gaps: small_lists.gaps.replace("6d, 9d", "6d") })
+  pin(tab, "Ann's Birds", "6d", "Ann")
+  expect tab.texts(css(".pins .effect p"))[..3]
+    == ["It cost 1 finished set, and won 1.", "Lost: Ben's Birds", "Won: Ann's Birds"]
 }

@@ -27,3 +27,15 @@ test "each pin is charged only for what it changed" {
   ]
   expect lost_to_pins(outcome) == club.pages
 }
+
+test "a pin can win one set as it loses another" {
+  club = club_of(
+    ["Ann, 1", "Ben, 1"],
+    ["A, 1d, fine, 5", "B, 1d, fine, 5"],
+    ["Ann, A, 1d", "Ben, A, 1d", "Ben, B, 1d"],
+  )
+  outcome = divide(request_for(club, [pin(club, 0, "Ben")]), none)
+  expect pin_costs(outcome)[0].state is :held(effect)
+    and effect.lost == [club.pages[0]]
+    and effect.won == [club.pages[1]]
+}

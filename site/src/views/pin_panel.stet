@@ -23,7 +23,9 @@ pub view PinPanel(report: Report) {
         for cost in report.pin_costs key cost.pin.lot {
           <li>
             <header>
-              <h3>"{title_of(report.club(), cost.pin)} → {cost.pin.member else "Leftover pile"}"</h3>
+              <h3>
+                "{title_of(report.club(), cost.pin)} → {cost.pin.member else "Leftover pile"}"
+              </h3>
               <UnpinButton pin={cost.pin}/>
             </header>
             <PinEffect club={report.club()} cost={cost}/>

@@ -1,0 +1,56 @@
+import random
+import ../matcher/fixtures { pin, read_club, request_for, small_club }
+import ../reading/lists { Lists }
+import ./space_notes { note_on }
+
+// Checks a report against the club alone, in the terms that a member would.
+fn check(report: Report) {
+  (club, settlement) = (report.club(), report.settlement)
+  stamps = club.lots.flat_map(lot => lot.stamps)
+  expect settlement.received.sum() + report.division().value_of(:leftover)
+    == stamps.sum(stamp => Int(stamp.value))
+  expect settlement.payments.sum(payment => payment.pence) == settlement.cash_in()
+
+  // The pins' separate costs add up to what they cost together.
+  net_cost = report.pin_costs.sum(cost => if cost.state is :held(effect) {
+    effect.lost.size - effect.won.size
+  } else {
+    0
+  })
+
+  expect report.finished_without_pins - net_cost == report.finished.size
+
+  for page in club.pages {
+    for space in page.gaps { expect note_on(report, page, space).ends_with(".") }
+  }
+}
+
+test "whatever is pinned, the report adds up and explains every gap" {
+  set_time_limit(2m)
+  seed = each(0..30)
+  var rng = random.new(seed)
+  club = small_club(seed)
+  pins =
+    List.filled_by(rng.below(5), _ => pin(club, rng.below(7), club.members.get(rng.below(4))?.name))
+  check(report_on(request_for(club, pins, cash_limit: rng.between(100, 900)), none))
+}
+
+test "a thousand stamps are divided within the cash limit" {
+  set_time_limit(2m)
+  var rng = random.new(1), lists = Lists {}
+  for member in 0..5 { lists.members.add("Member {member}, {100 + 70 * member}\n") }
+  for set in 0..100 {
+    for _ in 0..10 {
+      lists.stamps.add("Set {set}, {rng.below(8)}d, fine, {rng.below(2000)}p\n")
+    }
+
+    for _ in 0..3 {
+      lists.gaps.add("Member {rng.below(5)}, Set {set}, {rng.below(8)}d, {rng.below(8)}d\n")
+    }
+  }
+
+  report = report_on(request_for(read_club(lists), []), none)
+  check(report)
+  expect report.division().owners.size == 1000 and report.division().pile(:leftover).is_empty()
+  expect report.over_limit().is_empty()
+}
