@@ -8,7 +8,7 @@
   --desk: light-dark(#f3eddf, #171612);
   --card: light-dark(#fffdf7, #22201b);
   --border: light-dark(#ddd3bd, #3b372e);
-  --secondary: light-dark(#ece3cf, #332f27);
+  --secondary: light-dark(#f0e8d6, #332f27);
   --binding: #173f34;
   --gilt: #e6c875;
 }
@@ -44,15 +44,26 @@ h2, h3 { font-family: var(--font-heading); }
     var(--binding);
 }
 
-.masthead hgroup { display: flex; flex-flow: row wrap; align-items: baseline; gap: 0 1rem; }
+.masthead hgroup { display: flex; flex-flow: row wrap; align-items: baseline; gap: 0.2rem 1rem; }
 .masthead h1 { margin: 0; color: var(--gilt); font-size: 1.75rem; }
 .masthead h1 svg { margin-inline-end: 0.5rem; }
 .masthead p { margin: 0; color: inherit; font: italic 1.05rem var(--font-heading); }
 
 main { display: grid; grid-template-columns: minmax(0, 1fr); gap: 1rem; padding-block: 1rem 3rem; }
 
-.workspace { display: grid; grid-template-columns: minmax(0, 1fr) 17rem; align-items: start; gap: 1rem; }
-.sheets, .workspace > aside { display: grid; grid-template-columns: minmax(0, 1fr); align-items: start; gap: 1rem; }
+.workspace {
+  display: grid;
+  grid-template-columns: minmax(0, 1fr) 17rem;
+  align-items: start;
+  gap: 1rem;
+}
+
+.sheets, .workspace > aside {
+  display: grid;
+  grid-template-columns: minmax(0, 1fr);
+  align-items: start;
+  gap: 1rem;
+}
 
 .sheets { margin-top: 0.6rem; }
 
@@ -66,7 +77,14 @@ main { display: grid; grid-template-columns: minmax(0, 1fr); gap: 1rem; padding-
   background: var(--card);
 }
 
-.panel > header { display: flex; flex-wrap: wrap; align-items: center; justify-content: space-between; gap: 0.4rem 1rem; }
+.panel > header {
+  display: flex;
+  flex-wrap: wrap;
+  align-items: center;
+  justify-content: space-between;
+  gap: 0.4rem 1rem;
+}
+
 .panel h2 { font-size: 1.25rem; }
 .panel :is(h2, p) { margin: 0; }
 

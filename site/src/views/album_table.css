@@ -1,7 +1,15 @@
 .collector { display: none; }
 .set-name { font: 600 0.95rem/1.1 var(--font-heading); }
 
-.strip { display: inline-flex; flex-wrap: wrap; gap: 2px; padding: 3px; border-radius: 3px; vertical-align: middle; }
+.strip {
+  display: inline-flex;
+  flex-wrap: wrap;
+  gap: 2px;
+  padding: 3px;
+  border-radius: 3px;
+  vertical-align: middle;
+}
+
 .strip.finished { background: light-dark(#fbe9a9, #3a2f0c); box-shadow: inset 0 0 0 1px #c9a23a; }
 
 .strip.lost {
@@ -37,7 +45,12 @@
     radial-gradient(circle, transparent 1.1px, #000 1.5px) -2.5px -2.5px / 5px 5px;
 }
 
-.space.owned { --paper: light-dark(#d3cab4, #5c574b); color: light-dark(#554e3e, #ece6d6); cursor: default; }
+.space.owned {
+  --paper: light-dark(#d3cab4, #5c574b);
+  color: light-dark(#554e3e, #ece6d6);
+  cursor: default;
+}
+
 .space.gained { --paper: var(--owner); color: var(--card); }
 .space.missing { padding: 0; border: 1px dashed var(--owner); color: var(--owner); }
 button.space:hover { z-index: 1; scale: 1.25; }
@@ -65,7 +78,15 @@ button.space:hover { z-index: 1; scale: 1.25; }
   rotate: 30deg;
 }
 
-.legend { display: flex; flex-wrap: wrap; gap: 0.3rem 0.8rem; margin: 0; padding: 0; font-size: 0.75rem; }
+.legend {
+  display: flex;
+  flex-wrap: wrap;
+  gap: 0.3rem 0.8rem;
+  margin: 0;
+  padding: 0;
+  font-size: 0.75rem;
+}
+
 .legend li { display: flex; align-items: center; gap: 0.3rem; margin: 0; }
 .legend :is(.space, .strip) { min-width: 15px; height: 20px; }
 

@@ -4,7 +4,12 @@ button { border: 1px solid #f7f1e140; background: #ffffff12; color: inherit; }
 button:hover:enabled { background: #ffffff2b; }
 button:disabled { opacity: 0.4; }
 button:focus-visible { outline-color: var(--gilt); }
-button.gilt, button.gilt:hover:enabled { background: var(--gilt); color: var(--binding); font-weight: 600; }
+
+button.gilt, button.gilt:hover:enabled {
+  background: var(--gilt);
+  color: var(--binding);
+  font-weight: 600;
+}
 
 /* This floats, so that the page doesn't jump each time that it appears. */
 [role="status"] { position: fixed; }

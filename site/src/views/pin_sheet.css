@@ -7,7 +7,14 @@ header { display: flex; align-items: center; justify-content: space-between; gap
 h2 { margin: 0; font-size: 1.3rem; }
 p { margin: 0; font-size: 0.83rem; }
 
-.choices { display: grid; gap: 0.6rem; padding-top: 1rem; border-top: 1px solid var(--border); outline: none; }
+.choices {
+  display: grid;
+  gap: 0.6rem;
+  padding-top: 1rem;
+  border-top: 1px solid var(--border);
+  outline: none;
+}
+
 .owners { display: grid; grid-template-columns: repeat(3, minmax(0, 1fr)); gap: 0.4rem; }
 
 .choice {
@@ -21,7 +28,13 @@ p { margin: 0; font-size: 0.83rem; }
 }
 
 .choice small { color: var(--muted-foreground); font-size: 0.72rem; font-weight: 400; }
-.choice[aria-pressed="true"] { border-color: var(--owner); background: var(--owner); color: var(--card); }
+
+.choice[aria-pressed="true"] {
+  border-color: var(--owner);
+  background: var(--owner);
+  color: var(--card);
+}
+
 .choice[aria-pressed="true"] small { color: inherit; }
 .pinned { width: 0.9em; height: 0.9em; margin-inline-end: 0.2em; fill: currentColor; }
 

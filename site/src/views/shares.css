@@ -12,7 +12,14 @@
 
 .share.owner-none { background: none; }
 
-header { display: flex; flex-wrap: wrap; align-items: baseline; justify-content: space-between; column-gap: 0.5rem; }
+header {
+  display: flex;
+  flex-wrap: wrap;
+  align-items: baseline;
+  justify-content: space-between;
+  column-gap: 0.5rem;
+}
+
 h2 { margin: 0; color: var(--owner); font-size: 1.15rem; overflow-wrap: anywhere; }
 p { margin: 0; }
 .cash { font-weight: 600; }

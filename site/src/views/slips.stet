@@ -9,7 +9,7 @@ import ./owner { color_class }
 pub view Slips(report: Report) {
   <header class="screen-only">
     <p class="muted">"There's a slip for each envelope. Tick the stamps off as they go in."</p>
-    <button on.click={Window.print()}><Icon name={icons.printer}/>"Print"</button>
+    <button class="primary" on.click={Window.print()}><Icon name={icons.printer}/>"Print"</button>
   </header>
   <div class="slips">
     for member in 0..report.club().members.size {

@@ -51,4 +51,7 @@
   border-radius: 50%;
 }
 
-.poor { clip-path: polygon(0 0, 100% 0, 100% 72%, 88% 80%, 86% 90%, 70% 100%, 0 100%); filter: sepia(0.5); }
+.poor {
+  clip-path: polygon(0 0, 100% 0, 100% 72%, 88% 80%, 86% 90%, 70% 100%, 0 100%);
+  filter: sepia(0.5);
+}
