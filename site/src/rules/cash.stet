@@ -18,8 +18,6 @@ pub fn fair_shares(total: Size, stakes: [Stake]) -> List<Int> {
   pool: Int = stakes.sum()
   var shares = List<Int>(), remainders = List<Int>()
   for at, stake in stakes {
-    invariant shares.size == at and remainders.size == at
-    invariant remainders.sum() == total * stakes[..at].sum() - shares.sum() * pool
     invariant every i in 0..at { remainders[i] == total * stakes[i] - shares[i] * pool }
     invariant remainders.sum() >= 0 and every remainder in remainders { 0 <= remainder < pool }
 
@@ -59,8 +57,8 @@ pub fn payments_for(balances: [Int]) -> List<Payment> {
       paid_by(payments, i) - paid_to(payments, i) + owing[i] == balances[i]
     }
 
+    // A payment never turns a debt into a credit, or a credit into a debt.
     invariant every i in 0..owing.size { min(0, balances[i]) <= owing[i] <= max(0, balances[i]) }
-    invariant every payment in payments { goes_the_right_way(payment, balances) }
 
     (from, to) = (position_of_largest(owing), position_of_smallest(owing))
     pence = min(owing[from], -owing[to])

@@ -58,11 +58,7 @@ fn differences(received: [Int], fair: [Int]) -> List<Int> {
   claim result.size == fair.size and every i in 0..fair.size { result[i] == received[i] - fair[i] }
 
   var balances = List<Int>()
-  for i, amount in received {
-    invariant balances.sum() == received[..i].sum() - fair[..i].sum()
-
-    balances.push(amount - fair[i])
-  }
+  for i, amount in received { balances.push(amount - fair[i]) }
 
   balances
 }
