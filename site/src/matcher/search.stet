@@ -82,10 +82,11 @@ fn anneal(edit board: Board, edit rng: Rng) {
 }
 
 // A score as one number, in which a finished set counts 1. These weights only steer the search.
+// One more set adds at most 1 to the root of the crowding, so it's always worth finishing.
 fn energy(score: Score, heat: F64, typical_value: F64) -> F64 {
   F64(score.overshoot) / typical_value * stiffness / heat
     + F64(score.unfinished_sets)
-    + F64(score.crowding) * 0.03
+    + F64(score.crowding).sqrt() * 0.7
     + F64(score.open_gaps) * 0.02
     + F64(score.bother) / typical_value * 0.005
 }

@@ -1,3 +1,4 @@
+import ../reading/lists { Lists }
 import ../rules/club { Club }
 import ../sample/sample { sample_lists }
 import ./fixtures { club_of, read_club, small_club }
@@ -58,4 +59,20 @@ test "the cash limit comes before finishing a set" {
 test "worthless stamps, a lone member and nothing to move are all handled" {
   expect owners_for(club_of(["Ann, 1"], ["A, 1d, fine, 0"], ["Ann, A, 1d"]), 100) == [:member(0)]
   expect owners_for(club_of(["Ann, 1", "Ben, 1"], ["A, 1d, fine, 90"], []), 100) == [:leftover]
+}
+
+test "a member with many finished sets is still given more" {
+  set_time_limit(2m)
+  var stamps = List<Text>(), gaps = List<Text>()
+  for set in 0..80 {
+    stamps += ["{set}, 1d, fine, 1", "{set}, 2d, fine, 1", "{set}, 3d, fine, 2"]
+    gaps += ["Ann, {set}, 1d, 2d", "Ben, {set}, 1d, 2d, 9d"]
+  }
+
+  club =
+    read_club(Lists { members: "Ann, 1\nBen, 1", stamps: stamps.join("\n"), gaps: gaps.join("\n") })
+  puzzle = Puzzle(club, terms_for(club, [], 100), [])
+
+  // There's no 9d, so Ben can finish none of his 80 sets, and Ann should finish all of hers.
+  expect score_of(puzzle, search(puzzle, 1)).unfinished_sets == 80
 }
