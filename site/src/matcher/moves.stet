@@ -9,6 +9,8 @@ const lots_to_weigh = 100
 // Makes one change at random, which may well be for the worse.
 pub fn shake(edit board: Board, edit rng: Rng) {
   lot = rng.choice(board.puzzle.free_lots) else return
+
+  // Two changes in ten move any lot at all, and the rest are aimed at somebody's gap.
   kind = rng.below(10)
   if kind == 0 and restore(edit board, edit rng) { return }
   if kind < 2 or board.puzzle.gaps.is_empty() {

@@ -57,8 +57,8 @@ fn value_where(club: Club, standings: [Standing], counts: fn(Standing) -> Bool) 
   total
 }
 
-// A member whose pins already take them past the limit gets nothing more. The others split what
-// remains by their stakes, so that no one of them bears the whole shortfall.
+// If a member's pins already take them past the limit, their target is just what's pinned. The
+// others split what remains by their stakes, so that no one of them bears the whole shortfall.
 fn targets_for(club: Club, standings: [Standing], cash_limit: Int) -> List<Int> {
   pinned = List.filled_by(club.members.size, member => {
     value_where(club, standings, standing => standing == :pinned(:member(member)))

@@ -29,7 +29,7 @@ pub view CashPanel(report: Report) {
     over_limit = report.over_limit()
     if not over_limit.is_empty() {
       <p class="alert warning">
-        "The cash is over the limit for {listed(over_limit)}. This is the closest division that was found."
+        "The cash is over the limit for {listed(over_limit)}. Pins, or a few dear lots, can force that."
       </p>
     }
   </section>
