@@ -3,6 +3,7 @@ import ../reading/lists { Lists }
 import ../reading/reader { read_lists }
 import ../rules/club { Club }
 import ../rules/pins { Pin, Pins }
+import ../sample/sample { sample_lists }
 import ./runs { Request }
 
 pub fn lists_of(members: [Str], stamps: [Str], gaps: [Str]) -> Lists {
@@ -45,4 +46,28 @@ pub fn small_club(seed: Int) -> Club {
 
   members = "Ann, {1 + rng.below(4)}\nBen, {1 + rng.below(4)}, fine\nCy, 2"
   read_club(Lists { stamps, members, gaps })
+}
+
+// The sample's members, with its stamps and gaps three times over. That's 309 stamps, which is too
+// many for two searches to end on the same division.
+pub fn triple_lists() -> Lists {
+  sample = sample_lists()
+  var lists = Lists { members: sample.members }
+  for suffix in ["", " II", " III"] {
+    lists.stamps.add(rows_with_suffix(sample.stamps, [0, 4], suffix))
+    lists.gaps.add(rows_with_suffix(sample.gaps, [1], suffix))
+  }
+
+  lists
+}
+
+fn rows_with_suffix(list: Str, columns: [Int], suffix: Str) -> Text {
+  var rows = ""
+  for line in list.lines()[1..] {
+    cells = line.split(',').list()
+    renamed = List.filled_by(cells.size, i => "{cells[i]}{if columns.has(i) { suffix } else { "" }}")
+    rows.add("{renamed.join(",")}\n")
+  }
+
+  rows
 }
