@@ -71,3 +71,22 @@ fn rows_with_suffix(list: Str, columns: [Int], suffix: Str) -> Text {
 
   rows
 }
+
+// Three members who compete for many short sets. Some lots are of no use to anybody, and one is
+// about as dear as a share has room for.
+pub fn crowded_club(seed: Int, sets: Int) -> Club {
+  var rng = random.new(seed), stamps = "", gaps = ""
+  for set in 0..sets {
+    for _ in 0..2 {
+      condition = ["poor", "good", "fine", "fine"][rng.below(4)]
+      stamps.add("Set {set}, {rng.below(3)}d, {condition}, {1 + rng.below(400)}p\n")
+    }
+
+    for name in ["Ann", "Ben", "Cy"] {
+      for _ in 0..=rng.below(3) / 2 { gaps.add("{name}, Set {set}, {rng.below(2)}d\n") }
+    }
+  }
+
+  stamps.add("Set 0, 0d, fine, {2 * sets + rng.below(10)}\n")
+  read_club(Lists { stamps, gaps, members: "Ann, 4\nBen, 3, fine\nCy, 3" })
+}

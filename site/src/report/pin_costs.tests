@@ -1,5 +1,6 @@
-import ../matcher/fixtures { club_of, pin, request_for }
-import ../matcher/runs { divide }
+import random
+import ../matcher/fixtures { club_of, crowded_club, pin, request_for }
+import ../matcher/runs { Request, divide }
 
 test "each pin is charged only for what it changed" {
   stamps = ["A, 1d, fine, 6", "B, 1d, fine, 4", "C, 1d, fine, 1"]
@@ -38,4 +39,68 @@ test "a pin can win one set as it loses another" {
   expect pin_costs(outcome)[0].state is :held(effect)
     and effect.lost == [club.pages[0]]
     and effect.won == [club.pages[1]]
+}
+
+fn random_pins(club: Club, count: Int, edit rng: random.Rng) -> Request {
+  pins = List.filled_by(count, _ => {
+    pin(club, rng.below(club.lots.size), club.members.get(rng.below(club.members.size + 1))?.name)
+  })
+
+  request = request_for(club, pins, cash_limit: rng.between(100, 600))
+  Request { ..request, draw: 1 + rng.below(5) }
+}
+
+fn is_within_limit(outcome: Outcome, owners: [Owner]) -> Bool {
+  settlement = settle(Division(outcome.division.club, Pins(), owners))
+  settlement.balances.all(balance => balance.abs() <= outcome.cash_limit)
+}
+
+// Whether just handing the lot over would break up no set, and leave everyone within the limit.
+fn is_harmless(outcome: Outcome, position: Int) -> Bool {
+  (club, before) = (outcome.division.club, outcome.runs[position])
+  var only_pin = Pins()
+  only_pin.add(outcome.division.pins.all[position])
+  handed = Division(club, only_pin, before).owners
+  finished_only_in(club, before, handed).is_empty() and is_within_limit(outcome, handed)
+}
+
+test "a pin that handing the lot over would honor never costs a set" (seed: u32) {
+  set_time_limit(5m)
+  var rng = random.new(seed)
+  club = crowded_club(seed, 2 + rng.below(6))
+  outcome = divide(random_pins(club, 4, edit rng), none)
+  for i, cost in pin_costs(outcome) {
+    if not is_harmless(outcome, i) { continue }
+    :held(effect) = cost.state else panic("every pin's lot and member are in the club")
+    expect effect.lost.is_empty() and is_within_limit(outcome, outcome.runs[i + 1])
+    lot = club.lots.first_where(it => it.id == cost.pin.lot) else panic("the pin is held")
+    expect effect.won.is_empty() or club.pages.any(page => club.is_of_use(lot, page))
+  }
+
+  // The costs come from the runs, and the albums from the division.
+  expect outcome.runs.last() == outcome.division.owners
+}
+
+test "after any other pin, no division finishes more sets, or as many with fewer lost" {
+  set_time_limit(2m)
+  seed = each(0..120)
+  var rng = random.new(seed)
+  club = crowded_club(seed, 3)
+  outcome = divide(random_pins(club, 1 + seed % 2, edit rng), none)
+  (division, last) = (outcome.division, outcome.division.pins.all.size - 1)
+  if is_harmless(outcome, last) { return }
+
+  movable = club.lot_positions()
+    .filter(lot => division.owners[lot] != :leftover and not division.is_pinned(lot))
+  var other = copy division.owners
+  for way in 0..3.pow(movable.size) {
+    for digit, lot in movable { other[lot] = :member(way / 3.pow(digit) % 3) }
+    if not is_within_limit(outcome, other) { continue }
+    expect is_within_limit(outcome, division.owners)
+    expect harm(club, outcome.runs[last], division.owners) <= harm(club, outcome.runs[last], other)
+  }
+}
+
+fn harm(club: Club, before: [Owner], after: [Owner]) -> (Int, Int) {
+  (club.pages.size - finished_pages(club, after).size, finished_only_in(club, before, after).size)
 }
