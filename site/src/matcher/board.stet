@@ -11,6 +11,8 @@ pub data Score {
   // How far the shares stray beyond the cash limit, in pence.
   overshoot: Int,
   unfinished_sets: Int,
+  // The sets that were finished just before the pin, and now aren't.
+  lost_sets: Int,
   // This is least when the finished sets are spread evenly among the members.
   crowding: Int,
   open_gaps: Int,
@@ -32,6 +34,7 @@ pub type Board {
   pub readonly fillers: List<Int>,
   // How many gaps are still open on each page.
   pub readonly missing: List<Int>,
+  lost_sets: Int,
   open_gaps: Int,
   moved_lots: Int,
   moves: List<Move> = [],
@@ -45,6 +48,7 @@ pub fn Board.new(take puzzle: Puzzle) -> Board {
     finished_sets: List.filled(puzzle.terms.targets.size, 0),
     fillers: List.filled(puzzle.gaps.size, 0),
     missing: puzzle.gaps_of_page.map(gaps => Int(gaps.size)),
+    lost_sets: puzzle.was_finished.count(it => it),
     open_gaps: puzzle.gaps.size,
     moved_lots: puzzle.previous.count(owner => owner != :leftover),
     puzzle,
@@ -55,6 +59,7 @@ pub fn Board.score(self) -> Score {
   Score {
     overshoot: @overshoot(),
     unfinished_sets: @missing.size - @finished_sets.sum(),
+    lost_sets: @lost_sets,
     crowding: @finished_sets.sum(sets => sets * sets),
     open_gaps: @open_gaps,
     bother: @surpluses.sum(surplus => max(0, surplus)) + @moved_lots * cost_of_moving,
@@ -102,6 +107,7 @@ fn Board.withdraw(edit self, lot: Int, member: Int) {
 
     page = @puzzle.gaps[gap].page
     if @missing[page] == 0 { @finished_sets[member] -= 1 }
+    if @missing[page] == 0 and @puzzle.was_finished[page] { @lost_sets += 1 }
     @missing[page] += 1
     @open_gaps += 1
   }
@@ -117,5 +123,6 @@ fn Board.deposit(edit self, lot: Int, member: Int) {
     @open_gaps -= 1
     @missing[page] -= 1
     if @missing[page] == 0 { @finished_sets[member] += 1 }
+    if @missing[page] == 0 and @puzzle.was_finished[page] { @lost_sets -= 1 }
   }
 }

@@ -1,3 +1,4 @@
+import ../rules/album { finished_pages, is_finished }
 import ../rules/club { Club }
 import ./fixtures { small_club }
 import ./terms { Terms, terms_for }
@@ -7,7 +8,15 @@ type SmallMember = Int where 0 <= it < 3
 
 // Works a score out from nothing, without the board's running counts.
 fn plain_score(club: Club, terms: Terms, previous: [Owner], owners: [Owner]) -> Score {
-  var score = Score { overshoot: 0, unfinished_sets: 0, crowding: 0, open_gaps: 0, bother: 0 }
+  var score = Score {
+    overshoot: 0,
+    unfinished_sets: 0,
+    lost_sets: 0,
+    crowding: 0,
+    open_gaps: 0,
+    bother: 0,
+  }
+
   lots = List.filled_by(owners.size, lot => lot)
   for position, member in club.members {
     held =
@@ -26,6 +35,8 @@ fn plain_score(club: Club, terms: Terms, previous: [Owner], owners: [Owner]) -> 
     score.crowding += Int(open.count(gaps => gaps == 0)).pow(2)
   }
 
+  score.lost_sets =
+    finished_pages(club, previous).count(page => not is_finished(club, owners, page))
   score.bother += 100 * lots.count(lot => owners[lot] != previous[lot])
   score
 }

@@ -65,7 +65,8 @@ fn rows_with_suffix(list: Str, columns: [Int], suffix: Str) -> Text {
   var rows = ""
   for line in list.lines()[1..] {
     cells = line.split(',').list()
-    renamed = List.filled_by(cells.size, i => "{cells[i]}{if columns.has(i) { suffix } else { "" }}")
+    renamed =
+      List.filled_by(cells.size, i => "{cells[i]}{if columns.has(i) { suffix } else { "" }}")
     rows.add("{renamed.join(",")}\n")
   }
 

@@ -1,4 +1,5 @@
 // The club and its terms, indexed so that the search can look anything up at once.
+import ../rules/album { is_finished }
 import ../rules/club { Club, Owner }
 import ./terms { Terms, dearest_first }
 
@@ -15,6 +16,8 @@ pub data Puzzle {
   previous: List<Owner>,
   gaps: List<Gap> = [],
   gaps_of_page: List<List<Int>> = [],
+  // Whether the run before this one finished each page.
+  was_finished: List<Bool> = [],
   // `fills[lot][member]` has the member's gaps that the lot would fill.
   fills: List<List<List<Int>>>,
 }
@@ -31,6 +34,7 @@ pub fn Puzzle.new(club: Club, terms: Terms, previous: [Owner]) -> Puzzle {
   for position, page in club.pages {
     puzzle.gaps_of_page.push([])
     for space in page.gaps { puzzle.add_gap(club, position, space) }
+    puzzle.was_finished.push(not previous.is_empty() and is_finished(club, previous, page))
   }
 
   puzzle

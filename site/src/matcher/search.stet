@@ -22,28 +22,28 @@ data Found { score: Score, owners: List<Owner> }
 export fn search(puzzle: Puzzle, draw: Int) -> List<Owner> {
   var board = Board(puzzle), rng = random.new(draw)
 
-  var best = attempt(edit board, edit rng)
+  var best = attempt(edit board, puzzle.previous, edit rng)
   for _ in 1..attempts {
-    found = attempt(edit board, edit rng)
+    // After a pin, the divisions within the cash limit may all be far from the last run's.
+    start = if best.score.overshoot > 0 { List<Owner>() } else { puzzle.previous }
+    found = attempt(edit board, start, edit rng)
     if found.score < best.score { best = found }
   }
 
   best.owners
 }
 
-fn attempt(edit board: Board, edit rng: Rng) -> Found {
-  deal(edit board)
+fn attempt(edit board: Board, start: [Owner], edit rng: Rng) -> Found {
+  deal(edit board, start)
   anneal(edit board, edit rng)
   polish(edit board)
   Found { score: board.score(), owners: board.owners }
 }
 
-// A free lot starts where the last run had it, or else with whoever is furthest below their target.
-fn deal(edit board: Board) {
+// A free lot goes to its member in `start`, or else to whoever is furthest below their target.
+fn deal(edit board: Board, start: [Owner]) {
   board.arrange(List.filled_by(board.owners.size, lot => {
-    fixed_owner(board.puzzle.terms.standings[lot])
-      else board.puzzle.previous.get(lot)
-      else Owner.leftover
+    fixed_owner(board.puzzle.terms.standings[lot]) else start.get(lot) else Owner.leftover
   }))
 
   for lot in copy board.puzzle.free_lots {
@@ -82,10 +82,12 @@ fn anneal(edit board: Board, edit rng: Rng) {
 }
 
 // A score as one number, in which a finished set counts 1. These weights only steer the search.
-// One more set adds at most 1 to the root of the crowding, so it's always worth finishing.
+// One more set adds at most 1 to the root of the crowding, so it's always worth finishing, even if
+// a set has to be lost to finish two.
 fn energy(score: Score, heat: F64, typical_value: F64) -> F64 {
   F64(score.overshoot) / typical_value * stiffness / heat
     + F64(score.unfinished_sets)
+    + F64(score.lost_sets) * 0.2
     + F64(score.crowding).sqrt() * 0.7
     + F64(score.open_gaps) * 0.02
     + F64(score.bother) / typical_value * 0.005

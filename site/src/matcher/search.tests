@@ -13,7 +13,7 @@ fn score_of(puzzle: Puzzle, owners: [Owner]) -> Score {
 // Tries every way to give the free lots to three members.
 fn best_possible(puzzle: Puzzle) -> Score {
   var board = Board(puzzle)
-  deal(edit board)
+  deal(edit board, [])
   var best = board.score()
   for way in 0..3.pow(puzzle.free_lots.size) {
     for digit, lot in puzzle.free_lots { board.give(lot, :member(way / 3.pow(digit) % 3)) }

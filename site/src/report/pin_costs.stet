@@ -4,7 +4,7 @@ import ../rules/club { AlbumPage, Club, Owner }
 import ../rules/division { Division }
 import ../rules/pins { Pin, Pins }
 import ../rules/settlement { settle }
-import ./album { finished_pages }
+import ../rules/album { finished_pages }
 
 pub data Effect {
   lost: List<AlbumPage>,

@@ -4,7 +4,7 @@ import ../matcher/puzzle { Puzzle }
 import ../matcher/terms { Standing, terms_for }
 import ../rules/club { AlbumPage }
 import ../rules/division { Division }
-import ./album { gaps_left, space_on }
+import ../rules/album { gaps_left, space_on }
 import ./contests { Defeat, defeat_of }
 import ./names { listed, owner_name }
 

@@ -4,7 +4,7 @@ import ../matcher/runs { Outcome, Request, divide }
 import ../rules/club { AlbumPage, Club }
 import ../rules/division { Division }
 import ../rules/settlement { Settlement, settle }
-import ./album { finished_pages }
+import ../rules/album { finished_pages }
 import ./pin_costs { PinCost, lost_to_pins, pin_costs }
 import ./reasons { Reason, reasons_for }
 

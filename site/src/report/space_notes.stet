@@ -1,6 +1,6 @@
 // A sentence or two about one space in one member's album.
 import ../rules/club { AlbumPage }
-import ./album { space_on }
+import ../rules/album { space_on }
 import ./report { Report }
 
 pub fn note_on(report: Report, page: AlbumPage, space: Int) -> Text {

@@ -2,7 +2,7 @@
 import fields
 import icons { Icon }
 import extra/data_table
-import ../report/album { Space, space_on }
+import ../rules/album { Space, space_on }
 import ../report/names { page_name }
 import ../report/report { Report }
 import ../report/space_notes { note_on }

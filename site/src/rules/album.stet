@@ -1,5 +1,5 @@
 // What each member's album looks like once the lots have been handed out.
-import ../rules/club { AlbumPage, Club, Owner }
+import ./club { AlbumPage, Club, Owner }
 
 pub type Space = owned | gained(lot: Int) | missing
 
@@ -34,6 +34,10 @@ pub fn gaps_left(club: Club, owners: [Owner], page: AlbumPage) -> List<Int> {
   page.gaps.filter(space => space_on(club, owners, page, space) == :missing)
 }
 
+pub fn is_finished(club: Club, owners: [Owner], page: AlbumPage) -> Bool {
+  gaps_left(club, owners, page).is_empty()
+}
+
 pub fn finished_pages(club: Club, owners: [Owner]) -> List<AlbumPage> {
-  club.pages.filter(page => gaps_left(club, owners, page).is_empty())
+  club.pages.filter(page => is_finished(club, owners, page))
 }
