@@ -32,6 +32,14 @@ pub fn divide(request: Request, earlier: Outcome?) -> Outcome {
   Outcome { division, cash_limit: request.cash_limit, draw: request.draw, runs }
 }
 
+// The puzzle that this division answers. A pin that moved nothing has no search of its own, so the
+// sets to keep are those from before the last pin that did.
+pub fn Outcome.puzzle(self) -> Puzzle {
+  (club, pins) = (@division.club, @division.pins.all)
+  previous = @runs.last_where(owners => owners != @division.owners) else []
+  Puzzle(club, terms_for(club, pins, @cash_limit), previous)
+}
+
 fn run(request: Request, pins: [Pin], previous: [Owner]) -> List<Owner> {
   if pins.last() is some(newest) and not moves_a_lot(newest, request.club, previous) {
     return previous

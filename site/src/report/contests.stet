@@ -6,6 +6,8 @@ import ../matcher/moves { bid_for }
 pub type Defeat =
   // The lot finishes the holder's set, and would leave the rival with this many gaps.
   | still_short(gaps: Int)
+  // It would finish either set, and only the holder's was finished before the pin.
+  | already_finished
   // It would finish either set. These are the sets that each would then have finished.
   | has_more_sets(rival: Int, holder: Int)
   | fills_fewer_gaps
@@ -27,6 +29,7 @@ fn judge(board: Board, before: Score, page: Int, holder: Int) -> Defeat {
   after = board.score()
   if merit(after) < merit(before) { return :no_room(board.missing[page] == 0) }
   if after.unfinished_sets > before.unfinished_sets { return :still_short(board.missing[page]) }
+  if after.lost_sets > before.lost_sets { return :already_finished }
   if after.crowding > before.crowding {
     rival = board.puzzle.member_of(page)
     return :has_more_sets(board.finished_sets[rival], board.finished_sets[holder])
@@ -36,6 +39,6 @@ fn judge(board: Board, before: Score, page: Int, holder: Int) -> Defeat {
 }
 
 // The parts of a score that are about albums and not about money.
-fn merit(score: Score) -> (Int, Int, Int) {
-  (score.unfinished_sets, score.crowding, score.open_gaps)
+fn merit(score: Score) -> (Int, Int, Int, Int) {
+  (score.unfinished_sets, score.lost_sets, score.crowding, score.open_gaps)
 }

@@ -1,7 +1,7 @@
 // Says in words why each lot went where it did.
 import ../matcher/board { Board }
-import ../matcher/puzzle { Puzzle }
-import ../matcher/terms { Standing, terms_for }
+import ../matcher/runs { Outcome }
+import ../matcher/terms { Standing }
 import ../rules/club { AlbumPage }
 import ../rules/division { Division }
 import ../rules/album { gaps_left, space_on }
@@ -18,12 +18,12 @@ pub fn Reason.is_contested(self) -> Bool { not @rivals.is_empty() }
 pub fn Reason.in_full(self) -> Text { ([@why] + @rivals.map(rival => rival.why_not)).join(" ") }
 
 // Gives a reason for each lot, in the lots' order.
-pub fn reasons_for(division: Division, cash_limit: Int) -> List<Reason> {
-  terms = terms_for(division.club, division.pins.all, cash_limit)
-  var board = Board(Puzzle(division.club, terms, []))
+pub fn reasons_for(outcome: Outcome) -> List<Reason> {
+  division = outcome.division
+  var board = Board(outcome.puzzle())
   board.arrange(division.owners)
   List.filled_by(division.owners.size, lot => Reason {
-    why: why_placed(division, lot, terms.standings[lot]),
+    why: why_placed(division, lot, board.puzzle.terms.standings[lot]),
     rivals: rivals_for(division, edit board, lot),
   })
 }
@@ -78,6 +78,8 @@ fn rivals_for(division: Division, edit board: Board, lot: Int) -> List<Rival> {
 fn describe(defeat: Defeat, rival: Str, holder: Str) -> Text {
   match defeat {
     :still_short(gaps) => "{rival} would still be {gaps.with_noun("stamp", "stamps")} short."
+    :already_finished =>
+      "{rival} could finish it instead, but {holder}'s set was already finished before the pin."
     :has_more_sets(theirs, holders) => "{rival} could finish it instead, but would then have {theirs.with_noun("set", "sets")} to {holder}'s {holders}."
     :fills_fewer_gaps => "{rival} would fill fewer gaps."
     :no_room(true) => "{rival} could finish the set, but that would break the cash limit."

@@ -8,7 +8,7 @@ const two_stamps = ["A, 1d, fine, 5", "B, 1d, fine, 5"]
 
 fn reasons(club: Club, pins: [Pin] = []) -> List<Text> {
   outcome = divide(request_for(club, pins), none)
-  reasons_for(outcome.division, outcome.cash_limit).map(reason => reason.in_full())
+  reasons_for(outcome).map(reason => reason.in_full())
 }
 
 test "finishing a set beats filling a gap" {
@@ -69,4 +69,20 @@ test "pins and leftovers say so" {
     "It's a poor copy that nobody would mount.",
     "Pinned to the leftover pile.",
   ]
+}
+
+test "a set that's kept through a pin is the reason, even after more pins that move nothing" {
+  club = club_of(
+    ["Ann, 1", "Ben, 1", "Cy, 1"],
+    ["A, 1d, fine, 3", "B, 1d, fine, 1", "C, 1d, fine, 2", "D, 1d, fine, 3"],
+    ["Ben, A, 1d", "Ben, B, 1d", "Ann, B, 1d", "Ann, C, 1d"],
+  )
+  pins = [pin(club, 0, "Cy"), pin(club, 2, "Ann"), pin(club, 3, "Zoe")]
+  expect reasons(club, pins: pins[..each(1..=3)])[1]
+    == "It finishes Ann's set. Ben could finish it instead, but Ann's set was already finished before the pin."
+}
+
+test "a pin that moves nothing isn't given as the reason for another lot" {
+  club = club_of(equals, two_stamps, ["Ann, A, 1d", "Ben, A, 1d", "Ann, B, 1d"])
+  expect reasons(club, pins: [pin(club, 1, each("Ann", "Zoe"))])[0] == reasons(club)[0]
 }

@@ -26,7 +26,7 @@ pub fn report_on(request: Request, earlier: Outcome?) -> Report {
   outcome = divide(request, earlier)
   Report {
     settlement: settle(outcome.division),
-    reasons: reasons_for(outcome.division, outcome.cash_limit),
+    reasons: reasons_for(outcome),
     finished: finished_pages(request.club, outcome.division.owners),
     finished_without_pins: finished_pages(request.club, outcome.runs[0]).size,
     lost: lost_to_pins(outcome),
