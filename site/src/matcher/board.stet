@@ -8,6 +8,8 @@ const cost_of_moving = 100
 
 // What the matcher cares about, from most to least. The lower score is the better.
 pub data Score {
+  // A harmless pin's run starts with its lot handed over, so it never has to break its promise.
+  breaks_promise: Bool,
   // How far the shares stray beyond the cash limit, in pence.
   overshoot: Int,
   unfinished_sets: Int,
@@ -34,6 +36,7 @@ pub type Board {
   pub readonly fillers: List<Int>,
   // How many gaps are still open on each page.
   pub readonly missing: List<Int>,
+  finished_before: Int,
   lost_sets: Int,
   open_gaps: Int,
   moved_lots: Int,
@@ -42,13 +45,15 @@ pub type Board {
 
 // Every lot starts in the leftover pile.
 pub fn Board.new(take puzzle: Puzzle) -> Board {
+  finished_before = puzzle.was_finished.count(it => it)
   Board {
     owners: List.filled(puzzle.values.size, Owner.leftover),
     surpluses: puzzle.terms.targets.map(target => -target),
     finished_sets: List.filled(puzzle.terms.targets.size, 0),
     fillers: List.filled(puzzle.gaps.size, 0),
     missing: puzzle.gaps_of_page.map(gaps => Int(gaps.size)),
-    lost_sets: puzzle.was_finished.count(it => it),
+    finished_before,
+    lost_sets: finished_before,
     open_gaps: puzzle.gaps.size,
     moved_lots: puzzle.previous.count(owner => owner != :leftover),
     puzzle,
@@ -57,12 +62,21 @@ pub fn Board.new(take puzzle: Puzzle) -> Board {
 
 pub fn Board.score(self) -> Score {
   Score {
+    breaks_promise: @breaks_promise(),
     overshoot: @overshoot(),
     unfinished_sets: @missing.size - @finished_sets.sum(),
     lost_sets: @lost_sets,
     crowding: @finished_sets.sum(sets => sets * sets),
     open_gaps: @open_gaps,
     bother: @surpluses.sum(surplus => max(0, surplus)) + @moved_lots * cost_of_moving,
+  }
+}
+
+fn Board.breaks_promise(self) -> Bool {
+  match @puzzle.promise {
+    :nothing => false
+    :loses_no_set => @lost_sets > 0
+    :changes_no_set => @lost_sets > 0 or @finished_sets.sum() > @finished_before
   }
 }
 

@@ -9,6 +9,7 @@ type SmallMember = Int where 0 <= it < 3
 // Works a score out from nothing, without the board's running counts.
 fn plain_score(club: Club, terms: Terms, previous: [Owner], owners: [Owner]) -> Score {
   var score = Score {
+    breaks_promise: false,
     overshoot: 0,
     unfinished_sets: 0,
     lost_sets: 0,

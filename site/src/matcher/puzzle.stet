@@ -1,6 +1,7 @@
 // The club and its terms, indexed so that the search can look anything up at once.
 import ../rules/album { is_finished }
 import ../rules/club { Club, Owner }
+import ./promise { Promise }
 import ./terms { Terms, dearest_first }
 
 // `lots` has those that would fill the gap and are free to move.
@@ -8,6 +9,7 @@ pub data Gap { page: Int, member: Int, lots: List<Int> }
 
 pub data Puzzle {
   terms: Terms,
+  promise: Promise,
   // The value of each lot.
   values: List<Int>,
   // The lots that the search may move, dearest first.
@@ -22,9 +24,10 @@ pub data Puzzle {
   fills: List<List<List<Int>>>,
 }
 
-pub fn Puzzle.new(club: Club, terms: Terms, previous: [Owner]) -> Puzzle {
+pub fn Puzzle.new(club: Club, terms: Terms, previous: [Owner], promise: Promise = :nothing) -> Puzzle {
   var puzzle = Puzzle {
     terms,
+    promise,
     values: club.lots.map(lot => lot.value()),
     free_lots: dearest_first(club).filter(lot => terms.standings[lot] == :free),
     previous,

@@ -3,9 +3,10 @@
 import ../rules/club { Club, Owner }
 import ../rules/division { Division }
 import ../rules/pins { Pin, Pins }
+import ./promise { handed_over, promise_for }
 import ./puzzle { Puzzle }
 import ./search { search }
-import ./terms { terms_for }
+import ./terms { terms_around, terms_for }
 
 // `draw` seeds the search, and so settles the ties.
 pub data Request { club: Club, pins: Pins, cash_limit: Int, draw: Int }
@@ -33,11 +34,14 @@ pub fn divide(request: Request, earlier: Outcome?) -> Outcome {
 }
 
 // The puzzle that this division answers. A pin that moved nothing has no search of its own, so the
-// sets to keep are those from before the last pin that did.
+// sets to keep and the promise are those of the last pin that did.
 pub fn Outcome.puzzle(self) -> Puzzle {
   (club, pins) = (@division.club, @division.pins.all)
-  previous = @runs.last_where(owners => owners != @division.owners) else []
-  Puzzle(club, terms_for(club, pins, @cash_limit), previous)
+  terms = terms_around(club, pins, @cash_limit, @division.owners)
+  before =
+    @runs.find_last_where(owners => owners != @division.owners) else return Puzzle(club, terms, [])
+  promise = promise_for(club, pins[..before + 1], @cash_limit, @runs[before])
+  Puzzle(club, terms, @runs[before], promise: promise)
 }
 
 fn run(request: Request, pins: [Pin], previous: [Owner]) -> List<Owner> {
@@ -45,8 +49,15 @@ fn run(request: Request, pins: [Pin], previous: [Owner]) -> List<Owner> {
     return previous
   }
 
-  terms = terms_for(request.club, pins, request.cash_limit)
-  search(Puzzle(request.club, terms, previous), request.draw)
+  (club, cash_limit) = (request.club, request.cash_limit)
+  promise = promise_for(club, pins, cash_limit, previous)
+  terms = if promise == :nothing {
+    terms_for(club, pins, cash_limit)
+  } else {
+    terms_around(club, pins, cash_limit, handed_over(club, pins, previous))
+  }
+
+  search(Puzzle(club, terms, previous, promise: promise), request.draw)
 }
 
 fn moves_a_lot(pin: Pin, club: Club, owners: [Owner]) -> Bool {

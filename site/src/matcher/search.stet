@@ -71,11 +71,14 @@ fn anneal(edit board: Board, edit rng: Rng) {
 
     heat = first_heat * (last_heat / first_heat).pow(F64(step) / F64(steps))
     harm = energy(score, heat, typical_value) - energy(current, heat, typical_value)
-    if harm <= 0.0 or rng.float() < (-harm / heat).exp() {
-      current = score
+    is_accepted = if board.puzzle.promise == :changes_no_set {
+      // The sets are settled, so a change for the worse would only shuffle lots about.
+      score <= current
     } else {
-      board.take_back_to(0)
+      not score.breaks_promise and (harm <= 0.0 or rng.float() < (-harm / heat).exp())
     }
+
+    if is_accepted { current = score } else { board.take_back_to(0) }
   }
 
   board.arrange(best.owners)

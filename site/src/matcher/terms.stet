@@ -3,17 +3,18 @@ import ../rules/cash { fair_shares }
 import ../rules/club { Club, Owner }
 import ../rules/pins { Pin, pinned_owner }
 
-// Lots that are too poor or too valuable go to the leftover pile.
-pub type Standing = free | pinned(Owner) | too_poor | too_valuable
+// Lots that are too poor or too valuable go to the leftover pile. One is held back there if a
+// harmless pin has made room for it, since sharing it out could break up sets.
+pub type Standing = free | pinned(Owner) | too_poor | too_valuable | held_back
 
 // `standings` has an entry for each lot. `targets` has the value that each member should get, give
 // or take the cash limit.
 pub data Terms { standings: List<Standing>, targets: List<Int>, cash_limit: Int }
 
 pub table fixed_owner(standing: Standing) -> Owner? {
-  :free                      => none
-  :pinned(owner)             => owner
-  :too_poor or :too_valuable => :leftover
+  :free                                    => none
+  :pinned(owner)                           => owner
+  :too_poor or :too_valuable or :held_back => :leftover
 }
 
 pub fn terms_for(club: Club, pins: [Pin], cash_limit: Int) -> Terms {
@@ -30,6 +31,30 @@ pub fn terms_for(club: Club, pins: [Pin], cash_limit: Int) -> Terms {
   Terms { targets: targets_for(club, standings, cash_limit), standings, cash_limit }
 }
 
+// The terms that leave over just the lots that `owners` does.
+pub fn terms_around(club: Club, pins: [Pin], cash_limit: Int, owners: [Owner]) -> Terms {
+  var standings = terms_for(club, pins, cash_limit).standings
+  for lot, owner in owners {
+    match (standings[lot], owner) {
+      (:free, :leftover) => standings[lot] = :held_back
+      (:too_valuable, :member(_)) => standings[lot] = :free
+      else => {}
+    }
+  }
+
+  Terms { targets: targets_for(club, standings, cash_limit), standings, cash_limit }
+}
+
+// Whether everyone is within the cash limit of their target.
+pub fn Terms.are_met_by(self, club: Club, owners: [Owner]) -> Bool {
+  var shortfalls = copy @targets
+  for lot, owner in owners {
+    if owner is :member(member) { shortfalls[member] -= club.lots[lot].value() }
+  }
+
+  shortfalls.all(shortfall => shortfall.abs() <= @cash_limit)
+}
+
 pub fn dearest_first(club: Club) -> List<Int> {
   club.lot_positions().sorted_by(lot => -club.lots[lot].value())
 }
@@ -37,11 +62,7 @@ pub fn dearest_first(club: Club) -> List<Int> {
 fn first_standing(club: Club, pins: [Pin], position: Int) -> Standing {
   lot = club.lots[position]
   if pinned_owner(pins, club, lot.id) is some(owner) { return :pinned(owner) }
-  if lot.is_poor() and not club.pages.any(page => club.is_of_use(lot, page)) {
-    :too_poor
-  } else {
-    :free
-  }
+  if lot.is_poor() and not club.is_needed(lot) { :too_poor } else { :free }
 }
 
 fn value_to_share(club: Club, standings: [Standing]) -> Int {

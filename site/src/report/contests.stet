@@ -13,6 +13,8 @@ pub type Defeat =
   | fills_fewer_gaps
   // The rival has the better claim, but the shares would stray further beyond the cash limit.
   | no_room(would_finish: Bool)
+  // It would finish the rival's set, but the pin was of a lot that nobody needs.
+  | pin_changes_no_set
   | tie
 
 // `page` is the rival's. This leaves the board as it was.
@@ -27,7 +29,11 @@ pub fn defeat_of(edit board: Board, lot: Int, page: Int) -> Defeat {
 
 fn judge(board: Board, before: Score, page: Int, holder: Int) -> Defeat {
   after = board.score()
-  if merit(after) < merit(before) { return :no_room(board.missing[page] == 0) }
+  if merit(after) < merit(before) {
+    if after.breaks_promise and after.overshoot <= before.overshoot { return :pin_changes_no_set }
+    return :no_room(board.missing[page] == 0)
+  }
+
   if after.unfinished_sets > before.unfinished_sets { return :still_short(board.missing[page]) }
   if after.lost_sets > before.lost_sets { return :already_finished }
   if after.crowding > before.crowding {

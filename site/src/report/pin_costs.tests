@@ -1,5 +1,5 @@
 import random
-import ../matcher/fixtures { club_of, crowded_club, pin, request_for }
+import ../matcher/fixtures { club_of, crowded_club, pin, read_club, request_for, triple_lists }
 import ../matcher/runs { Request, divide }
 
 test "each pin is charged only for what it changed" {
@@ -64,11 +64,8 @@ fn is_harmless(outcome: Outcome, position: Int) -> Bool {
   finished_only_in(club, before, handed).is_empty() and is_within_limit(outcome, handed)
 }
 
-test "a pin that handing the lot over would honor never costs a set" (seed: u32) {
-  set_time_limit(5m)
-  var rng = random.new(seed)
-  club = crowded_club(seed, 2 + rng.below(6))
-  outcome = divide(random_pins(club, 4, edit rng), none)
+fn check_harmless_pins(outcome: Outcome) {
+  club = outcome.division.club
   for i, cost in pin_costs(outcome) {
     if not is_harmless(outcome, i) { continue }
     :held(effect) = cost.state else panic("every pin's lot and member are in the club")
@@ -79,6 +76,29 @@ test "a pin that handing the lot over would honor never costs a set" (seed: u32)
 
   // The costs come from the runs, and the albums from the division.
   expect outcome.runs.last() == outcome.division.owners
+}
+
+test "a pin that handing the lot over would honor never costs a set" (seed: u32) {
+  set_time_limit(5m)
+  var rng = random.new(seed)
+  club = crowded_club(seed, 2 + rng.below(6))
+  check_harmless_pins(divide(random_pins(club, 4, edit rng), none))
+}
+
+test "nor does it in a large collection, after other pins and a rerun" {
+  set_time_limit(5m)
+  club = read_club(triple_lists())
+  var request = request_for(club, [])
+  request.draw = each(2, 3)
+  cheap = club.lot_positions()
+    .filter(lot => club.lots[lot].value() < 150 and not club.is_needed(club.lots[lot]))
+  for i, lot in cheap[..8] {
+    request.pins.add(pin(club, lot, club.members.get(i % 6)?.name))
+  }
+
+  outcome = divide(request, none)
+  check_harmless_pins(outcome)
+  expect List.filled_by(8, i => is_harmless(outcome, i)).count(it => it) >= 4
 }
 
 test "after any other pin, no division finishes more sets, or as many with fewer lost" {
@@ -103,4 +123,19 @@ test "after any other pin, no division finishes more sets, or as many with fewer
 
 fn harm(club: Club, before: [Owner], after: [Owner]) -> (Int, Int) {
   (club.pages.size - finished_pages(club, after).size, finished_only_in(club, before, after).size)
+}
+
+test "after a harmless pin, other lots still move to keep the payments small" {
+  stamps = ["A, 1d, fine, 1", "B, 1d, fine, 4", "C, 1d, fine, 5"]
+  club = club_of(["Ann, 1", "Ben, 1"], stamps, ["Ann, A, 1d"])
+  outcome = divide(request_for(club, [pin(club, 1, "Ben")]), none)
+  expect pin_costs(outcome)[0].state
+    == :held(Effect { lost: [], won: [], other_lots_moved: 1, cash_before: 0, cash_after: 100 })
+}
+
+test "a harmless pin of a lot that somebody needs can win a set" {
+  club = club_of(["Ann, 3", "Ben, 1"], ["A, 1d, fine, 14", "B, 1d, poor, 4"], ["Ben, A, 1d"])
+  outcome = divide(request_for(club, [pin(club, 1, "Ann"), pin(club, 0, "Ben")]), none)
+  expect is_harmless(outcome, 1)
+  expect pin_costs(outcome)[1].state is :held(effect) and effect.won == club.pages
 }

@@ -4,7 +4,7 @@ import ../matcher/runs { Outcome }
 import ../matcher/terms { Standing }
 import ../rules/club { AlbumPage }
 import ../rules/division { Division }
-import ../rules/album { gaps_left, space_on }
+import ../rules/album { is_finished, space_on }
 import ./contests { Defeat, defeat_of }
 import ./names { listed, owner_name }
 
@@ -33,6 +33,7 @@ fn why_placed(division: Division, lot: Int, standing: Standing) -> Text {
     :pinned(:leftover) => "Pinned to the leftover pile."
     :pinned(owner) => "Pinned to {owner_name(division.club, owner)}."
     :too_valuable => "It's worth more than any share has room for."
+    :held_back => "No share had room for it before the pin, and it stays left over so that finished sets stay finished."
     :too_poor => "It's a poor copy that nobody would mount."
     :free => why_given(division, lot)
   }
@@ -42,8 +43,8 @@ fn why_given(division: Division, lot: Int) -> Text {
   (club, owner) = (division.club, division.owners[lot])
   name = owner_name(club, owner)
   if club.pages.first_where(page => is_mounted_on(division, lot, page)) is some(page) {
-    is_finished = gaps_left(club, division.owners, page).is_empty()
-    return if is_finished { "It finishes {name}'s set." } else { "It fills a gap for {name}." }
+    if is_finished(club, division.owners, page) { return "It finishes {name}'s set." }
+    return "It fills a gap for {name}."
   }
 
   "It makes up {name}'s share."
@@ -84,6 +85,7 @@ fn describe(defeat: Defeat, rival: Str, holder: Str) -> Text {
     :fills_fewer_gaps => "{rival} would fill fewer gaps."
     :no_room(true) => "{rival} could finish the set, but that would break the cash limit."
     :no_room(false) => "{rival} has more use for it, but that would break the cash limit."
+    :pin_changes_no_set => "{rival} could finish the set, but pinning a lot that nobody needs leaves the finished sets as they were."
     :tie => "{rival} has an equal claim, and lost the tie-break."
   }
 }

@@ -86,3 +86,25 @@ test "a pin that moves nothing isn't given as the reason for another lot" {
   club = club_of(equals, two_stamps, ["Ann, A, 1d", "Ben, A, 1d", "Ann, B, 1d"])
   expect reasons(club, pins: [pin(club, 1, each("Ann", "Zoe"))])[0] == reasons(club)[0]
 }
+
+test "a harmless pin that makes room for a rarity doesn't bring it in at the cost of a set" {
+  // With the poor copy handed out, each share would be £20, and just have room for the rarity.
+  stamps = ["A, 1d, fine, 4", "B, 1d, fine, 4", "C, 1d, poor, 2", "D, 1d, fine, 30"]
+  club = club_of(equals, stamps, ["Ann, A, 1d", "Ben, B, 1d", "Ben, D, 1d"])
+  pins = [pin(club, 2, "Ann"), pin(club, 0, "Zoe")]
+  expect reasons(club, pins: pins[..each(1, 2)]) == [
+    "It finishes Ann's set.",
+    "It finishes Ben's set.",
+    "Pinned to Ann.",
+    "No share had room for it before the pin, and it stays left over so that finished sets stay finished. Ben goes without.",
+  ]
+}
+
+test "the cash limit isn't blamed once a pin that may win no set has made room" {
+  stamps = ["A, 1d, fine, 14", "B, 1d, poor, 4"]
+  club = club_of(["Ann, 3", "Ben, 1"], stamps, ["Ben, A, 1d"])
+  expect reasons(club)[0]
+    .ends_with("Ben could finish the set, but that would break the cash limit.")
+  expect reasons(club, pins: [pin(club, 1, "Ann")])[0]
+    == "It makes up Ann's share. Ben could finish the set, but pinning a lot that nobody needs leaves the finished sets as they were."
+}

@@ -1,5 +1,5 @@
 import random
-import ../matcher/fixtures { pin, read_club, request_for, small_club }
+import ../matcher/fixtures { crowded_club, pin, read_club, request_for, small_club }
 import ../reading/lists { Lists }
 import ./space_notes { note_on }
 
@@ -29,7 +29,7 @@ test "whatever is pinned, the report adds up and explains every gap" {
   set_time_limit(2m)
   seed = each(0..30)
   var rng = random.new(seed)
-  club = small_club(seed)
+  club = each(small_club(seed), crowded_club(seed, 3))
   pins =
     List.filled_by(rng.below(5), _ => pin(club, rng.below(7), club.members.get(rng.below(4))?.name))
   check(report_on(request_for(club, pins, cash_limit: rng.between(100, 900)), none))

@@ -50,3 +50,5 @@ pub fn Club.fits(self, lot: Lot, page: AlbumPage, space: Int) -> Bool {
 pub fn Club.is_of_use(self, lot: Lot, page: AlbumPage) -> Bool {
   page.gaps.any(space => @fits(lot, page, space))
 }
+
+pub fn Club.is_needed(self, lot: Lot) -> Bool { @pages.any(page => @is_of_use(lot, page)) }
