@@ -1,13 +1,20 @@
 import ../rules/album { finished_pages, is_finished }
 import ../rules/club { Club }
 import ./fixtures { small_club }
+import ./promise { Promise }
 import ./terms { Terms, terms_for }
 
 type SmallLot = Int where 0 <= it < 7
 type SmallMember = Int where 0 <= it < 3
 
 // Works a score out from nothing, without the board's running counts.
-fn plain_score(club: Club, terms: Terms, previous: [Owner], owners: [Owner]) -> Score {
+fn plain_score(
+  club: Club,
+  terms: Terms,
+  promise: Promise,
+  previous: [Owner],
+  owners: [Owner],
+) -> Score {
   var score = Score {
     breaks_promise: false,
     overshoot: 0,
@@ -38,22 +45,29 @@ fn plain_score(club: Club, terms: Terms, previous: [Owner], owners: [Owner]) -> 
 
   score.lost_sets =
     finished_pages(club, previous).count(page => not is_finished(club, owners, page))
+  score.breaks_promise = match promise {
+    :nothing => false
+    :loses_no_set => score.lost_sets > 0
+    :changes_no_set => finished_pages(club, owners) != finished_pages(club, previous)
+  }
+
   score.bother += 100 * lots.count(lot => owners[lot] != previous[lot])
   score
 }
 
 test "the running score matches a plain count, and moves can be taken back" (
   seed: u16,
+  promise: Promise,
   moves: List<(SmallLot, SmallMember)>,
 ) {
   club = small_club(seed)
   terms = terms_for(club, [], 300)
   previous = List.filled_by(7, lot => Owner.member(lot % 3))
-  var board = Board(Puzzle(club, terms, previous))
+  var board = Board(Puzzle(club, terms, previous, promise: promise))
   start = board.score()
   for (lot, member) in moves {
     board.give(lot, :member(member))
-    expect board.score() == plain_score(club, terms, previous, board.owners)
+    expect board.score() == plain_score(club, terms, promise, previous, board.owners)
   }
 
   board.take_back_to(0)

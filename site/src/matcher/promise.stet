@@ -23,6 +23,6 @@ pub fn handed_over(club: Club, pins: [Pin], owners: [Owner]) -> List<Owner> {
   List.filled_by(owners.size, lot => pinned_owner(pins, club, club.lots[lot].id) else owners[lot])
 }
 
-fn keeps_sets(club: Club, before: [Owner], after: [Owner]) -> Bool {
+pub fn keeps_sets(club: Club, before: [Owner], after: [Owner]) -> Bool {
   club.pages.all(page => is_finished(club, after, page) or not is_finished(club, before, page))
 }

@@ -24,7 +24,12 @@ pub data Puzzle {
   fills: List<List<List<Int>>>,
 }
 
-pub fn Puzzle.new(club: Club, terms: Terms, previous: [Owner], promise: Promise = :nothing) -> Puzzle {
+pub fn Puzzle.new(
+  club: Club,
+  terms: Terms,
+  previous: [Owner],
+  promise: Promise = :nothing,
+) -> Puzzle {
   var puzzle = Puzzle {
     terms,
     promise,

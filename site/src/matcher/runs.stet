@@ -1,9 +1,10 @@
 // The matcher runs once with no pins, and then once more for each pin in turn. What a pin cost is
 // the difference between its run and the one before.
+import ../rules/album { is_finished }
 import ../rules/club { Club, Owner }
 import ../rules/division { Division }
 import ../rules/pins { Pin, Pins }
-import ./promise { handed_over, promise_for }
+import ./promise { handed_over, keeps_sets, promise_for }
 import ./puzzle { Puzzle }
 import ./search { search }
 import ./terms { terms_around, terms_for }
@@ -45,19 +46,28 @@ pub fn Outcome.puzzle(self) -> Puzzle {
 }
 
 fn run(request: Request, pins: [Pin], previous: [Owner]) -> List<Owner> {
+  // A harmless pin never costs anyone a finished set.
+  claim if promise_for(request.club, pins, request.cash_limit, previous) != :nothing {
+    every page in request.club.pages {
+      if is_finished(request.club, previous, page) { is_finished(request.club, result, page) }
+    }
+  }
+
   if pins.last() is some(newest) and not moves_a_lot(newest, request.club, previous) {
     return previous
   }
 
   (club, cash_limit) = (request.club, request.cash_limit)
   promise = promise_for(club, pins, cash_limit, previous)
-  terms = if promise == :nothing {
-    terms_for(club, pins, cash_limit)
-  } else {
-    terms_around(club, pins, cash_limit, handed_over(club, pins, previous))
+  if promise == :nothing {
+    return search(Puzzle(club, terms_for(club, pins, cash_limit), previous), request.draw)
   }
 
-  search(Puzzle(club, terms, previous, promise: promise), request.draw)
+  // The search isn't proved, so its answer is only taken if it keeps the sets.
+  handed = handed_over(club, pins, previous)
+  terms = terms_around(club, pins, cash_limit, handed)
+  proposed = search(Puzzle(club, terms, previous, promise: promise), request.draw)
+  if keeps_sets(club, previous, proposed) { proposed } else { handed }
 }
 
 fn moves_a_lot(pin: Pin, club: Club, owners: [Owner]) -> Bool {

@@ -4,7 +4,7 @@ import ../rules/club { AlbumPage, Club, Owner }
 import ../rules/division { Division }
 import ../rules/pins { Pin, Pins }
 import ../rules/settlement { settle }
-import ../rules/album { finished_pages }
+import ../rules/album { finished_pages, is_finished }
 
 pub data Effect {
   lost: List<AlbumPage>,
@@ -32,6 +32,15 @@ pub fn lost_to_pins(outcome: Outcome) -> List<AlbumPage> {
 }
 
 fn state_of(pin: Pin, club: Club, before: [Owner], after: [Owner]) -> PinState {
+  // The sets shown as lost and won are exactly those that changed in the albums.
+  claim if result is :held(effect) {
+    every page: AlbumPage {
+      (was, now) = (is_finished(club, before, page), is_finished(club, after, page))
+      effect.lost.has(page) == (club.pages.has(page) and was and not now)
+        and effect.won.has(page) == (club.pages.has(page) and now and not was)
+    }
+  }
+
   pinned = club.position_of(pin.lot) else return :lot_is_gone
   if pin.owner(club) is none { return :member_is_gone }
 
