@@ -112,6 +112,6 @@ fn is_spare(board: Board, lot: Int, holder: Int) -> Bool {
   board.puzzle.fills[lot][holder].all(gap => board.fillers[gap] > 1)
 }
 
-fn is_in_finished_set(board: Board, lot: Int, holder: Int) -> Bool {
+pub fn is_in_finished_set(board: Board, lot: Int, holder: Int) -> Bool {
   board.puzzle.fills[lot][holder].any(gap => board.missing[board.puzzle.gaps[gap].page] == 0)
 }

@@ -1,7 +1,7 @@
 // Why a member who needs a lot didn't get it. The answer comes from handing them the lot and seeing
 // which part of the matcher's own score gets worse.
 import ../matcher/board { Board, Score }
-import ../matcher/moves { bid_for }
+import ../matcher/moves { bid_for, is_in_finished_set }
 
 pub type Defeat =
   // The lot finishes the holder's set, and would leave the rival with this many gaps.
@@ -22,9 +22,28 @@ pub fn defeat_of(edit board: Board, lot: Int, page: Int) -> Defeat {
   :member(holder) = board.owners[lot] else panic("only a member can win a contest")
   before = board.score()
   bid_for(edit board, lot, page)
-  defeat = judge(board, before, page, holder)
+  var defeat = judge(board, before, page, holder)
+
+  // Being short isn't what stops a rival who could have the rest of the set as well.
+  if defeat is :still_short(_) and board.score().lost_sets > before.lost_sets {
+    gather_loose_lots(edit board, page)
+    if board.missing[page] == 0 and not board.puzzle.was_finished[page] { defeat = :already_finished }
+  }
+
   board.take_back_to(0)
   defeat
+}
+
+// Fills what it can of a page with lots that are in nobody's finished set.
+fn gather_loose_lots(edit board: Board, page: Int) {
+  for gap in copy board.puzzle.gaps_of_page[page] {
+    if board.fillers[gap] > 0 { continue }
+    loose = board.puzzle.gaps[gap].lots.first_where(lot => {
+      board.owners[lot] is :member(holder) and not is_in_finished_set(board, lot, holder)
+    })
+
+    if loose is some(lot) { board.give(lot, :member(board.puzzle.member_of(page))) }
+  }
 }
 
 fn judge(board: Board, before: Score, page: Int, holder: Int) -> Defeat {

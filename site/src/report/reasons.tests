@@ -108,3 +108,21 @@ test "the cash limit isn't blamed once a pin that may win no set has made room" 
   expect reasons(club, pins: [pin(club, 1, "Ann")])[0]
     == "It makes up Ann's share. Ben could finish the set, but pinning a lot that nobody needs leaves the finished sets as they were."
 }
+
+test "a kept set is the reason when the rival's other stamp is there for the asking" {
+  stamps = [
+    "A, 1d, fine, 3", "B, 1d, fine, 1", "C, 1d, fine, 2", "B, 2d, fine, 1, p", "B, 3d, fine, 1, p",
+  ]
+  (bens_gaps, why_not) = each(
+    (
+      "Ben, B, 1d, 2d",
+      "Ben could finish it instead, but Ann's set was already finished before the pin.",
+    ),
+    ("Ben, B, 1d, 9d", "Ben would still be 1 stamp short."),
+  )
+
+  // Cy has the pair, which fills two gaps in a set that can't be finished.
+  gaps = ["Ben, A, 1d", bens_gaps, "Ann, B, 1d", "Ann, C, 1d", "Cy, B, 2d, 3d, 9d"]
+  club = club_of(["Ann, 1", "Ben, 1", "Cy, 1"], stamps, gaps)
+  expect reasons(club, pins: [pin(club, 0, "Cy")])[1] == "It finishes Ann's set. {why_not}"
+}
