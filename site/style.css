@@ -114,7 +114,14 @@ main { display: grid; grid-template-columns: minmax(0, 1fr); gap: 1rem; padding-
 .album :is(td, th) { height: auto; padding: 2px 4px; }
 .lots :is(td, th) { padding-inline: 6px; font-size: 0.8rem; }
 
-@media (width < 40rem) {
+/* These keep the members' names in view, along with views/album_table.stet. */
+@media screen {
+  .album.fits { overflow: visible; }
+  .album th { top: var(--names-top); }
+}
+
+/* This is where the rows become cards. */
+@media screen and (width <= 48rem) {
   .album td { flex-basis: 100%; }
   .album td:has(.uncollected) { display: none; }
 }

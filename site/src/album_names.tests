@@ -1,6 +1,6 @@
 // Whoever can see a row of the Albums can also see whose column is whose.
 import test_tabs { BrowserTab, css, wait }
-import ./fixtures { open_with }
+import ./fixtures { open_with, small_lists }
 import ./matcher/fixtures as clubs { triple_lists }
 import ./reading/lists { Lists }
 
@@ -53,4 +53,12 @@ test "they're named at any width, even if the table has to scroll sideways" {
     last = tab.bounding_box(css("[aria-label^=\"Member {members}'s Set 10\"]"))
     expect last.x + last.width <= F64(width) and not tab.overflows_horizontally(css("html"))
   }
+}
+
+test "on paper the table keeps its columns" {
+  tab = open_with(small_lists)
+  tab.resize(720, 1000)
+  tab.set_printing(true)
+  expect not tab.is_visible(css(".collector"))
+  expect_named(tab, "Cy", "Ships")
 }

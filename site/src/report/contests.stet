@@ -27,7 +27,9 @@ pub fn defeat_of(edit board: Board, lot: Int, page: Int) -> Defeat {
   // Being short isn't what stops a rival who could have the rest of the set as well.
   if defeat is :still_short(_) and board.score().lost_sets > before.lost_sets {
     gather_loose_lots(edit board, page)
-    if board.missing[page] == 0 and not board.puzzle.was_finished[page] { defeat = :already_finished }
+    if board.missing[page] == 0 and not board.puzzle.was_finished[page] {
+      defeat = :already_finished
+    }
   }
 
   board.take_back_to(0)

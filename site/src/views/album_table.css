@@ -31,6 +31,8 @@
   border-radius: 0;
   font: 700 10px/1 "Arial Narrow", "Liberation Sans Narrow", sans-serif-condensed, sans-serif;
   white-space: nowrap;
+  /* A space that's reached by the keyboard mustn't end up under the members' names. */
+  scroll-margin-top: 2.5rem;
 }
 
 /* The paper is a layer of its own, so that its perforations don't cut the focus ring. */
@@ -90,8 +92,8 @@ button.space:hover { z-index: 1; scale: 1.25; }
 .legend li { display: flex; align-items: center; gap: 0.3rem; margin: 0; }
 .legend :is(.space, .strip) { min-width: 15px; height: 20px; }
 
-/* On a phone the table has no columns, so each strip needs its member's name. */
-@media (width < 40rem) {
+/* In a narrow window the table has no columns, so each strip needs its member's name. */
+@media screen and (width <= 48rem) {
   .collector { display: inline-block; width: 5.5rem; }
   .strip .space { min-width: 30px; height: 35px; font-size: 13px; }
 }

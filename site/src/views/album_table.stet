@@ -1,4 +1,5 @@
 // Every set as a row of tiny album spaces, with a strip for each member who collects it.
+import browser
 import fields
 import icons { Icon }
 import extra/data_table
@@ -19,6 +20,23 @@ pub view AlbumTable(report: Report) {
   live columns = columns_for(report.club())
   live table = data_table.table(@rows, row => row.name, @columns, is_paged: false)
 
+  // The names stick to the top of the window, unless the table is in a box that scrolls sideways.
+  // Then they stick to that box, and have to be set down by as much as is above the window.
+  var scrolls_sideways = true
+  var names_top = 0.0
+
+  fn place_names(box: HTMLElement) {
+    @scrolls_sideways = box.scroll_width > box.client_width
+    @names_top = if @scrolls_sideways { max(0.0, -box.get_bounding_client_rect().top) } else { 0.0 }
+  }
+
+  fn keep_names_in_view(box: HTMLElement) {
+    observer = ResizeObserver(_ => place_names(box))
+    observer.observe(box.element("table"))
+    observer.observe(document.element("main"))
+    document.on_scroll(_ => place_names(box))
+  }
+
   <section class="panel" aria-label="Albums">
     <header>
       <h2>
@@ -29,7 +47,14 @@ pub view AlbumTable(report: Report) {
     if report.club().pages.is_empty() {
       <p class="muted">"Nobody has listed a gap, so the stamps are shared by value alone."</p>
     } else {
-      <data_table.Table table={@table} label="Albums" class="album">
+      <data_table.Table
+        table={@table}
+        label="Albums"
+        class="album"
+        class.fits={not @scrolls_sideways}
+        style.--names-top="{@names_top}px"
+        on.mount={keep_names_in_view(element)}
+      >
         view cell(row, field) {
           <Cell report={report} row={row} member={field.to_int()}/>
         }
