@@ -1,6 +1,6 @@
 // A pin is blamed only for the sets that it had to cost.
 import test_tabs { BrowserTab, css, role }
-import ./fixtures { open_with, pin, wait_for_matcher }
+import ./fixtures { open_with, pin, small_lists, wait_for_matcher }
 import ./matcher/fixtures as clubs { lists_of, triple_lists }
 
 with test_tabs
@@ -81,4 +81,10 @@ test "the cash limit comes before keeping a set, even if nobody needs the pinned
   pin_from_table(tab, "Maps 1d", "Ann")
   expect sets_changed(tab) == ["It cost 1 finished set.", "Lost: Ann's Owls"]
   expect tab.texts(css(".contests .facts")) == ["fine · £20.00 → Ben"]
+}
+
+test "the page gives the rules for pins" {
+  tab = open_with(small_lists)
+  expect tab.has_text(css(".method"), "A pin loses no set if just handing the lot over")
+  expect tab.has_text(css(".method"), "lose the fewest of the sets that were finished just before")
 }

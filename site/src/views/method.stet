@@ -1,4 +1,5 @@
-// This has to agree with the Score in matcher/board.stet, and with matcher/terms.stet.
+// This has to agree with the Score in matcher/board.stet, and with terms.stet and promise.stet
+// there.
 pub view Method() {
   <section class="panel method" aria-label="How it decides">
     <h2>"How it decides"</h2>
@@ -12,6 +13,16 @@ pub view Method() {
     </ol>
     <p>
       "It leaves over any lot that's too dear for every share, and poor copies that nobody wants."
+    </p>
+    <p>
+      "A pin loses no set if just handing the lot over, even to the leftover pile, would break up no "
+      "finished set and leave everyone within the cash limit. If nobody needs the lot, it wins none "
+      "either. Other lots may still move to fill gaps or keep the payments small, but leftovers stay."
+    </p>
+    <p>
+      "After any other pin, it tries to keep within the cash limit, finish the most sets, and then "
+      "lose the fewest of the sets that were finished just before the pin. The rest comes after that, "
+      "and it may still miss the best division."
     </p>
   </section>
 }
