@@ -85,8 +85,8 @@ fn anneal(edit board: Board, edit rng: Rng) {
 }
 
 // A score as one number, in which a finished set counts 1. These weights only steer the search.
-// One more set adds at most 1 to the root of the crowding, so it's always worth finishing, even if
-// a set has to be lost to finish two.
+// One more set adds at most 1 to the root of the crowding, so it's always worth finishing. A lost
+// set weighs little, so that the search will still give up one to finish two.
 fn energy(score: Score, heat: F64, typical_value: F64) -> F64 {
   F64(score.overshoot) / typical_value * stiffness / heat
     + F64(score.unfinished_sets)

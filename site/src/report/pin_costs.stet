@@ -1,10 +1,10 @@
 // What each pin changed, against the division as it stood just before that pin.
 import ../matcher/runs { Outcome }
+import ../rules/album { finished_pages, is_finished }
 import ../rules/club { AlbumPage, Club, Owner }
 import ../rules/division { Division }
 import ../rules/pins { Pin, Pins }
 import ../rules/settlement { settle }
-import ../rules/album { finished_pages, is_finished }
 
 pub data Effect {
   lost: List<AlbumPage>,

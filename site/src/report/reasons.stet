@@ -2,9 +2,9 @@
 import ../matcher/board { Board }
 import ../matcher/runs { Outcome }
 import ../matcher/terms { Standing }
+import ../rules/album { is_finished, space_on }
 import ../rules/club { AlbumPage }
 import ../rules/division { Division }
-import ../rules/album { is_finished, space_on }
 import ./contests { Defeat, defeat_of }
 import ./names { listed, owner_name }
 

@@ -1,10 +1,10 @@
 // Everything that the page shows about one division. It's worked out in one go, so the page never
 // mixes figures from two runs.
 import ../matcher/runs { Outcome, Request, divide }
+import ../rules/album { finished_pages }
 import ../rules/club { AlbumPage, Club }
 import ../rules/division { Division }
 import ../rules/settlement { Settlement, settle }
-import ../rules/album { finished_pages }
 import ./pin_costs { PinCost, lost_to_pins, pin_costs }
 import ./reasons { Reason, reasons_for }
 

@@ -1,6 +1,6 @@
 // A sentence or two about one space in one member's album.
-import ../rules/club { AlbumPage }
 import ../rules/album { space_on }
+import ../rules/club { AlbumPage }
 import ./report { Report }
 
 pub fn note_on(report: Report, page: AlbumPage, space: Int) -> Text {

@@ -3,10 +3,10 @@ import browser
 import fields
 import icons { Icon }
 import extra/data_table
-import ../rules/album { Space, space_on }
 import ../report/names { page_name }
 import ../report/report { Report }
 import ../report/space_notes { note_on }
+import ../rules/album { Space, space_on }
 import ../rules/club { AlbumPage, Club }
 import ./owner { OwnerTag, color_class }
 import ./pin_sheet { show_copies }

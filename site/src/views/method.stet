@@ -1,5 +1,4 @@
-// This has to agree with the Score in matcher/board.stet, and with terms.stet and promise.stet
-// there.
+// This has to agree with board.stet's Score, terms.stet and promise.stet, all in matcher/.
 pub view Method() {
   <section class="panel method" aria-label="How it decides">
     <h2>"How it decides"</h2>
