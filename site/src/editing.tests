@@ -95,3 +95,18 @@ test "a list can be opened from a file" {
   wait(1s)
   expect tab.is_visible("1 stamp worth £2.00, for 3 members.")
 }
+
+test "a file whose lines end in a carriage return alone keeps all its stamps" {
+  tab = open_with(small_lists)
+  tab.click("Edit lists")
+  tab.add_file("stamps.csv", "text/csv", "Birds,1d,fine,2\rBirds,6d,fine,3\r".bytes)
+  tab.type(css("input[type=file]"), "stamps.csv")
+  wait(1s)
+  expect tab.is_visible("2 stamps worth £5.00, for 3 members.")
+}
+
+test "a mistake after a line break that the field doesn't show is still reported" {
+  tab = open_with(small_lists)
+  edit_list(tab, "Stamps", "Birds, 1d, fine, 2\u{2028}Birds, 6d, fine")
+  expect tab.texts(css(".problems li")) == ["Line 2: The value is missing."]
+}

@@ -3,7 +3,7 @@ import ../rules/club { Club }
 import ../rules/lots { bundle }
 import ./draft { ClubDraft }
 import ./lists { ListKind, Lists, Problem }
-import ./rows { Row, read_row }
+import ./rows { Row, lines_of, read_row }
 import ./singles { tell_apart }
 
 // If any row has an error there's no club, since dividing without that row would lose a stamp or
@@ -33,7 +33,7 @@ pub fn read_lists(lists: Lists) -> Reading {
 
 fn read_list(edit draft: ClubDraft, list: ListKind, text: Str) -> List<Problem> {
   var problems = List<Problem>(), is_first = true
-  for index, written in text.lines() {
+  for index, written in lines_of(text) {
     line = index + 1
     {
       row = read_row(written)

@@ -80,4 +80,19 @@ test "a gap in a set that the collection lacks is doubted, but allowed" {
   expect reading.problems.map(problem => problem.severity) == [:doubt]
 }
 
+test "every line is read, however the lines end" {
+  end = each("\n", "\r\n", "\r", "\u{b}", "\u{c}", "\u{85}", "\u{2028}", "\u{2029}")
+  lists = Lists {
+    stamps: "A, 1d, fine, 1{end}A, 2d, fine, 2{each(end, "\n")}B, 1d, fine, 3{end}",
+    members: "Ann, 1, fine{end}Ben, 1",
+    gaps: "Ann, A, 1d{end}Ben, A, 2d",
+  }
+
+  club = read_lists(lists).club else panic("the lists are valid")
+  expect club.lots.map(lot => lot.value()) == [100, 200, 300]
+  expect club.members.size == 2 and club.pages.map(page => page.gaps.size) == [1, 1]
+  expect errors(Lists { ..lists, stamps: "{lists.stamps}{end}C" })
+    == ["stamps 5: The stamp is missing."]
+}
+
 test "no text makes the reader panic" (lists: Lists) { _ = read_lists(lists) }

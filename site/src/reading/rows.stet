@@ -19,6 +19,18 @@ pub fn Row.is_heading(self, headings: [Text]) -> Bool {
   @cells.any(cell => headings.any(heading => heading.equals_no_case_ascii(cell)))
 }
 
+// Old Macs end a line with a carriage return alone, and word processors have breaks of their own.
+const line_breaks = ["\r\n", "\r", "\u{b}", "\u{c}", "\u{85}", "\u{2028}", "\u{2029}"]
+
+pub fn with_plain_breaks(text: Str) -> Text {
+  var plain = Text(text)
+  for line_break in line_breaks { plain = plain.replace(line_break, "\n") }
+
+  plain
+}
+
+pub fn lines_of(text: Str) -> List<Text> { with_plain_breaks(text).lines().map(line => Text(line)) }
+
 pub fn read_row(text: Str) -> Row {
   separator = separator_of(text)
   leniency = csv.Leniency { quotes: :allow_stray, trim_around_quotes: true }

@@ -7,6 +7,7 @@ import widgets/toasts
 import ../desk
 import ../reading/lists { ListKind, Lists, Problem }
 import ../reading/reader { Reading, read_lists }
+import ../reading/rows { lines_of, with_plain_breaks }
 import ../rules/money { pounds }
 import ../sample/sample { sample_lists }
 
@@ -98,10 +99,11 @@ view ListField(kind: ListKind, edit text: Text, problems: List<Problem>) {
     restart if running
 
     file = files.first() else return
-    @text = await Files.read_text(file) else return toasts.show(
+    opened = await Files.read_text(file) else return toasts.show(
       "That isn't a text file. Save it as CSV in UTF-8, or paste its cells.",
       kind: :error,
     )
+    @text = with_plain_breaks(opened)
   }
 
   <div class="list-field">
@@ -149,7 +151,7 @@ table example(kind: ListKind) -> Str {
 }
 
 fn marks_for(text: Str, problems: [Problem]) -> List<code_view.Mark> {
-  lines = text.lines()
+  lines = lines_of(text)
   problems.filter_map(problem => {
     line = try problem.line
     code_view.Mark { line, start: 0, end: (try lines.get(line - 1)).size }
