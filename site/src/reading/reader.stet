@@ -2,8 +2,9 @@
 import ../rules/club { Club }
 import ../rules/lots { bundle }
 import ./draft { ClubDraft }
+import ./headings { is_heading, may_be_heading }
 import ./lists { ListKind, Lists, Problem }
-import ./rows { Row, lines_of, read_row }
+import ./rows { Row, Unreadable, lines_of, read_row }
 import ./singles { tell_apart }
 
 // If any row has an error there's no club, since dividing without that row would lose a stamp or
@@ -38,7 +39,7 @@ fn read_list(edit draft: ClubDraft, list: ListKind, text: Str) -> List<Problem> 
     {
       row = read_row(written)
       if row.is_blank() { continue }
-      if replace(edit is_first, false) and row.is_heading(list.headings()) { continue }
+      if replace(edit is_first, false) and is_heading(row, list) { continue }
 
       add_row(edit draft, list, row)
       if list == :gaps and not draft.has_stamps_from(row.cell(1)) {
@@ -55,11 +56,16 @@ fn read_list(edit draft: ClubDraft, list: ListKind, text: Str) -> List<Problem> 
 }
 
 fn add_row(edit draft: ClubDraft, list: ListKind, row: Row) {
-  match list {
-    :stamps => draft.add_stamp(row)
-    :members => draft.add_member(row)
-    :gaps => draft.add_gaps(row)
-    :sets => draft.add_set(row)
+  {
+    match list {
+      :stamps => draft.add_stamp(row)
+      :members => draft.add_member(row)
+      :gaps => draft.add_gaps(row)
+      :sets => draft.add_set(row)
+    }
+  } catch e {
+    hint = if may_be_heading(row, list) { " If this line has the headings, delete it." } else { "" }
+    fail Unreadable { reason: "{e.reason}{hint}" }
   }
 }
 

@@ -95,4 +95,12 @@ test "every line is read, however the lines end" {
     == ["stamps 5: The stamp is missing."]
 }
 
+test "a first line that only looks like headings isn't dropped" {
+  expect errors(Lists { ..birds, stamps: "B, Stamp, fine, tba\nBirds, 1d, fine, 1" })
+    == ["stamps 1: The value “tba” isn't an amount such as 12.50 or 40p."]
+  expect errors(Lists { ..birds, members: "Name, Outlay\nAnn, 1" }) == [
+    "members 1: The stake “Outlay” isn't an amount such as 12.50 or 40p. If this line has the headings, delete it.",
+  ]
+}
+
 test "no text makes the reader panic" (lists: Lists) { _ = read_lists(lists) }

@@ -12,13 +12,6 @@ pub fn Row.cell(self, column: Int) -> Text { @cells.get(column) else "" }
 
 pub fn Row.is_blank(self) -> Bool { @cells.all(cell => cell.is_empty()) }
 
-// People word their headings in many ways, so one familiar heading is enough, as long as the row
-// has no figures in it.
-pub fn Row.is_heading(self, headings: [Text]) -> Bool {
-  if @cells.any(cell => cell.bytes.any(byte => byte.is_digit())) { return false }
-  @cells.any(cell => headings.any(heading => heading.equals_no_case_ascii(cell)))
-}
-
 // Old Macs end a line with a carriage return alone, and word processors have breaks of their own.
 const line_breaks = ["\r\n", "\r", "\u{b}", "\u{c}", "\u{85}", "\u{2028}", "\u{2029}"]
 

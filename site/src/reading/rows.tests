@@ -9,9 +9,3 @@ test "a spreadsheet's empty row is blank" { expect read_row(each("", "\t\t", " ,
 test "a quotation mark that's never closed is reported" {
   expect read_row(`"Birds, 1d`) fails Unreadable { .. }
 }
-
-test "a heading has a familiar word and no figures" {
-  expect read_row("Who, STAKE").is_heading(["Name", "Stake"])
-  expect not read_row("Name, 40").is_heading(["Name", "Stake"])
-  expect not read_row("Ann, forty").is_heading(["Name", "Stake"])
-}
