@@ -32,9 +32,10 @@ pub fn small_club(seed: Int) -> Club {
   var rng = random.new(seed), stamps = "", gaps = ""
   for lot in 0..7 {
     set = rng.below(2)
-    for _ in 0..(if rng.below(4) == 0 { 2 } else { 1 }) {
+    (size, label) = if rng.below(4) == 0 { (2, "lot {lot}") } else { (1, "") }
+    for _ in 0..size {
       condition = ["poor", "good", "fine", "superb"][rng.below(4)]
-      stamps.add("Set {set}, {rng.below(3)}d, {condition}, {1 + rng.below(12)}, lot {lot}\n")
+      stamps.add("Set {set}, {rng.below(3)}d, {condition}, {1 + rng.below(12)}, {label}\n")
     }
   }
 

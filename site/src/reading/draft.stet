@@ -1,10 +1,11 @@
 // A club that's being put together a row at a time.
-import unicode
 import ../rules/club { AlbumPage, Member, StampSet }
 import ../rules/grade { Grade }
 import ../rules/lots { LotId, Stamp }
 import ../rules/money { Stake, read_pence }
 import ./cells { is_same_name, read_amount, read_grade, read_name }
+import ./labels { read_label }
+import ./lists { ListKind }
 import ./rows { Row, Unreadable }
 import ./singles { single_id }
 
@@ -41,6 +42,7 @@ pub fn ClubDraft.add_member(edit self, row: Row) {
   stake = Stake.of(read_amount(row.cell(1), "stake"))
     else fail Unreadable { reason: "A stake has to be at least a penny." }
   lowest_grade = if row.cell(2).is_empty() { Grade.poor } else { read_grade(row.cell(2)) }
+  refuse_extra_cells(row, :members)
   @members.push(Member { name, stake, lowest_grade })
 }
 
@@ -53,11 +55,18 @@ pub fn ClubDraft.add_stamp(edit self, row: Row) {
   grade = read_grade(row.cell(2))
   refuse_split_amount(row, 3)
   value = read_amount(row.cell(3), "value")
+  refuse_extra_cells(row, :stamps)
 
   set = @set_named(set_name)
   space = @space_named(set, name)
-  (condition, label) = (row.cell(2), row.cell(4))
-  lot = if label.is_empty() { single_id(set_name, name, condition) } else { @joined(set, label) }
+  condition = row.cell(2)
+  lot = if read_label(row.cell(4)) is some(label) {
+    @refuse_label_of_other_set(set, label, row.cell(4))
+    LotId.joined(label)
+  } else {
+    single_id(set_name, name, condition)
+  }
+
   @stamps.push(Stamp { set, space, condition, grade, value, lot })
 }
 
@@ -118,15 +127,13 @@ fn ClubDraft.page_for(edit self, member: Int, set: Int) -> Int {
   @pages.size - 1
 }
 
-fn ClubDraft.joined(self, set: Int, label: Str) -> LotId {
-  lot = LotId.joined(unicode.name_key(label))
+fn ClubDraft.refuse_label_of_other_set(self, set: Int, label: Str, written: Str) {
+  lot = LotId.joined(label)
   if @stamps.first_where(stamp => stamp.set != set and stamp.lot == lot) is some(other) {
     fail Unreadable {
-      reason: "“{label}” already joins stamps of {@sets[other.set].name}. Use a new label.",
+      reason: "“{written}” already joins stamps of {@sets[other.set].name}. Use a new label.",
     }
   }
-
-  lot
 }
 
 // A spreadsheet may have several names in one cell, or a cell for each.
@@ -141,6 +148,18 @@ fn refuse_split_amount(row: Row, column: Int) {
   if row.separator == ',' and next.size >= 2 and read_pence(next) is not none {
     fail Unreadable {
       reason: "“{row.cell(column)},{next}” looks like one amount. Write it with no comma, as in 1250.50.",
+    }
+  }
+}
+
+// A cell past the last column may be a label that has slipped, or the whole of the next line.
+fn refuse_extra_cells(row: Row, list: ListKind) {
+  headings = list.headings()
+  for column, cell in row.cells {
+    if column >= headings.size and not cell.is_empty() {
+      fail Unreadable {
+        reason: "There's no column for “{cell}”. The columns are {headings.join(", ")}.",
+      }
     }
   }
 }

@@ -1,10 +1,11 @@
 // Turns the pasted lists into a club.
 import ../rules/club { Club }
-import ../rules/lots { bundle }
+import ../rules/lots { Stamp, bundle }
 import ./draft { ClubDraft }
-import ./headings { is_heading, may_be_heading }
+import ./entries { Entry, entries_of }
+import ./headings { may_be_heading }
 import ./lists { ListKind, Lists, Problem }
-import ./rows { Row, Unreadable, lines_of, read_row }
+import ./rows { Row, Unreadable, read_row }
 import ./singles { tell_apart }
 
 // If any row has an error there's no club, since dividing without that row would lose a stamp or
@@ -33,14 +34,12 @@ pub fn read_lists(lists: Lists) -> Reading {
 }
 
 fn read_list(edit draft: ClubDraft, list: ListKind, text: Str) -> List<Problem> {
-  var problems = List<Problem>(), is_first = true
-  for index, written in lines_of(text) {
-    line = index + 1
+  entries = entries_of(text, list)
+  var problems = List<Problem>()
+  for entry in entries {
+    line = entry.line
     {
-      row = read_row(written)
-      if row.is_blank() { continue }
-      if replace(edit is_first, false) and is_heading(row, list) { continue }
-
+      row = read_row(entry.text)
       add_row(edit draft, list, row)
       if list == :gaps and not draft.has_stamps_from(row.cell(1)) {
         message =
@@ -50,6 +49,24 @@ fn read_list(edit draft: ClubDraft, list: ListKind, text: Str) -> List<Problem> 
     } catch e {
       problems.push(Problem { list, line, message: e.reason })
     }
+  }
+
+  // A label's other half may be on a line that was refused, so those are mended first.
+  if list == :stamps and problems.is_empty() {
+    lone_labels(entries, draft.stamps)
+  } else {
+    problems
+  }
+}
+
+// A label that's on just one stamp is most likely half of a pair whose other label was mistyped.
+fn lone_labels(entries: [Entry], stamps: [Stamp]) -> List<Problem> {
+  var problems = List<Problem>()
+  for i, stamp in stamps {
+    :joined(label) = stamp.lot else continue
+    if stamps.count(other => other.lot == stamp.lot) > 1 { continue }
+    message = "No other stamp is labelled “{label}”. Check its spelling, or take it off if this is a single."
+    problems.push(Problem { list: :stamps, line: entries[i].line, message })
   }
 
   problems

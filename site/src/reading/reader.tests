@@ -103,4 +103,35 @@ test "a first line that only looks like headings isn't dropped" {
   ]
 }
 
+fn two_birds(first: Str, second: Str) -> Lists {
+  Lists { ..birds, stamps: "Birds, 1d, fine, {first}\nBirds, 2d, fine, {second}", gaps: "" }
+}
+
+fn lot_sizes(lists: Lists) -> List<Int> {
+  club = read_lists(lists).club else panic("the lists are valid")
+  club.lots.map(lot => Int(lot.stamps.size))
+}
+
+test "labels that differ only in case or spacing join a pair" {
+  label = each("Pair  A", "PAIR\u{a0}a", `" pair A"`)
+  expect lot_sizes(two_birds("1, pair A", "2, {label}")) == [2]
+}
+
+test "a label that's used only once is refused" {
+  expect errors(two_birds("1, pair A", "2, piar A")) == [
+    "stamps 1: No other stamp is labelled “pair a”. Check its spelling, or take it off if this is a single.",
+    "stamps 2: No other stamp is labelled “piar a”. Check its spelling, or take it off if this is a single.",
+  ]
+}
+
+test "a cell past the last column is refused, unless it's empty" {
+  expect errors(two_birds("1, , pair A", "2, pair A")) == [
+    "stamps 1: There's no column for “pair A”. The columns are Set, Stamp, Condition, Value, Joined.",
+  ]
+  expect errors(two_birds("1, , pair A", "2, , pair A")).size == 2
+  expect errors(Lists { ..birds, members: "Ann, 1\nBen, 1, fine, Cy, 1" })
+    == ["members 2: There's no column for “Cy”. The columns are Name, Stake, Lowest condition."]
+  expect lot_sizes(two_birds("1, pair A, ,", "2, pair A")) == [2]
+}
+
 test "no text makes the reader panic" (lists: Lists) { _ = read_lists(lists) }
