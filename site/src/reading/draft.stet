@@ -142,10 +142,12 @@ fn names_from(row: Row, column: Size) -> List<Text> {
   all.split(',').list().map(name => Text(name.trim())).filter(name => not name.is_empty())
 }
 
-// Between commas, 1,250.00 would otherwise be read as £1.
+// Between commas, 1,250.00 would otherwise be read as £1, and 3,5 as £3. After an amount that
+// already has its decimals, one figure can only be a label.
 fn refuse_split_amount(row: Row, column: Int) {
   next = row.cell(column + 1)
-  if row.separator == ',' and next.size >= 2 and read_pence(next) is not none {
+  is_label = next.size == 1 and row.cell(column).has('.')
+  if row.separator == ',' and read_pence(next) is not none and not is_label {
     fail Unreadable {
       reason: "“{row.cell(column)},{next}” looks like one amount. Write it with no comma, as in 1250.50.",
     }

@@ -1,8 +1,31 @@
 // Reads the label under Joined, which ties the stamps of a pair or a block together.
 import unicode
+import ./rows { Unreadable }
 
-// Labels that differ only in their case or their spacing are the same. A single stamp has none.
+const words_for_single: List<Text> = [
+  "no", "none", "nil", "false", "n/a", "na", "single", "singles", "loose", "not joined", "unjoined",
+]
+
+// Each of these may be an answer to "Joined?", which doesn't say what the stamp is joined to.
+const unclear_words: List<Text> = ["yes", "true", "joined", "y", "n", "x", "0", "ditto"]
+
+// A single stamp has no label.
 pub fn read_label(cell: Str) -> Text? {
-  label = unicode.name_key(unicode.words(cell).join(" "))
-  if label.is_empty() { none } else { label }
+  label = label_key(cell)
+  if means_single(label) { return none }
+  if unclear_words.has(label) or not label.chars.any(it => unicode.is_word_char(it)) {
+    fail Unreadable {
+      reason: "“{cell}” doesn't say which stamps are joined. Use a label such as “pair A”, or none for a single.",
+    }
+  }
+
+  label
+}
+
+// Labels that differ only in their case or their spacing are the same.
+pub fn label_key(cell: Str) -> Text { unicode.name_key(unicode.words(cell).join(" ")) }
+
+pub fn means_single(label: Str) -> Bool {
+  word = unicode.trim_where(label, it => it is '-' | '–' | '—' | '−' | '_' | '.' | ' ')
+  word.is_empty() or words_for_single.has(word)
 }

@@ -134,4 +134,29 @@ test "a cell past the last column is refused, unless it's empty" {
   expect lot_sizes(two_birds("1, pair A, ,", "2, pair A")) == [2]
 }
 
+test "“no” or a dash under Joined leaves the stamps single" {
+  word = each("no", "No.", "NONE", "n/a", "false", "single", "not  joined", "-", "--", "–", "—")
+  expect read_lists(two_birds("1, {word}", "2, {word}")) == read_lists(two_birds("1", "2"))
+  expect lot_sizes(two_birds("1, {word}", "2, {word}")) == [1, 1]
+}
+
+test "a word that may not be a label is refused" {
+  word = each("yes", "Y", "N", "x", "0", "?", "✓")
+  message = "“{word}” doesn't say which stamps are joined. Use a label such as “pair A”, or none for a single."
+  expect errors(two_birds("1.00, {word}", "2.00, {word}"))
+    == ["stamps 1: {message}", "stamps 2: {message}"]
+}
+
+test "a decimal comma isn't taken for the start of a label" {
+  expect errors(two_birds("3,5", "£4,5")) == [
+    "stamps 1: “3,5” looks like one amount. Write it with no comma, as in 1250.50.",
+    "stamps 2: “£4,5” looks like one amount. Write it with no comma, as in 1250.50.",
+  ]
+}
+
+test "a figure is still a label where it can't be part of the value" {
+  expect lot_sizes(two_birds("3.00, 5", "4.50, 5")) == [2]
+  expect lot_sizes(Lists { ..birds, stamps: "Birds\t1d\tfine\t3\t5\nBirds\t2d\tfine\t4\t5" }) == [2]
+}
+
 test "no text makes the reader panic" (lists: Lists) { _ = read_lists(lists) }
