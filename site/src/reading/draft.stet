@@ -4,7 +4,7 @@ import ../rules/grade { Grade }
 import ../rules/lots { LotId, Stamp }
 import ../rules/money { Stake, read_pence }
 import ./cells { is_same_name, read_amount, read_grade, read_name }
-import ./labels { read_label }
+import ./labels { label_key, means_single, read_label }
 import ./lists { ListKind }
 import ./rows { Row, Unreadable }
 import ./singles { single_id }
@@ -22,6 +22,8 @@ pub type ClubDraft {
 pub fn ClubDraft.new() -> ClubDraft { ClubDraft {} }
 
 pub fn ClubDraft.add_set(edit self, row: Row) {
+  claim @stamps == old @stamps
+
   name = read_name(row.cell(0), "set's name")
   spaces = names_from(row, 1)
   if spaces.is_empty() {
@@ -35,6 +37,8 @@ pub fn ClubDraft.add_set(edit self, row: Row) {
 }
 
 pub fn ClubDraft.add_member(edit self, row: Row) {
+  claim @stamps == old @stamps
+
   name = read_name(row.cell(0), "name")
   if @member_named(name) is not none { fail Unreadable { reason: "{name} is listed twice." } }
 
@@ -47,6 +51,8 @@ pub fn ClubDraft.add_member(edit self, row: Row) {
 }
 
 pub fn ClubDraft.add_stamp(edit self, row: Row) {
+  claim if succeeds { gains_stamp(old @stamps, @stamps, row) }
+
   (set_name, name) = (read_name(row.cell(0), "set"), read_name(row.cell(1), "stamp"))
   if name.has(',') or name.has(';') {
     fail Unreadable { reason: "In a list of gaps, “{name}” would read as two stamps. Reword it." }
@@ -70,8 +76,21 @@ pub fn ClubDraft.add_stamp(edit self, row: Row) {
   @stamps.push(Stamp { set, space, condition, grade, value, lot })
 }
 
+pub spec fn gains_stamp(before: [Stamp], after: [Stamp], row: Row) -> Bool {
+  after.last() is some(stamp) and after == before + [stamp] and is_read_from(stamp, row)
+}
+
+// Whether the stamp has the row's value, and its label or lack of one.
+pub spec fn is_read_from(stamp: Stamp, row: Row) -> Bool {
+  label = label_key(row.cell(4))
+  read_pence(row.cell(3)) == stamp.value
+    and if means_single(label) { stamp.lot is :single(_, _) } else { stamp.lot == :joined(label) }
+}
+
 // A second row for the same member and set adds to the first.
 pub fn ClubDraft.add_gaps(edit self, row: Row) {
+  claim @stamps == old @stamps
+
   name = read_name(row.cell(0), "member")
   member = @member_named(name)
     else fail Unreadable { reason: "{name} isn't in the list of members." }

@@ -19,15 +19,6 @@ pub data Problem { list: ListKind, line: Int?, message: Text, severity: Severity
 
 pub fn Problem.is_bad_row(self) -> Bool { @severity == :error and @line is not none }
 
-pub fn Lists.text(self, kind: ListKind) -> Str {
-  match kind {
-    :stamps => @stamps
-    :members => @members
-    :gaps => @gaps
-    :sets => @sets
-  }
-}
-
 pub fn ListKind.headings(self) -> List<Text> {
   match self {
     :stamps => ["Set", "Stamp", "Condition", "Value", "Joined"]

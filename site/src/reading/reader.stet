@@ -1,42 +1,95 @@
 // Turns the pasted lists into a club.
 import ../rules/club { Club }
 import ../rules/lots { Stamp, bundle }
-import ./draft { ClubDraft }
+import ./draft { ClubDraft, is_read_from }
 import ./entries { Entry, entries_of }
 import ./headings { may_be_heading }
 import ./lists { ListKind, Lists, Problem }
 import ./rows { Row, Unreadable, read_row }
-import ./singles { tell_apart }
+import ./singles { is_same_stamp, tell_apart }
 
 // If any row has an error there's no club, since dividing without that row would lose a stamp or
-// cheat a member.
-pub data Reading { club: Club?, problems: List<Problem> }
+// cheat a member. `stamps` has the club's stamps in the order of their lines.
+pub data Reading { club: Club?, stamps: List<Stamp> = [], problems: List<Problem> }
 
 pub fn Reading.errors(self) -> List<Problem> { @problems.filter(it => it.severity == :error) }
 
 pub fn read_lists(lists: Lists) -> Reading {
+  claim (result.club is none) == any problem in result.problems { problem.severity == :error }
+
+  // Unless there's an error, each line has become a stamp, and the lots are made of just those.
+  claim if result.club is some(club) {
+    are_read_from(result.stamps, entries_of(lists.stamps, :stamps))
+      and club.lots == bundle(result.stamps)
+  }
+
+  // A stamp shares its lot if it has a label, and otherwise doesn't.
+  claim every i, stamp in result.stamps {
+    has_partner(result.stamps, i) == (stamp.lot is :joined(_))
+  }
+
   var draft = ClubDraft(), problems = List<Problem>()
 
   // Each list may refer to those before it.
-  for list in [ListKind.sets, ListKind.members, ListKind.stamps, ListKind.gaps] {
-    problems += read_list(edit draft, list, lists.text(list))
-  }
+  problems += read_list(edit draft, :sets, lists.sets)
+  problems += read_list(edit draft, :members, lists.members)
+  problems += read_list(edit draft, :stamps, lists.stamps)
+  problems += read_list(edit draft, :gaps, lists.gaps)
 
   if draft.stamps.is_empty() { report_empty(edit problems, :stamps) }
   if draft.members.is_empty() { report_empty(edit problems, :members) }
   if problems.any(problem => problem.severity == :error) { return Reading { club: none, problems } }
 
-  lots = bundle(tell_apart(draft.stamps))
-  Reading {
-    club: Club { members: draft.members, sets: draft.sets, lots, pages: draft.pages },
-    problems,
+  spec as_read = draft.stamps
+  stamps = tell_apart(draft.stamps)
+  proof partners_stay(as_read, stamps)
+  club = Club { members: draft.members, sets: draft.sets, lots: bundle(stamps), pages: draft.pages }
+  Reading { club, stamps, problems }
+}
+
+pub spec fn are_read_from(stamps: [Stamp], entries: [Entry]) -> Bool {
+  stamps.size == entries.size and every i in 0..stamps.size {
+    read_row(entries[i].text) returns row and is_read_from(stamps[i], row)
   }
 }
 
+pub spec fn has_partner(stamps: [Stamp], position: Int) -> Bool {
+  any other in 0..stamps.size {
+    other != position and stamps[other].lot == stamps[position].lot
+  }
+}
+
+proof fn partners_stay(before: [Stamp], after: [Stamp]) {
+  require before.size == after.size
+    and every i in 0..after.size { is_same_stamp(before[i], after[i]) }
+  require every i, stamp in before { has_partner(before, i) or stamp.lot is :single(_, _) }
+  claim every i, stamp in after { has_partner(after, i) or stamp.lot is :single(_, _) }
+}
+
 fn read_list(edit draft: ClubDraft, list: ListKind, text: Str) -> List<Problem> {
+  claim if list != :stamps { draft.stamps == old draft.stamps }
+  claim if list == :stamps {
+    every problem in result { problem.severity == :error }
+  }
+
+  claim if list == :stamps and (old draft.stamps).is_empty() and result.is_empty() {
+    are_read_from(draft.stamps, entries_of(text, list)) and every i, stamp in draft.stamps {
+      has_partner(draft.stamps, i) or stamp.lot is :single(_, _)
+    }
+  }
+
   entries = entries_of(text, list)
   var problems = List<Problem>()
-  for entry in entries {
+  for at, entry in entries {
+    invariant if list != :stamps { draft.stamps == old draft.stamps }
+    invariant if list == :stamps {
+      every problem in problems { problem.severity == :error }
+    }
+
+    invariant if list == :stamps and (old draft.stamps).is_empty() and problems.is_empty() {
+      are_read_from(draft.stamps, entries[..at])
+    }
+
     line = entry.line
     {
       row = read_row(entry.text)
@@ -61,10 +114,16 @@ fn read_list(edit draft: ClubDraft, list: ListKind, text: Str) -> List<Problem> 
 
 // A label that's on just one stamp is most likely half of a pair whose other label was mistyped.
 fn lone_labels(entries: [Entry], stamps: [Stamp]) -> List<Problem> {
+  claim every problem in result { problem.severity == :error }
+  claim if result.is_empty() {
+    every i, stamp in stamps { has_partner(stamps, i) or stamp.lot is :single(_, _) }
+  }
+
   var problems = List<Problem>()
   for i, stamp in stamps {
     :joined(label) = stamp.lot else continue
-    if stamps.count(other => other.lot == stamp.lot) > 1 { continue }
+    if stamps.find_where(it => it.lot == stamp.lot) != i { continue }
+    if stamps.find_last_where(it => it.lot == stamp.lot) != i { continue }
     message = "No other stamp is labelled “{label}”. Check its spelling, or take it off if this is a single."
     problems.push(Problem { list: :stamps, line: entries[i].line, message })
   }

@@ -161,7 +161,7 @@ fn marks_for(text: Str, problems: [Problem]) -> List<code_view.Mark> {
 fn tally(reading: Reading) -> Text {
   club = reading.club
     else return "{reading.errors().size.with_noun("thing", "things")} to see to before dividing."
-  stamps = club.lots.sum(lot => Int(lot.stamps.size)).with_noun("stamp", "stamps")
+  stamps = reading.stamps.size.with_noun("stamp", "stamps")
   worth = pounds(club.lots.sum(lot => lot.value()))
   "{stamps} worth {worth}, for {club.members.size.with_noun("member", "members")}."
 }

@@ -1,0 +1,74 @@
+// Draws a collection, writes it out as untidily as a paste might, and reads it back.
+import random { Rng }
+import ./lists { Lists }
+import ./reader { Reading, read_lists }
+
+// No two stamps have the same value, so a value says which stamp was read.
+data Drawn { lot: Int, is_joined: Bool, pence: Int }
+
+fn draw_stamps(edit rng: Rng) -> List<Drawn> {
+  var stamps = List<Drawn>()
+  for lot in 0..=rng.below(6) {
+    size = [1, 1, 2, 4][rng.below(4)]
+    for _ in 0..size {
+      stamps.push(Drawn { lot, is_joined: size > 1, pence: 37 * stamps.size })
+    }
+  }
+
+  rng.shuffle(edit stamps)
+  stamps
+}
+
+fn one_of(choices: [Text], edit rng: Rng) -> Text { choices[rng.below(choices.size)] }
+
+fn cells_of(stamp: Drawn, edit rng: Rng) -> List<Text> {
+  labels: List<Text> = if stamp.is_joined {
+    ["lot {stamp.lot}", "Lot  {stamp.lot}", "LOT\u{a0}{stamp.lot}"]
+  } else {
+    ["", "no", "-"]
+  }
+
+  [
+    if stamp.lot % 2 == 0 { "Set" } else { "Owls" },
+    one_of(["Stamp", "1d"], edit rng),
+    one_of(["fine", "Good used"], edit rng),
+    one_of(["{stamp.pence}p", "£{stamp.pence / 100}.{(stamp.pence % 100).zero_pad(2)}"], edit rng),
+    one_of(labels, edit rng),
+  ]
+}
+
+fn paste(rows: [List<Text>], edit rng: Rng) -> Reading {
+  var stamps = one_of(["", "\u{feff}", "Set, Stamp, Condition, Value\r"], edit rng)
+  for cells in rows {
+    stamps.add(cells.join(one_of([",", ", ", "\t", ";"], edit rng)))
+    stamps.add(one_of(["\n", "\r", "\r\n", "\n\t\t\r"], edit rng))
+  }
+
+  read_lists(Lists { stamps, members: "Ann, 1" })
+}
+
+test "a pasted collection reads back as the lots that were written" (seed: u32) {
+  var rng = random.new(seed)
+  stamps = draw_stamps(edit rng)
+  club = paste(stamps.map(stamp => cells_of(stamp, edit rng)), edit rng).club
+    else panic("the list is valid")
+
+  var written = Map<Int, List<Int>>()
+  for stamp in stamps { written.get_or_insert(stamp.lot, []).push(stamp.pence) }
+  expect club.lots.map(lot => lot.stamps.map(stamp => Int(stamp.value))) == written.values()
+}
+
+test "one slip on any line stops the division" (seed: u32) {
+  var rng = random.new(seed)
+  var rows = draw_stamps(edit rng).map(stamp => cells_of(stamp, edit rng))
+  edit cells = rows[rng.below(rows.size)]
+  match rng.below(5) {
+    0 => cells[3] = "tba"
+    1 => cells[3] = "3,5"
+    2 => cells[4] = "lto 0"
+    3 => cells.push("lot 0")
+    else => cells.truncate(3)
+  }
+
+  expect paste(rows, edit rng).club is none
+}
