@@ -66,7 +66,10 @@ task keep_dividing {
   (@report, @is_dividing) = (next, false)
 }
 
-pub fn add_pin(pin: Pin) { revise(it => it.pins.add(pin)) }
+pub fn add_pin(pin: Pin) {
+  shown = @report?.outcome.division.pins else Pins()
+  revise(it => it.pins.add_after(shown, pin))
+}
 
 pub fn remove_pin(lot: LotId) { revise(it => it.pins.remove(lot)) }
 

@@ -2,6 +2,7 @@
 import test_tabs { BrowserTab, css, role }
 import ./fixtures { open_with, pin, small_lists, wait_for_matcher }
 import ./matcher/fixtures as clubs { lists_of, triple_lists }
+import ./sample/sample { sample_lists }
 
 with test_tabs
 
@@ -81,6 +82,29 @@ test "the cash limit comes before keeping a set, even if nobody needs the pinned
   pin_from_table(tab, "Maps 1d", "Ann")
   expect sets_changed(tab) == ["It cost 1 finished set.", "Lost: Ann's Owls"]
   expect tab.texts(css(".contests .facts")) == ["fine · £20.00 → Ben"]
+}
+
+// The finished sets in each of the sample's five albums.
+fn finished_sets(tab: BrowserTab) -> List<List<Text>> {
+  List.filled_by(5, member => {
+    tab.texts(css(".album tr:has(td:nth-child({member + 2}) .finished) .set-name"))
+  })
+}
+
+test "pinning a lot again is as harmless in the albums as the page says" {
+  set_time_limit(3m)
+  tab = open_with(sample_lists())
+  pin_from_table(tab, "Maruna 1947 Reef Fish ½a", "Winifred")
+  pin_from_table(tab, "Cape Tern 1912 Anchors 6d", "Winifred")
+  (sets, costs) = (finished_sets(tab), sets_changed(tab))
+  expect sets[4].has("Cape Tern 1938 Seabirds")
+
+  pin_from_table(tab, "Maruna 1947 Reef Fish ½a", "Dev")
+  expect finished_sets(tab) == sets
+  expect sets_changed(tab) == costs + ["It cost no finished set."]
+  tab.reload()
+  wait_for_matcher()
+  expect finished_sets(tab) == sets
 }
 
 test "the page gives the rules for pins" {

@@ -83,3 +83,24 @@ test "a pin that finishes someone else's set shows both sides" {
   expect tab.texts(css(".pins .effect p"))[..3]
     == ["It cost 1 finished set, and won 1.", "Lost: Ben's Birds", "Won: Ann's Birds"]
 }
+
+test "pinning a lot again is charged from the albums on show, and Unpin removes both pins" {
+  tab = open_with(small_lists)
+  tab.click("Pin Birds 6d")
+  for owner in ["Ann", "Ben"] {
+    tab.click("Pin to {owner}")
+    wait_for_matcher()
+  }
+
+  expect tab.texts(css("dialog .effect p"))[..2]
+    == ["It cost no finished set, and won 1.", "Won: Ben's Birds"]
+  expect tab.has_text(css("dialog"), "on top of what pinning it earlier cost")
+  expect tab.texts(css(".choice[aria-pressed=true] b")) == ["Ben"]
+  tab.click("Done")
+  expect tab.texts(css(".pins h3")) == ["Birds 6d → Ann", "Birds 6d → Ben"]
+  expect tab.texts(css(".pins .replaced .effect p"))[1..] == cost_of_6d
+
+  tab.click("Unpin Birds 6d")
+  wait_for_matcher()
+  expect tab.count(css(".pins li")) == 0
+}

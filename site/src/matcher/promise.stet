@@ -12,6 +12,8 @@ pub type Promise = nothing | loses_no_set | changes_no_set
 pub fn promise_for(club: Club, pins: [Pin], cash_limit: Int, previous: [Owner]) -> Promise {
   newest = pins.last() else return :nothing
   lot = club.position_of(newest.lot) else return :nothing
+  if newest.owner(club) is none { return :nothing }
+
   handed = handed_over(club, pins, previous)
   if not keeps_sets(club, previous, handed) { return :nothing }
   if not terms_around(club, pins, cash_limit, handed).are_met_by(club, handed) { return :nothing }

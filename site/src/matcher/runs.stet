@@ -3,7 +3,7 @@
 import ../rules/album { is_finished }
 import ../rules/club { Club, Owner }
 import ../rules/division { Division }
-import ../rules/pins { Pin, Pins }
+import ../rules/pins { Pin, Pins, pinned_owner }
 import ./promise { handed_over, keeps_sets, promise_for }
 import ./puzzle { Puzzle }
 import ./search { search }
@@ -53,9 +53,7 @@ fn run(request: Request, pins: [Pin], previous: [Owner]) -> List<Owner> {
     }
   }
 
-  if pins.last() is some(newest) and not moves_a_lot(newest, request.club, previous) {
-    return previous
-  }
+  if not needs_search(request.club, pins, previous) { return previous }
 
   (club, cash_limit) = (request.club, request.cash_limit)
   promise = promise_for(club, pins, cash_limit, previous)
@@ -70,9 +68,12 @@ fn run(request: Request, pins: [Pin], previous: [Owner]) -> List<Owner> {
   if keeps_sets(club, previous, proposed) { proposed } else { handed }
 }
 
-fn moves_a_lot(pin: Pin, club: Club, owners: [Owner]) -> Bool {
-  lot = club.position_of(pin.lot) else return false
-  pin.owner(club) is some(owner) and owners[lot] != owner
+// A pin whose member has gone binds nothing, but it does free its lot from an earlier pin.
+fn needs_search(club: Club, pins: [Pin], previous: [Owner]) -> Bool {
+  newest = pins.last() else return true
+  lot = club.position_of(newest.lot) else return false
+  if newest.owner(club) is some(owner) { return previous[lot] != owner }
+  pinned_owner(pins[..pins.size - 1], club, newest.lot) is not none
 }
 
 fn runs_still_good(earlier: Outcome, request: Request) -> List<List<Owner>> {

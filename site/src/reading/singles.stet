@@ -26,7 +26,9 @@ pub fn tell_apart(take stamps: List<Stamp>) -> List<Stamp> {
 
   for at, edit stamp in stamps {
     invariant every i in 0..at {
-      if stamps[i].lot is :single(name, ordinal) { counts.get(name) is some(used) and ordinal <= used }
+      if stamps[i].lot is :single(name, ordinal) {
+        counts.get(name) is some(used) and ordinal <= used
+      }
     }
 
     :single(description, _) = stamp.lot else continue

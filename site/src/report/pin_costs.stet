@@ -14,15 +14,16 @@ pub data Effect {
   cash_after: Int,
 }
 
-pub type PinState = held(Effect) | lot_is_gone | member_is_gone
+pub type PinState = held | replaced | lot_is_gone | member_is_gone
 
-pub data PinCost { pin: Pin, state: PinState }
+pub data PinCost { pin: Pin, state: PinState, effect: Effect }
 
 pub fn pin_costs(outcome: Outcome) -> List<PinCost> {
-  pins = outcome.division.pins.all
-  List.filled_by(pins.size, i => PinCost {
-    pin: pins[i],
-    state: state_of(pins[i], outcome.division.club, outcome.runs[i], outcome.runs[i + 1]),
+  (club, pins) = (outcome.division.club, outcome.division.pins)
+  List.filled_by(pins.all.size, i => PinCost {
+    pin: pins.all[i],
+    state: state_of(club, pins, i),
+    effect: effect_of(pins.all[i], club, outcome.runs[i], outcome.runs[i + 1]),
   })
 }
 
@@ -31,27 +32,28 @@ pub fn lost_to_pins(outcome: Outcome) -> List<AlbumPage> {
   finished_only_in(outcome.division.club, outcome.runs[0], outcome.division.owners)
 }
 
-fn state_of(pin: Pin, club: Club, before: [Owner], after: [Owner]) -> PinState {
+fn state_of(club: Club, pins: Pins, position: Size) -> PinState {
+  if pins.is_replaced(position) { return :replaced }
+  if club.position_of(pins.all[position].lot) is none { return :lot_is_gone }
+  if pins.all[position].owner(club) is none { :member_is_gone } else { :held }
+}
+
+fn effect_of(pin: Pin, club: Club, before: [Owner], after: [Owner]) -> Effect {
   // The sets shown as lost and won are exactly those that changed in the albums.
-  claim if result is :held(effect) {
-    every page: AlbumPage {
-      (was, now) = (is_finished(club, before, page), is_finished(club, after, page))
-      effect.lost.has(page) == (club.pages.has(page) and was and not now)
-        and effect.won.has(page) == (club.pages.has(page) and now and not was)
-    }
+  claim every page: AlbumPage {
+    (was, now) = (is_finished(club, before, page), is_finished(club, after, page))
+    result.lost.has(page) == (club.pages.has(page) and was and not now)
+      and result.won.has(page) == (club.pages.has(page) and now and not was)
   }
 
-  pinned = club.position_of(pin.lot) else return :lot_is_gone
-  if pin.owner(club) is none { return :member_is_gone }
-
-  :held(Effect {
+  Effect {
     lost: finished_only_in(club, before, after),
     won: finished_only_in(club, after, before),
     other_lots_moved: club.lot_positions()
-      .count(lot => lot != pinned and before[lot] != after[lot]),
+      .count(lot => club.lots[lot].id != pin.lot and before[lot] != after[lot]),
     cash_before: cash_under(club, before),
     cash_after: cash_under(club, after),
-  })
+  }
 }
 
 fn finished_only_in(club: Club, owners: [Owner], others: [Owner]) -> List<AlbumPage> {

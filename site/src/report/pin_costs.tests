@@ -9,22 +9,23 @@ test "each pin is charged only for what it changed" {
   outcome = divide(request_for(club, pins, cash_limit: 200), none)
 
   // With Ann's stamp, Ben has no room for his own from set B.
-  expect pin_costs(outcome).map(cost => cost.state) == [
-    :held(Effect {
+  expect pin_costs(outcome).map(cost => cost.state) == [:held, :held, :member_is_gone]
+  expect pin_costs(outcome).map(cost => cost.effect) == [
+    Effect {
       lost: club.pages[..2],
       won: [],
       other_lots_moved: 1,
       cash_before: 50,
       cash_after: 150,
-    }),
-    :held(Effect {
+    },
+    Effect {
       lost: club.pages[2..],
       won: [],
       other_lots_moved: 0,
       cash_before: 150,
       cash_after: 50,
-    }),
-    :member_is_gone,
+    },
+    Effect { lost: [], won: [], other_lots_moved: 0, cash_before: 50, cash_after: 50 },
   ]
   expect lost_to_pins(outcome) == club.pages
 }
@@ -36,9 +37,8 @@ test "a pin can win one set as it loses another" {
     ["Ann, A, 1d", "Ben, A, 1d", "Ben, B, 1d"],
   )
   outcome = divide(request_for(club, [pin(club, 0, "Ben")]), none)
-  expect pin_costs(outcome)[0].state is :held(effect)
-    and effect.lost == [club.pages[0]]
-    and effect.won == [club.pages[1]]
+  effect = pin_costs(outcome)[0].effect
+  expect effect.lost == [club.pages[0]] and effect.won == [club.pages[1]]
 }
 
 fn random_pins(club: Club, count: Int, edit rng: random.Rng) -> Request {
@@ -68,7 +68,8 @@ fn check_harmless_pins(outcome: Outcome) {
   club = outcome.division.club
   for i, cost in pin_costs(outcome) {
     if not is_harmless(outcome, i) { continue }
-    :held(effect) = cost.state else panic("every pin's lot and member are in the club")
+    expect cost.state is :held | :replaced
+    effect = cost.effect
     expect effect.lost.is_empty() and is_within_limit(outcome, outcome.runs[i + 1])
     lot = club.lots.first_where(it => it.id == cost.pin.lot) else panic("the pin is held")
     expect effect.won.is_empty() or club.pages.any(page => club.is_of_use(lot, page))
@@ -129,13 +130,22 @@ test "after a harmless pin, other lots still move to keep the payments small" {
   stamps = ["A, 1d, fine, 1", "B, 1d, fine, 4", "C, 1d, fine, 5"]
   club = club_of(["Ann, 1", "Ben, 1"], stamps, ["Ann, A, 1d"])
   outcome = divide(request_for(club, [pin(club, 1, "Ben")]), none)
-  expect pin_costs(outcome)[0].state
-    == :held(Effect { lost: [], won: [], other_lots_moved: 1, cash_before: 0, cash_after: 100 })
+  expect pin_costs(outcome)[0].effect
+    == Effect { lost: [], won: [], other_lots_moved: 1, cash_before: 0, cash_after: 100 }
 }
 
 test "a harmless pin of a lot that somebody needs can win a set" {
   club = club_of(["Ann, 3", "Ben, 1"], ["A, 1d, fine, 14", "B, 1d, poor, 4"], ["Ben, A, 1d"])
   outcome = divide(request_for(club, [pin(club, 1, "Ann"), pin(club, 0, "Ben")]), none)
   expect is_harmless(outcome, 1)
-  expect pin_costs(outcome)[1].state is :held(effect) and effect.won == club.pages
+  expect pin_costs(outcome)[1].effect.won == club.pages
+}
+
+test "a replaced pin keeps its cost, and doesn't bind again when the later pin's member has gone" {
+  club = club_of(["Ann, 1", "Ben, 1"], ["A, 1d, fine, 5", "B, 1d, fine, 5"], ["Ann, A, 1d"])
+  pins = [pin(club, 0, each(some("Ben"), none)), pin(club, 0, "Zoe")]
+  outcome = divide(request_for(club, pins), none)
+  expect pin_costs(outcome).map(cost => (cost.state, cost.effect.lost.size, cost.effect.won.size))
+    == [(:replaced, 1, 0), (:member_is_gone, 0, 1)]
+  expect outcome.division.owners[0] == :member(0) and not outcome.division.is_pinned(0)
 }

@@ -12,12 +12,7 @@ fn check(report: Report) {
   expect settlement.payments.sum(payment => payment.pence) == settlement.cash_in()
 
   // The pins' separate costs add up to what they cost together.
-  net_cost = report.pin_costs.sum(cost => if cost.state is :held(effect) {
-    effect.lost.size - effect.won.size
-  } else {
-    0
-  })
-
+  net_cost = report.pin_costs.sum(cost => cost.effect.lost.size - cost.effect.won.size)
   expect report.finished_without_pins - net_cost == report.finished.size
 
   for page in club.pages {

@@ -11,11 +11,12 @@ pub type Division {
   // Every lot has one owner, who is a member of the club or else the leftover pile.
   claim @owners.size == @club.lots.size
   claim every owner in @owners { @club.has_owner(owner) }
-  // Every pin is obeyed, as long as its lot and its member are in the lists.
-  claim every pin in @pins.all {
-    every i in 0..@owners.size {
-      if @club.lots[i].id == pin.lot and pin.owner(@club) is some(owner) { @owners[i] == owner }
-    }
+  // Each lot's latest pin is obeyed, as long as its lot and its member are in the lists.
+  claim every position, pin in @pins.all {
+    (any later in position + 1..@pins.all.size { @pins.all[later].lot == pin.lot })
+      or every i in 0..@owners.size {
+        if @club.lots[i].id == pin.lot and pin.owner(@club) is some(owner) { @owners[i] == owner }
+      }
   }
 
 pub fn Division.new(take club: Club, take pins: Pins, proposed: [Owner]) -> Division {

@@ -8,29 +8,45 @@ import ./lots { LotId }
 pub data Pin { lot: LotId, title: Text, member: Text? }
 pub Pin is Json
 
+// If a lot has several pins, the latest is the one that binds. The earlier ones are kept, since the
+// division on the page grew out of them.
 pub type Pins { pub readonly all: List<Pin> }
-  // No lot is pinned to two owners.
-  // allow(slow-guard): Pins are made by hand, so there are few of them.
-  claim every a in @all {
-    every b in @all { a.lot != b.lot or a.member == b.member }
-  }
-
 pub Pins is Json
 
 pub fn Pins.new() -> Pins { Pins { all: [] } }
 
-// This replaces any earlier pin on the same lot.
 pub fn Pins.add(edit self, pin: Pin) {
-  claim @all == (old @all).filter(other => other.lot != pin.lot) + [pin]
+  claim @all == old @all + [pin]
 
-  @remove(pin.lot)
   @all.push(pin)
+}
+
+// `shown` has the pins behind the division on the page. If he changes his mind about a lot before
+// its pin has been shown, that pin is forgotten, so that the cost is measured from what he saw.
+pub fn Pins.add_after(edit self, shown: Pins, pin: Pin) {
+  claim if @all != old @all + [pin] {
+    @all == shown.all + [pin]
+      and any unseen in old @all { unseen.lot == pin.lot and old @all == shown.all + [unseen] }
+  }
+
+  if @all.last() is some(last) and last.lot == pin.lot and @all == shown.all + [last] {
+    @all = shown.all
+  }
+
+  @add(pin)
 }
 
 pub fn Pins.remove(edit self, lot: LotId) {
   claim @all == (old @all).filter(pin => pin.lot != lot)
 
   @all.retain(pin => pin.lot != lot)
+}
+
+pub fn Pins.is_replaced(self, position: Size) -> Bool {
+  require position < @all.size
+  claim result == any later in position + 1..@all.size { @all[later].lot == @all[position].lot }
+
+  @all.find_last_where(pin => pin.lot == @all[position].lot) != position
 }
 
 // This is none while the pin's member isn't in the club.
@@ -46,5 +62,5 @@ pub fn Pin.owner(self, club: Club) -> Owner? {
 }
 
 pub fn pinned_owner(pins: [Pin], club: Club, lot: LotId) -> Owner? {
-  (try pins.first_where(pin => pin.lot == lot)).owner(club)
+  (try pins.last_where(pin => pin.lot == lot)).owner(club)
 }

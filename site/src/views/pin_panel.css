@@ -11,6 +11,7 @@ section { outline: none; }
 
 header { display: flex; align-items: start; justify-content: space-between; gap: 0.5rem; }
 h3 { margin: 0; font-size: 1rem; line-height: 1.2; overflow-wrap: anywhere; }
+.replaced h3 { text-decoration: line-through; }
 button { flex: none; }
 
 .tally, .effect { font-size: 0.8rem; line-height: 1.35; }

@@ -20,13 +20,13 @@ pub view PinPanel(report: Report) {
         "Sets finished: {report.finished.size} with pins, {report.finished_without_pins} without."
       </p>
       <ol class="pins">
-        for cost in report.pin_costs key cost.pin.lot {
-          <li>
+        for i, cost in report.pin_costs key i {
+          <li class.replaced={cost.state == :replaced}>
             <header>
               <h3>
                 "{title_of(report.club(), cost.pin)} → {cost.pin.member else "Leftover pile"}"
               </h3>
-              <UnpinButton pin={cost.pin}/>
+              if cost.state != :replaced { <UnpinButton key={cost.pin.lot} pin={cost.pin}/> }
             </header>
             <PinEffect club={report.club()} cost={cost}/>
           </li>
@@ -51,14 +51,19 @@ pub view PinEffect(club: Club, cost: PinCost) {
       :member_is_gone => <p class="warning">
         "This member is no longer in the list. The pin will hold again if they come back."
       </p>
-      :held(effect) => {
-        <p><b>{verdict(effect)}</b></p>
-        for i, page in effect.lost key i { <p class="danger">"Lost: {page_name(club, page)}"</p> }
-        for i, page in effect.won key i { <p class="success">"Won: {page_name(club, page)}"</p> }
-        <p class="muted">
-          "{effect.other_lots_moved.with_noun("other lot", "other lots")} moved. {cash_change(effect)}"
-        </p>
-      }
+      :replaced => <p class="muted">
+        "A later pin replaced this one. Unpinning the lot removes both."
+      </p>
+      :held => {}
+    }
+    effect = cost.effect
+    if cost.state is :held | :replaced or effect.lost.size + effect.won.size > 0 {
+      <p><b>{verdict(effect)}</b></p>
+      for i, page in effect.lost key i { <p class="danger">"Lost: {page_name(club, page)}"</p> }
+      for i, page in effect.won key i { <p class="success">"Won: {page_name(club, page)}"</p> }
+      <p class="muted">
+        "{effect.other_lots_moved.with_noun("other lot", "other lots")} moved. {cash_change(effect)}"
+      </p>
     }
   </div>
 }

@@ -69,8 +69,14 @@ view LotChoices(report: Report, position: Int) {
       <Choice club={club} lot={lot} owner={:leftover}/>
     </div>
     <div role="status">
-      if report.pin_costs.first_where(it => it.pin.lot == lot.id) is some(cost) {
+      costs = report.pin_costs.filter(it => it.pin.lot == lot.id)
+      if costs.last() is some(cost) {
         <div class="outcome"><PinEffect club={club} cost={cost}/><UnpinButton pin={cost.pin}/></div>
+      }
+      if costs.size > 1 {
+        <p class="muted">
+          "That's on top of what pinning it earlier cost. To start afresh, unpin it first."
+        </p>
       }
     </div>
   </section>
@@ -84,7 +90,8 @@ view Choice(club: Club, lot: Lot, owner: Owner) {
     member: if owner == :leftover { none } else { name },
   }
 
-  is_pinned = desk.worksheet.pins.all.any(it => it.lot == pin.lot and it.member == pin.member)
+  latest = desk.worksheet.pins.all.last_where(it => it.lot == pin.lot)
+  is_pinned = latest is some(it) and it.member == pin.member
 
   <button
     class="choice {color_class(owner)}"
