@@ -2,7 +2,9 @@
 // within the cash limit. The run for such a pin is held to a promise.
 import ../rules/album { is_finished }
 import ../rules/club { Club, Owner }
-import ../rules/pins { Pin, pinned_owner }
+import ../rules/division { Division }
+import ../rules/pins { Pin, Pins, pinned_owner }
+import ../rules/settlement { settle }
 import ./terms { terms_around }
 
 // A harmless pin loses no set. If nobody needs its lot, it wins none either.
@@ -10,21 +12,68 @@ pub type Promise = nothing | loses_no_set | changes_no_set
 
 // This is about the last of the pins. `previous` has the owners just before it.
 pub fn promise_for(club: Club, pins: [Pin], cash_limit: Int, previous: [Owner]) -> Promise {
+  // Every harmless pin is judged so.
+  claim if pins.last() is some(pin)
+      and pin.owner(club) is not none
+      and club.position_of(pin.lot) is some(lot)
+      and is_harmless(club, cash_limit, previous, handed_over(club, pins, previous)) {
+    result == if club.is_needed(club.lots[lot]) { Promise.loses_no_set } else { :changes_no_set }
+  }
+
+  // A pin that breaks up a set never is.
+  claim result == :nothing or loses_no_set(club, previous, handed_over(club, pins, previous))
+
   newest = pins.last() else return :nothing
   lot = club.position_of(newest.lot) else return :nothing
   if newest.owner(club) is none { return :nothing }
 
   handed = handed_over(club, pins, previous)
   if not keeps_sets(club, previous, handed) { return :nothing }
-  if not terms_around(club, pins, cash_limit, handed).are_met_by(club, handed) { return :nothing }
+  if not is_within_limit(club, pins, cash_limit, handed) { return :nothing }
 
   if club.is_needed(club.lots[lot]) { :loses_no_set } else { :changes_no_set }
 }
 
+// `handed` has the owners once the lot has changed hands, and nothing else has.
+pub spec fn is_harmless(club: Club, cash_limit: Int, before: [Owner], handed: [Owner]) -> Bool {
+  loses_no_set(club, before, handed)
+    and every balance in settle(Division(club, Pins(), handed)).balances {
+      -cash_limit <= balance <= cash_limit
+    }
+}
+
+pub spec fn loses_no_set(club: Club, before: [Owner], after: [Owner]) -> Bool {
+  every page in club.pages {
+    if is_finished(club, before, page) { is_finished(club, after, page) }
+  }
+}
+
+pub fn Promise.is_kept(self, club: Club, before: [Owner], after: [Owner]) -> Bool {
+  match self {
+    :nothing => true
+    :loses_no_set => keeps_sets(club, before, after)
+    :changes_no_set => keeps_sets(club, before, after) and keeps_sets(club, after, before)
+  }
+}
+
 pub fn handed_over(club: Club, pins: [Pin], owners: [Owner]) -> List<Owner> {
+  require owners.size == club.lots.size
+  claim result.size == owners.size
+  claim every i, lot in club.lots {
+    result[i] == (pinned_owner(pins, club, lot.id) else owners[i])
+  }
+
   List.filled_by(owners.size, lot => pinned_owner(pins, club, club.lots[lot].id) else owners[lot])
 }
 
-pub fn keeps_sets(club: Club, before: [Owner], after: [Owner]) -> Bool {
-  club.pages.all(page => is_finished(club, after, page) or not is_finished(club, before, page))
+fn keeps_sets(club: Club, before: [Owner], after: [Owner]) -> Bool {
+  claim result == loses_no_set(club, before, after)
+
+  club.pages.all(page => not is_finished(club, before, page) or is_finished(club, after, page))
+}
+
+// The limit is on the payments, unless a pin has overfilled a share. Then it's measured from there.
+fn is_within_limit(club: Club, pins: [Pin], cash_limit: Int, owners: [Owner]) -> Bool {
+  settle(Division(club, Pins(), owners)).balances.all(balance => balance.abs() <= cash_limit)
+    or terms_around(club, pins, cash_limit, owners).are_met_by(club, owners)
 }

@@ -1,10 +1,9 @@
 // The matcher runs once with no pins, and then once more for each pin in turn. What a pin cost is
 // the difference between its run and the one before.
-import ../rules/album { is_finished }
 import ../rules/club { Club, Owner }
 import ../rules/division { Division }
 import ../rules/pins { Pin, Pins, pinned_owner }
-import ./promise { handed_over, keeps_sets, promise_for }
+import ./promise { handed_over, loses_no_set, promise_for }
 import ./puzzle { Puzzle }
 import ./search { search }
 import ./terms { terms_around, terms_for }
@@ -27,7 +26,15 @@ pub fn divide(request: Request, earlier: Outcome?) -> Outcome {
   }
 
   for count in runs.size..=request.pins.all.size {
-    runs.push(run(request, request.pins.all[..count], runs.last() else []))
+    runs.push(
+      run(
+        request.club,
+        request.cash_limit,
+        request.draw,
+        request.pins.all[..count],
+        runs.last() else [],
+      )
+    )
   }
 
   division = Division(request.club, request.pins, runs[runs.size - 1])
@@ -45,27 +52,35 @@ pub fn Outcome.puzzle(self) -> Puzzle {
   Puzzle(club, terms, @runs[before], promise: promise)
 }
 
-fn run(request: Request, pins: [Pin], previous: [Owner]) -> List<Owner> {
-  // A harmless pin never costs anyone a finished set.
-  claim if promise_for(request.club, pins, request.cash_limit, previous) != :nothing {
-    every page in request.club.pages {
-      if is_finished(request.club, previous, page) { is_finished(request.club, result, page) }
-    }
+fn run(club: Club, cash_limit: Int, draw: Int, pins: [Pin], previous: [Owner]) -> List<Owner> {
+  claim obeys(club, pins, result)
+
+  // A harmless pin never costs anyone a finished set, and wins none if nobody needs its lot.
+  spec promised = promise_for(club, pins, cash_limit, previous)
+  claim if promised != :nothing { loses_no_set(club, previous, result) }
+  claim if promised == :changes_no_set
+      and loses_no_set(club, handed_over(club, pins, previous), previous) {
+    loses_no_set(club, result, previous)
   }
 
-  if not needs_search(request.club, pins, previous) { return previous }
-
-  (club, cash_limit) = (request.club, request.cash_limit)
   promise = promise_for(club, pins, cash_limit, previous)
-  if promise == :nothing {
-    return search(Puzzle(club, terms_for(club, pins, cash_limit), previous), request.draw)
+  if not needs_search(club, pins, previous) { return handed_over(club, pins, previous) }
+
+  terms = if promise == :nothing {
+    terms_for(club, pins, cash_limit)
+  } else {
+    terms_around(club, pins, cash_limit, handed_over(club, pins, previous))
   }
 
-  // The search isn't proved, so its answer is only taken if it keeps the sets.
-  handed = handed_over(club, pins, previous)
-  terms = terms_around(club, pins, cash_limit, handed)
-  proposed = search(Puzzle(club, terms, previous, promise: promise), request.draw)
-  if keeps_sets(club, previous, proposed) { proposed } else { handed }
+  // The search isn't proved, so the pins overrule it, and it's ignored if it breaks the promise.
+  found = handed_over(club, pins, search(Puzzle(club, terms, previous, promise: promise), draw))
+  if promise.is_kept(club, previous, found) { found } else { handed_over(club, pins, previous) }
+}
+
+spec fn obeys(club: Club, pins: [Pin], owners: [Owner]) -> Bool {
+  owners.size == club.lots.size and every i, lot in club.lots {
+    owners[i] == (pinned_owner(pins, club, lot.id) else owners[i])
+  }
 }
 
 // A pin whose member has gone binds nothing, but it does free its lot from an earlier pin.

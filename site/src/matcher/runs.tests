@@ -22,8 +22,6 @@ test "through any session the pins hold, and reusing earlier runs changes nothin
     change_at_random(edit request, edit rng)
     outcome = divide(request, outcome)
     expect outcome == divide(request, none)
-
-    // The search obeyed the pins by itself, so the division had nothing to overrule.
     expect outcome.runs.last() == outcome.division.owners
   }
 }

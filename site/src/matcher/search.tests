@@ -1,7 +1,7 @@
 import ../reading/lists { Lists }
 import ../rules/club { Club }
 import ../sample/sample { sample_lists }
-import ./fixtures { club_of, read_club, small_club }
+import ./fixtures { club_of, pin, read_club, small_club }
 import ./terms { terms_for }
 
 fn score_of(puzzle: Puzzle, owners: [Owner]) -> Score {
@@ -75,4 +75,11 @@ test "a member with many finished sets is still given more" {
 
   // There's no 9d, so Ben can finish none of his 80 sets, and Ann should finish all of hers.
   expect score_of(puzzle, search(puzzle, 1)).unfinished_sets == 80
+}
+
+test "it leaves pinned lots alone, so that a run has nothing to overrule" {
+  club = small_club(each(0..12))
+  terms = terms_for(club, [pin(club, 0, "Ben"), pin(club, 1, none), pin(club, 2, "Cy")], 300)
+  previous = each(List<Owner>(), owners_for(club, 300))
+  expect search(Puzzle(club, terms, previous), 1)[..3] == [:member(1), :leftover, :member(2)]
 }

@@ -35,7 +35,16 @@ pub fn gaps_left(club: Club, owners: [Owner], page: AlbumPage) -> List<Int> {
 }
 
 pub fn is_finished(club: Club, owners: [Owner], page: AlbumPage) -> Bool {
+  require owners.size == club.lots.size
+  claim result == every space in page.gaps { gets_stamp_for(club, owners, page, space) }
+
   gaps_left(club, owners, page).is_empty()
+}
+
+pub spec fn gets_stamp_for(club: Club, owners: [Owner], page: AlbumPage, space: Int) -> Bool {
+  any lot in 0..owners.size {
+    owners[lot] == :member(page.member) and club.can_fill(club.lots[lot], page, space)
+  }
 }
 
 pub fn finished_pages(club: Club, owners: [Owner]) -> List<AlbumPage> {

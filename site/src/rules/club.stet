@@ -42,7 +42,16 @@ pub fn Club.copies_of(self, set: Int, space: Int) -> List<Int> {
 }
 
 // Whether the lot has a stamp for this space, in a condition that the page's member accepts.
+pub spec fn Club.can_fill(self, lot: Lot, page: AlbumPage, space: Int) -> Bool {
+  member = @members.get(page.member) else return false
+  any stamp in lot.stamps {
+    stamp.set == page.set and stamp.space == space and Int(stamp.grade) >= Int(member.lowest_grade)
+  }
+}
+
 pub fn Club.fits(self, lot: Lot, page: AlbumPage, space: Int) -> Bool {
+  claim result == @can_fill(lot, page, space)
+
   lowest_grade = @members[page.member].lowest_grade
   lot.stamps.any(stamp => stamp.is_for(page.set, space) and stamp.grade.is_at_least(lowest_grade))
 }
@@ -51,4 +60,10 @@ pub fn Club.is_of_use(self, lot: Lot, page: AlbumPage) -> Bool {
   page.gaps.any(space => @fits(lot, page, space))
 }
 
-pub fn Club.is_needed(self, lot: Lot) -> Bool { @pages.any(page => @is_of_use(lot, page)) }
+pub fn Club.is_needed(self, lot: Lot) -> Bool {
+  claim result == any page in @pages {
+    any space in page.gaps { @can_fill(lot, page, space) }
+  }
+
+  @pages.any(page => @is_of_use(lot, page))
+}

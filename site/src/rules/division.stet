@@ -22,6 +22,9 @@ pub type Division {
 pub fn Division.new(take club: Club, take pins: Pins, proposed: [Owner]) -> Division {
   require proposed.size == club.lots.size and proposed.all(owner => club.has_owner(owner))
   claim result.club == club and result.pins == pins
+  claim every i, lot in result.club.lots {
+    result.owners[i] == (pinned_owner(result.pins.all, result.club, lot.id) else proposed[i])
+  }
 
   owners = List.filled_by(
     proposed.size,
