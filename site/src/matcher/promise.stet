@@ -1,6 +1,6 @@
 // A pin is harmless if just handing its lot over would break up no finished set, and leave everyone
 // within the cash limit. The run for such a pin is held to a promise.
-import ../rules/album { is_finished }
+import ../rules/album { fills_page, is_finished }
 import ../rules/club { Club, Owner }
 import ../rules/division { Division }
 import ../rules/pins { Pin, Pins, pinned_owner }
@@ -44,7 +44,7 @@ pub spec fn is_harmless(club: Club, cash_limit: Int, before: [Owner], handed: [O
 
 pub spec fn loses_no_set(club: Club, before: [Owner], after: [Owner]) -> Bool {
   every page in club.pages {
-    if is_finished(club, before, page) { is_finished(club, after, page) }
+    if fills_page(club, before, page) { fills_page(club, after, page) }
   }
 }
 

@@ -12,33 +12,92 @@ import ./terms { terms_around, terms_for }
 pub data Request { club: Club, pins: Pins, cash_limit: Int, draw: Int }
 
 // `runs[n]` has the owners under the first n pins.
-pub data Outcome { division: Division, cash_limit: Int, draw: Int, runs: List<List<Owner>> }
+pub type Outcome {
+  pub readonly division: Division,
+  pub readonly cash_limit: Int,
+  pub readonly draw: Int,
+  pub readonly runs: List<List<Owner>>,
+}
+  // Each run starts from the one before it, and the last is the division that's shown.
+  claim @runs.size == @division.pins.all.size + 1
+  claim follow_on(@division.club, @cash_limit, @draw, @division.pins.all, @runs)
+  claim @runs[@runs.size - 1] == @division.owners
+
+spec fn follow_on(
+  club: Club,
+  cash_limit: Int,
+  draw: Int,
+  pins: [Pin],
+  runs: [List<Owner>],
+) -> Bool {
+  runs.size <= pins.size + 1 and every n in 0..runs.size {
+    previous = if n == 0 { List<Owner>() } else { runs[n - 1] }
+    run(club, cash_limit, draw, pins[..n], previous) returns _
+      and runs[n] == run(club, cash_limit, draw, pins[..n], previous)
+  }
+}
 
 // An earlier outcome saves time, and makes no difference to the answer.
 pub fn divide(request: Request, earlier: Outcome?) -> Outcome {
   // No rerun drops a pin or a lot.
   claim result.division.pins == request.pins and result.division.club == request.club
+  claim result.cash_limit == request.cash_limit and result.draw == request.draw
 
+  Request { club, pins, cash_limit, draw } = request
   var runs = if earlier is some(outcome) {
     runs_still_good(outcome, request)
   } else {
     List<List<Owner>>()
   }
 
-  for count in runs.size..=request.pins.all.size {
-    runs.push(
-      run(
-        request.club,
-        request.cash_limit,
-        request.draw,
-        request.pins.all[..count],
-        runs.last() else [],
-      )
-    )
+  for count in runs.size..pins.all.size + 1 {
+    invariant runs.size == count and follow_on(club, cash_limit, draw, pins.all, runs)
+
+    runs.push(run(club, cash_limit, draw, pins.all[..count], runs.last() else []))
   }
 
-  division = Division(request.club, request.pins, runs[runs.size - 1])
-  Outcome { division, cash_limit: request.cash_limit, draw: request.draw, runs }
+  prove pins.all[..pins.all.size] == pins.all
+  prove obeys(club, pins.all, runs[runs.size - 1])
+  Outcome { division: Division(club, pins, runs[runs.size - 1]), cash_limit, draw, runs }
+}
+
+// Whether the only difference in what was asked for is one more pin.
+pub spec fn is_one_pin_later(before: Outcome, pin: Pin, after: Outcome) -> Bool {
+  after.division.pins.all == before.division.pins.all + [pin]
+    and after.division.club == before.division.club
+    and after.cash_limit == before.cash_limit
+    and after.draw == before.draw
+}
+
+// A pin adds one run, which starts from the division that was shown and keeps the pin's promise.
+pub proof fn a_pin_adds_one_run(before: Outcome, pin: Pin, after: Outcome) {
+  require is_one_pin_later(before, pin, after)
+
+  spec club = after.division.club
+  spec pins = after.division.pins.all
+  spec was = before.division.owners
+  spec now = after.division.owners
+  spec promised = promise_for(club, pins, after.cash_limit, was)
+  claim after.runs == before.runs + [now]
+  claim if promised != :nothing { loses_no_set(club, was, now) }
+  claim if promised == :changes_no_set and loses_no_set(club, handed_over(club, pins, was), was) {
+    loses_no_set(club, now, was)
+  }
+
+  prove every n in 0..before.runs.size { after.runs[n] == before.runs[n] } by {
+    runs_agree(before, pin, after, n)
+  }
+
+  prove pins[..pins.size] == pins
+  prove now == run(club, after.cash_limit, after.draw, pins, was)
+}
+
+proof fn runs_agree(before: Outcome, pin: Pin, after: Outcome, n: Int) {
+  require is_one_pin_later(before, pin, after) and 0 <= n < before.runs.size
+  claim after.runs[n] == before.runs[n]
+
+  if n > 0 { runs_agree(before, pin, after, n - 1) }
+  prove after.division.pins.all[..n] == before.division.pins.all[..n]
 }
 
 // The puzzle that this division answers. A pin that moved nothing has no search of its own, so the
@@ -92,14 +151,20 @@ fn needs_search(club: Club, pins: [Pin], previous: [Owner]) -> Bool {
 }
 
 fn runs_still_good(earlier: Outcome, request: Request) -> List<List<Owner>> {
+  claim follow_on(request.club, request.cash_limit, request.draw, request.pins.all, result)
+
   if earlier.cash_limit != request.cash_limit or earlier.draw != request.draw { return [] }
   if earlier.division.club != request.club { return [] }
 
   var shared = 0
-  for pin in earlier.division.pins.all {
+  for at, pin in earlier.division.pins.all {
+    invariant shared == at and shared <= request.pins.all.size
+    invariant every i in 0..shared { request.pins.all[i] == earlier.division.pins.all[i] }
+
     if request.pins.all.get(shared) != pin { break }
     shared += 1
   }
 
+  prove every n in 0..=shared { request.pins.all[..n] == earlier.division.pins.all[..n] }
   earlier.runs[..shared + 1]
 }

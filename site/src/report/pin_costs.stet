@@ -1,6 +1,6 @@
 // What each pin changed, against the division as it stood just before that pin.
 import ../matcher/runs { Outcome }
-import ../rules/album { finished_pages, is_finished }
+import ../rules/album { fills_page, finished_pages }
 import ../rules/club { AlbumPage, Club, Owner }
 import ../rules/division { Division }
 import ../rules/pins { Pin, Pins }
@@ -19,12 +19,40 @@ pub type PinState = held | replaced | lot_is_gone | member_is_gone
 pub data PinCost { pin: Pin, state: PinState, effect: Effect }
 
 pub fn pin_costs(outcome: Outcome) -> List<PinCost> {
+  claim are_costs_of(result, outcome)
+
   (club, pins) = (outcome.division.club, outcome.division.pins)
   List.filled_by(pins.all.size, i => PinCost {
     pin: pins.all[i],
     state: state_of(club, pins, i),
     effect: effect_of(pins.all[i], club, outcome.runs[i], outcome.runs[i + 1]),
   })
+}
+
+// Whether each pin has a cost, which compares its run with the one before.
+pub spec fn are_costs_of(costs: [PinCost], outcome: Outcome) -> Bool {
+  costs.size == outcome.division.pins.all.size and every i, cost in costs {
+    cost.pin == outcome.division.pins.all[i]
+      and lists_what_changed(
+        cost.effect,
+        outcome.division.club,
+        outcome.runs[i],
+        outcome.runs[i + 1],
+      )
+  }
+}
+
+pub spec fn lists_what_changed(
+  effect: Effect,
+  club: Club,
+  before: [Owner],
+  after: [Owner],
+) -> Bool {
+  every page: AlbumPage {
+    (was, now) = (fills_page(club, before, page), fills_page(club, after, page))
+    effect.lost.has(page) == (club.pages.has(page) and was and not now)
+      and effect.won.has(page) == (club.pages.has(page) and now and not was)
+  }
 }
 
 // The sets that would be finished if there were no pins, and now aren't.
@@ -39,12 +67,7 @@ fn state_of(club: Club, pins: Pins, position: Size) -> PinState {
 }
 
 fn effect_of(pin: Pin, club: Club, before: [Owner], after: [Owner]) -> Effect {
-  // The sets shown as lost and won are exactly those that changed in the albums.
-  claim every page: AlbumPage {
-    (was, now) = (is_finished(club, before, page), is_finished(club, after, page))
-    result.lost.has(page) == (club.pages.has(page) and was and not now)
-      and result.won.has(page) == (club.pages.has(page) and now and not was)
-  }
+  claim lists_what_changed(result, club, before, after)
 
   Effect {
     lost: finished_only_in(club, before, after),

@@ -1,26 +1,29 @@
 // Everything that the page shows about one division. It's worked out in one go, so the page never
 // mixes figures from two runs.
 import ../matcher/runs { Outcome, Request, divide }
-import ../rules/album { finished_pages }
+import ../rules/album { are_finished_pages, finished_pages }
 import ../rules/club { AlbumPage, Club }
 import ../rules/division { Division }
 import ../rules/settlement { Settlement, settle }
-import ./pin_costs { PinCost, lost_to_pins, pin_costs }
+import ./pin_costs { PinCost, are_costs_of, lost_to_pins, pin_costs }
 import ./reasons { Reason, reasons_for }
 
-pub data Report {
-  outcome: Outcome,
-  settlement: Settlement,
-  reasons: List<Reason>,
-  finished: List<AlbumPage>,
-  finished_without_pins: Int,
-  lost: List<AlbumPage>,
-  pin_costs: List<PinCost>,
+pub type Report {
+  pub readonly outcome: Outcome,
+  pub readonly settlement: Settlement,
+  pub readonly reasons: List<Reason>,
+  pub readonly finished: List<AlbumPage>,
+  pub readonly finished_without_pins: Int,
+  pub readonly lost: List<AlbumPage>,
+  pub readonly pin_costs: List<PinCost>,
 }
+  claim are_finished_pages(@finished, @outcome.division.club, @outcome.division.owners)
+  claim are_costs_of(@pin_costs, @outcome)
 
 pub fn report_on(request: Request, earlier: Outcome?) -> Report {
   claim result.outcome.division.club == request.club
     and result.outcome.division.pins == request.pins
+  claim result.outcome.cash_limit == request.cash_limit and result.outcome.draw == request.draw
   claim result.settlement == settle(result.outcome.division)
 
   outcome = divide(request, earlier)

@@ -36,17 +36,28 @@ pub fn gaps_left(club: Club, owners: [Owner], page: AlbumPage) -> List<Int> {
 
 pub fn is_finished(club: Club, owners: [Owner], page: AlbumPage) -> Bool {
   require owners.size == club.lots.size
-  claim result == every space in page.gaps { gets_stamp_for(club, owners, page, space) }
+  claim result == fills_page(club, owners, page)
 
   gaps_left(club, owners, page).is_empty()
 }
 
-pub spec fn gets_stamp_for(club: Club, owners: [Owner], page: AlbumPage, space: Int) -> Bool {
-  any lot in 0..owners.size {
-    owners[lot] == :member(page.member) and club.can_fill(club.lots[lot], page, space)
+pub fn finished_pages(club: Club, owners: [Owner]) -> List<AlbumPage> {
+  claim are_finished_pages(result, club, owners)
+
+  club.pages.filter(page => is_finished(club, owners, page))
+}
+
+// Whether the page's member gets a stamp that they accept for each of its gaps.
+pub spec fn fills_page(club: Club, owners: [Owner], page: AlbumPage) -> Bool {
+  every space in page.gaps {
+    any lot in 0..min(owners.size, club.lots.size) {
+      owners[lot] == :member(page.member) and club.can_fill(club.lots[lot], page, space)
+    }
   }
 }
 
-pub fn finished_pages(club: Club, owners: [Owner]) -> List<AlbumPage> {
-  club.pages.filter(page => is_finished(club, owners, page))
+pub spec fn are_finished_pages(pages: [AlbumPage], club: Club, owners: [Owner]) -> Bool {
+  every page: AlbumPage {
+    pages.has(page) == (club.pages.has(page) and fills_page(club, owners, page))
+  }
 }
