@@ -15,6 +15,8 @@ pub type Defeat =
   | no_room(would_finish: Bool)
   // It would finish the rival's set, but the pin was of a lot that nobody needs.
   | pin_changes_no_set
+  // The rival has the better claim, and a pin has made room, but it moved no lot and so had no rerun.
+  | not_rerun(would_finish: Bool)
   | tie
 
 // `page` is the rival's. This leaves the board as it was.
@@ -51,8 +53,11 @@ fn gather_loose_lots(edit board: Board, page: Int) {
 fn judge(board: Board, before: Score, page: Int, holder: Int) -> Defeat {
   after = board.score()
   if merit(after) < merit(before) {
-    if after.breaks_promise and after.overshoot <= before.overshoot { return :pin_changes_no_set }
-    return :no_room(board.missing[page] == 0)
+    if after.overshoot > before.overshoot { return :no_room(board.missing[page] == 0) }
+    if after.breaks_promise { return :pin_changes_no_set }
+
+    // A search would have taken this bid, so the terms have changed since the last one.
+    return :not_rerun(board.missing[page] == 0)
   }
 
   if after.unfinished_sets > before.unfinished_sets { return :still_short(board.missing[page]) }

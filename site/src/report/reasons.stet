@@ -86,6 +86,10 @@ fn describe(defeat: Defeat, rival: Str, holder: Str) -> Text {
     :no_room(true) => "{rival} could finish the set, but that would break the cash limit."
     :no_room(false) => "{rival} has more use for it, but that would break the cash limit."
     :pin_changes_no_set => "{rival} could finish the set, but pinning a lot that nobody needs leaves the finished sets as they were."
+    :not_rerun(true) =>
+      "{rival} could finish the set, but a pin that moves no lot leaves the rest as it was."
+    :not_rerun(false) =>
+      "{rival} has more use for it, but a pin that moves no lot leaves the rest as it was."
     :tie => "{rival} has an equal claim, and lost the tie-break."
   }
 }

@@ -126,3 +126,14 @@ test "a kept set is the reason when the rival's other stamp is there for the ask
   club = club_of(["Ann, 1", "Ben, 1", "Cy, 1"], stamps, gaps)
   expect reasons(club, pins: [pin(club, 0, "Cy")])[1] == "It finishes Ann's set. {why_not}"
 }
+
+test "the cash limit isn't blamed once a pin that moves nothing has made room" {
+  stamps = ["A, 1d, fine, 40", "B, 1d, fine, 35", "C, 1d, fine, 1"]
+  club = club_of(["Ann, 4", "Ben, 2", "Cy, 1"], stamps, ["Ann, C, 1d"])
+
+  // Cy's share is £10.86, so he can't give up his only stamp. Of what Ben's pin leaves, it's £8.20.
+  expect reasons(club)[2]
+    == "It makes up Cy's share. Ann could finish the set, but that would break the cash limit."
+  expect reasons(club, pins: [pin(club, 1, "Ben")])[2]
+    == "It makes up Cy's share. Ann could finish the set, but a pin that moves no lot leaves the rest as it was."
+}
