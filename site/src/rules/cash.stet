@@ -50,12 +50,18 @@ pub fn payments_for(balances: [Int]) -> List<Payment> {
   // Nobody who is owed money is asked for any, and nobody who owes is given any.
   claim every payment in result { goes_the_right_way(payment, balances) }
 
+  // The payments come to just what's owed.
+  claim result.sum(payment => payment.pence) == balances.sum(positive_part)
+
   var owing: List<Int> = balances, payments = List<Payment>()
   while owing.any(balance => balance != 0) {
     invariant owing.size == balances.size and owing.sum() == 0
     invariant every i in 0..owing.size {
       paid_by(payments, i) - paid_to(payments, i) + owing[i] == balances[i]
     }
+
+    invariant payments.sum(payment => payment.pence) + owing.sum(positive_part)
+      == balances.sum(positive_part)
 
     // A payment never turns a debt into a credit, or a credit into a debt.
     invariant every i in 0..owing.size { min(0, balances[i]) <= owing[i] <= max(0, balances[i]) }
@@ -69,6 +75,8 @@ pub fn payments_for(balances: [Int]) -> List<Payment> {
 
   payments
 }
+
+pub fn positive_part(balance: Int) -> Int { max(0, balance) }
 
 pub spec fn paid_by(payments: [Payment], member: Int) -> Int {
   payments.sum(payment => if payment.from == member { payment.pence } else { 0 })

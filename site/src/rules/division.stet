@@ -1,6 +1,7 @@
 // Who gets each lot. The matcher only proposes, and this file decides, so no mistake in the matcher
 // can drop a lot or undo a pin.
 import ./club { Club, Owner }
+import ./lots { Stamp }
 import ./pins { Pins, pinned_owner }
 
 pub type Division {
@@ -55,5 +56,9 @@ pub fn Division.pile(self, owner: Owner) -> List<Int> {
 }
 
 pub fn Division.value_of(self, owner: Owner) -> Int {
+  claim result == @pile(owner).sum(lot => worth(@club.lots[lot].stamps))
+
   @pile(owner).sum(lot => @club.lots[lot].value())
 }
+
+pub spec fn worth(stamps: [Stamp]) -> Int { stamps.sum(stamp => stamp.value) }

@@ -1,6 +1,6 @@
 // What a division comes to in money. The leftover pile still belongs to everyone, so it's in
 // nobody's share, and only what's handed out is evened up.
-import ./cash { Payment, fair_shares, paid_by, paid_to, payments_for }
+import ./cash { Payment, fair_shares, paid_by, paid_to, payments_for, positive_part }
 import ./division { Division }
 
 // The first three lists have an entry for each member. A balance is what the member has to pay, or
@@ -30,6 +30,7 @@ pub fn settle(division: Division) -> Settlement {
 
   claim result.balances == differences(result.received, result.fair)
   claim result.cash_in() == result.cash_out()
+  claim result.cash_in() == result.payments.sum(payment => payment.pence)
 
   received = List.filled_by(division.club.members.size, i => division.value_of(:member(i)))
   fair = fair_shares(received.sum(), division.club.stakes())
@@ -41,8 +42,6 @@ pub fn settle(division: Division) -> Settlement {
 pub fn Settlement.cash_in(self) -> Int { @balances.sum(positive_part) }
 
 pub fn Settlement.cash_out(self) -> Int { -@balances.sum(negative_part) }
-
-fn positive_part(balance: Int) -> Int { max(0, balance) }
 
 fn negative_part(balance: Int) -> Int { min(0, balance) }
 
