@@ -1,4 +1,4 @@
-import test_tabs { css, open_tab }
+import test_tabs { css, open_blank_tab, open_tab }
 import ./fixtures { open_with, pin, small_lists, wait_for_matcher }
 
 with test_tabs
@@ -74,4 +74,34 @@ test "two tabs that pin at the same time keep both pins" {
   expect first.count(css(".pins li")) == 2 and second.count(css(".pins li")) == 2
   first.click("Done")
   expect first.is_disabled("Undo")
+}
+
+test "a lot's latest pin survives a rerun, a new cash limit and the unpinning of another lot" {
+  tab = open_with(small_lists)
+  pin(tab, "Cy's Birds", "1d", "Cy")
+  pin(tab, "Ann's Birds", "6d", "Cy")
+  pin(tab, "Ann's Birds", "6d", "Ann")
+  tab.click("Rerun")
+  tab.type("Cash limit", "20")
+  tab.press("enter")
+  tab.click("Unpin Birds 1d")
+  wait_for_matcher()
+  expect tab.texts(css(".pins li:not(.replaced) h3")) == ["Birds 6d → Ann"]
+  expect tab.texts(css(".contests .facts")) == ["good · £16.00 → Ann"]
+}
+
+// The save is spelled out, since a change to how lots get their ids would strand everyone's pins.
+test "pins that an earlier version saved still find their lots" {
+  lists = `{"members":"Ann,1\nBen,1","stamps":"A,1d,Fine,1\nA,2d,fine,1,Pair A\nA,3d,fine,1,Pair A\nA,4d,fine,1\nA,4d,fine,2"}`
+  pins = [
+    `{"lot":{"single":["a\n1d\nfine",1]},"title":"","member":"Ann"}`,
+    `{"lot":{"joined":"pair a"},"title":"","member":"Ben"}`,
+    `{"lot":{"single":["a\n4d\nfine\n200",1]},"title":""}`,
+  ]
+  tab = open_blank_tab()
+  tab.store(:local, "worksheet", `{"lists":` + lists + `,"pins":{"all":[` + pins.join(",") + `]}}`)
+  tab.visit("/")
+  wait_for_matcher()
+  expect tab.texts(css(".pins h3"))
+    == ["A 1d → Ann", "A 2d + 3d pair → Ben", "A 4d → Leftover pile"]
 }

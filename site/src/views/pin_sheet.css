@@ -47,3 +47,5 @@ p { margin: 0; font-size: 0.83rem; }
   border-radius: var(--radius);
   background: var(--desk);
 }
+
+.outcome + p { margin-top: 0.5rem; }
