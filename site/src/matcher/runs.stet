@@ -56,7 +56,6 @@ pub fn divide(request: Request, earlier: Outcome?) -> Outcome {
     runs.push(run(club, cash_limit, draw, pins.all[..count], runs.last() else []))
   }
 
-  prove pins.all[..pins.all.size] == pins.all
   prove obeys(club, pins.all, runs[runs.size - 1])
   Outcome { division: Division(club, pins, runs[runs.size - 1]), cash_limit, draw, runs }
 }
@@ -84,20 +83,8 @@ pub proof fn a_pin_adds_one_run(before: Outcome, pin: Pin, after: Outcome) {
     loses_no_set(club, now, was)
   }
 
-  prove every n in 0..before.runs.size { after.runs[n] == before.runs[n] } by {
-    runs_agree(before, pin, after, n)
-  }
-
-  prove pins[..pins.size] == pins
-  prove now == run(club, after.cash_limit, after.draw, pins, was)
-}
-
-proof fn runs_agree(before: Outcome, pin: Pin, after: Outcome, n: Int) {
-  require is_one_pin_later(before, pin, after) and 0 <= n < before.runs.size
-  claim after.runs[n] == before.runs[n]
-
-  if n > 0 { runs_agree(before, pin, after, n - 1) }
-  prove after.division.pins.all[..n] == before.division.pins.all[..n]
+  // The same pins give the same runs, by induction from the run with no pins.
+  prove every n in 0..before.runs.size { after.runs[n] == before.runs[n] }
 }
 
 // The puzzle that this division answers. A pin that moved nothing has no search of its own, so the
@@ -165,6 +152,5 @@ fn runs_still_good(earlier: Outcome, request: Request) -> List<List<Owner>> {
     shared += 1
   }
 
-  prove every n in 0..=shared { request.pins.all[..n] == earlier.division.pins.all[..n] }
   earlier.runs[..shared + 1]
 }

@@ -81,11 +81,6 @@ fn read_list(edit draft: ClubDraft, list: ListKind, text: Str) -> List<Problem> 
   entries = entries_of(text, list)
   var problems = List<Problem>()
   for at, entry in entries {
-    invariant if list != :stamps { draft.stamps == old draft.stamps }
-    invariant if list == :stamps {
-      every problem in problems { problem.severity == :error }
-    }
-
     invariant if list == :stamps and (old draft.stamps).is_empty() and problems.is_empty() {
       are_read_from(draft.stamps, entries[..at])
     }

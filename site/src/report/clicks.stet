@@ -3,7 +3,7 @@
 import ../matcher/promise { handed_over, is_harmless, loses_no_set }
 import ../matcher/runs { a_pin_adds_one_run, is_one_pin_later }
 import ../rules/club { AlbumPage, Club, Owner }
-import ../rules/pins { Pin, pinned_owner }
+import ../rules/pins { Pin }
 import ./report { Report }
 
 pub proof fn the_cost_is_what_changed(before: Report, pin: Pin, after: Report, page: AlbumPage) {

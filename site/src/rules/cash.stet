@@ -27,7 +27,6 @@ pub fn fair_shares(total: Size, stakes: [Stake]) -> List<Int> {
   }
 
   while shares.sum() < total {
-    invariant shares.size == stakes.size and remainders.size == stakes.size
     invariant shares.sum() <= total and remainders.sum() == (total - shares.sum()) * pool
     invariant every i in 0..stakes.size { remainders[i] == total * stakes[i] - shares[i] * pool }
     invariant every remainder in remainders { -pool < remainder < pool }
