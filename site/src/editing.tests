@@ -110,3 +110,27 @@ test "a mistake after a line break that the field doesn't show is still reported
   edit_list(tab, "Stamps", "Birds, 1d, fine, 2\u{2028}Birds, 6d, fine")
   expect tab.texts(css(".problems li")) == ["Line 2: The value is missing."]
 }
+
+test "a pin holds when another copy of its stamp is added" {
+  tab = open_with(small_lists)
+  pin(tab, "Ann's Birds", "6d", "Cy")
+  edit_list(tab, "Stamps", small_lists.stamps + "\nBirds, 6d, good, 2")
+  expect tab.texts(css(".contests .reason")).first() == "Pinned to Cy. Ann goes without."
+  expect tab.texts(css(".contests .facts")).first() == "good · £16.00 → Cy"
+}
+
+test "a pin stays with its pair when the label is given to another" {
+  tab = open_with(small_lists)
+  pin(tab, "Ann's Ships", "2c", "Ben")
+  new_pair = "\nBirds, 9d, good, 2, pair".repeat(2)
+  edit_list(tab, "Stamps", small_lists.stamps.replace("pair", "pair 2") + new_pair)
+  expect tab.texts(css(".pins h3")) == ["Ships 2c + 5c pair → Ben"]
+  expect tab.has_text(css(".pins"), "Lost: Ann's Ships")
+}
+
+test "a pin holds when its member's name is put in capitals" {
+  tab = open_with(small_lists)
+  pin(tab, "Ann's Birds", "6d", "Ann")
+  edit_list(tab, "Members", small_lists.members.replace("Ann", "ANN"))
+  expect tab.texts(css(".contests .facts")) == ["good · £16.00 → ANN"]
+}
