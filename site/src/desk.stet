@@ -77,7 +77,7 @@ pub fn rerun() { revise(it => it.draw += 1) }
 
 pub fn set_cash_limit(limit: WholePounds) { revise(it => it.cash_limit = limit) }
 
-pub fn set_lists(edited: Lists) { revise(it => it.lists = copy edited) }
+pub fn set_lists(edited: Lists) { revise(it => it.set_lists(edited)) }
 
 pub fn start_over(fresh: Lists) { revise(it => it = Worksheet { lists: copy fresh }) }
 
@@ -96,6 +96,8 @@ fn revise(change: pure fn(edit Worksheet)) {
   @saved.change(change)
   if @worksheet != before { @history.record(before) }
 }
+
+pub fn Worksheet.set_lists(edit self, edited: Lists) { @lists = edited }
 
 fn Worksheet.request_for(self, club: Club) -> Request {
   Request { club, pins: @pins, cash_limit: @cash_limit * 100, draw: @draw }
