@@ -5,6 +5,7 @@ import worker
 import extra/undo
 import widgets/toasts
 import ./matcher/runs { Outcome, Request }
+import ./reading/edits { carry_over }
 import ./reading/lists { Lists }
 import ./reading/reader { read_lists }
 import ./report/report { Report, report_on }
@@ -97,7 +98,14 @@ fn revise(change: pure fn(edit Worksheet)) {
   if @worksheet != before { @history.record(before) }
 }
 
-pub fn Worksheet.set_lists(edit self, edited: Lists) { @lists = edited }
+// Saved lists with a mistake in them have no lots to go by, so their pins are left as they are.
+pub fn Worksheet.set_lists(edit self, edited: Lists) {
+  if read_lists(@lists).club is some(before) and read_lists(edited).club is some(after) {
+    @pins = carry_over(@pins, before, after)
+  }
+
+  @lists = edited
+}
 
 fn Worksheet.request_for(self, club: Club) -> Request {
   Request { club, pins: @pins, cash_limit: @cash_limit * 100, draw: @draw }

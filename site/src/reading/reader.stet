@@ -111,7 +111,7 @@ fn read_list(edit draft: ClubDraft, list: ListKind, text: Str) -> List<Problem> 
 fn lone_labels(entries: [Entry], stamps: [Stamp]) -> List<Problem> {
   claim every problem in result { problem.severity == :error }
   claim if result.is_empty() {
-    every i, stamp in stamps { has_partner(stamps, i) or stamp.lot is :single(_, _) }
+    every i, stamp in stamps { has_partner(stamps, i) or stamp.lot is not :joined(_) }
   }
 
   var problems = List<Problem>()

@@ -1,5 +1,4 @@
-// Gives each single stamp an id of its own, so that a pin stays with the right copy when the list
-// is edited.
+// Gives each single stamp an id of its own.
 import unicode
 import ../rules/lots { LotId, Stamp }
 
@@ -9,15 +8,15 @@ pub fn single_id(set: Str, stamp: Str, condition: Str) -> LotId {
   :single(unicode.name_key("{set}\n{stamp}\n{condition}"), 1)
 }
 
-// A value is part of an id only if nothing else tells two copies apart, so most stamps can be
-// revalued and keep their pins. Copies that match in value too are just numbered.
+// A value is part of an id only if nothing else tells two copies apart. Copies that match in value
+// too are just numbered.
 pub fn tell_apart(take stamps: List<Stamp>) -> List<Stamp> {
   // Only the ids of singles change, and no single ends up sharing one.
   claim result.size == (old stamps).size
   claim every i in 0..result.size { is_same_stamp((old stamps)[i], result[i]) }
   claim every later in 0..result.size {
     every earlier in 0..later {
-      result[earlier].lot != result[later].lot or result[later].lot is :joined(_)
+      result[earlier].lot != result[later].lot or result[later].lot is not :single(_, _)
     }
   }
 

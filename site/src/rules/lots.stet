@@ -4,9 +4,15 @@ import json { Json }
 import ./grade { Grade }
 import ./money { Pence }
 
-// This names a lot by what it is and not by its place in the list, so that a pin can still find it
-// after the list has been edited. `ordinal` tells apart singles that are otherwise alike.
-pub type LotId = joined(label: Text) | single(description: Text, ordinal: Int)
+// This names a lot within one list of stamps. Pins are saved with it, so a list has to go on giving
+// the same ids.
+pub type LotId =
+  | joined(label: Text)
+  // `ordinal` tells apart singles that are otherwise alike.
+  | single(description: Text, ordinal: Int)
+  // A pinned lot that has left the list. No lot that's in the list has such an id.
+  | gone(description: Text, number: Int)
+
 pub LotId is Json
 
 // `set` is a position in the club's sets, and `space` is a position within that set.

@@ -1,0 +1,100 @@
+// Carries the pins across an edit of the lists. A lot's id depends on its label or on its fellow
+// copies, so after an edit the same id may name other stamps, or none.
+import unicode
+import ../rules/club { Club }
+import ../rules/lots { Lot, LotId }
+import ../rules/pins { Pin, Pins }
+import ./cells { is_same_name }
+
+// What a lot can be known by. `kind` has its set, stamps and conditions, and `description` has its
+// values too.
+data Look { id: LotId, set: Text, stamps: List<Text>, kind: Text, description: Text }
+
+// The lots that are still to be paired, and the new id of each that has been.
+data Pairing { before: List<Look>, after: List<Look>, new_ids: Map<LotId, LotId> = Map() }
+
+pub fn carry_over(pins: Pins, before: Club, after: Club) -> Pins {
+  // No edit drops a pin, or turns a promise to a member into one to the leftover pile.
+  claim result.all.size == pins.all.size
+  claim every i, pin in pins.all { (result.all[i].member is none) == (pin.member is none) }
+
+  new_ids = new_ids_for(pins, before, after)
+  var carried = Pins()
+  for pin in pins.all {
+    member = pin.member.map(name => spelling_in(after, name))
+    carried.add(Pin { ..pin, lot: new_ids.get(pin.lot) else pin.lot, member })
+  }
+
+  carried
+}
+
+fn spelling_in(club: Club, name: Str) -> Text {
+  club.members.first_where(member => is_same_name(member.name, name))?.name else name
+}
+
+// The surest likenesses come first.
+fn new_ids_for(pins: Pins, before: Club, after: Club) -> Map<LotId, LotId> {
+  var pairing = Pairing {
+    before: before.lots.map(lot => look_of(before, lot)),
+    after: after.lots.map(lot => look_of(after, lot)),
+  }
+
+  pairing.pair((was, now) => was.description == now.description and was.id == now.id)
+  pairing.pair((was, now) => was.description == now.description)
+  pairing.bring_back(pins)
+  revalued = pairing.lone_kinds()
+  pairing.pair((was, now) => was.kind == now.kind and revalued.has(was.kind))
+  pairing.pair((was, now) => was.id == now.id and share_a_stamp(was, now))
+
+  last_number =
+    pins.all.map(pin => if pin.lot is :gone(_, number) { number } else { 0 }).max() else 0
+  for i, look in copy pairing.before {
+    pairing.new_ids[look.id] = :gone(look.description, last_number + 1 + i)
+  }
+
+  pairing.new_ids
+}
+
+fn Pairing.pair(edit self, is_match: fn(Look, Look) -> Bool) {
+  for was in replace(edit @before, []) {
+    match @after.find_where(now => is_match(was, now)) {
+      some(found) => @new_ids[was.id] = @after.remove(found).id
+      none => @before.push(was)
+    }
+  }
+}
+
+// A pin that's waiting takes a lot that has come back just as it was.
+fn Pairing.bring_back(edit self, pins: Pins) {
+  for pin in pins.all {
+    :gone(description, _) = pin.lot else continue
+    if @new_ids.has(pin.lot) { continue }
+    found = @after.find_where(now => now.description == description) else continue
+    @new_ids[pin.lot] = @after.remove(found).id
+  }
+}
+
+// If just one lot of a kind has gone and just one has come, it's taken to have been revalued.
+fn Pairing.lone_kinds(self) -> Set<Text> {
+  var counts = Map<Text, (Int, Int)>()
+  for look in @before { counts.get_or_insert(look.kind, (0, 0)).0 += 1 }
+  for look in @after { counts.get_or_insert(look.kind, (0, 0)).1 += 1 }
+
+  Set.of(counts.filter((_, count) => count == (1, 1)).keys())
+}
+
+fn share_a_stamp(was: Look, now: Look) -> Bool {
+  was.set == now.set and was.stamps.any(stamp => now.stamps.has(stamp))
+}
+
+fn look_of(club: Club, lot: Lot) -> Look {
+  (set, spaces) = (unicode.name_key(club.sets[lot.set()].name), club.sets[lot.set()].spaces)
+  stamps = lot.stamps
+    .map(it => (unicode.name_key(spaces[it.space]), unicode.name_key(it.condition), Int(it.value)))
+    .sorted()
+
+  // No cell holds a line break, so different lots can't share a description.
+  kind = ([set] + stamps.map(((name, condition, _)) => "{name}\n{condition}")).join("\n")
+  description = ([kind] + stamps.map(((_, _, value)) => "{value}")).join("\n")
+  Look { id: lot.id, set, stamps: stamps.map(((name, _, _)) => name), kind, description }
+}
