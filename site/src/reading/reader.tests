@@ -159,4 +159,15 @@ test "a figure is still a label where it can't be part of the value" {
   expect lot_sizes(Lists { ..birds, stamps: "Birds\t1d\tfine\t3\t5\nBirds\t2d\tfine\t4\t5" }) == [2]
 }
 
+test "a set is the same set whatever its spacing" {
+  stamps = "Sea Birds, 1d, fine, 1\nSea{each("  ", "\u{a0}")}Birds, 2d, fine, 1"
+  club = read_lists(Lists { ..birds, stamps, gaps: "Ann, Sea Birds, 2d" }).club
+  expect club?.sets == [StampSet { name: "Sea Birds", spaces: ["1d", "2d"] }]
+}
+
+test "a dash in a spare cell isn't a gap" {
+  club = read_lists(Lists { ..birds, gaps: "Ann\tBirds\t1d\t-\t–" }).club
+  expect club?.pages == [AlbumPage { member: 0, set: 0, gaps: [0] }]
+}
+
 test "no text makes the reader panic" (lists: Lists) { _ = read_lists(lists) }
