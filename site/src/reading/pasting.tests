@@ -1,5 +1,6 @@
 // Draws a collection, writes it out as untidily as a paste might, and reads it back.
 import random { Rng }
+import ../rules/grade { Grade }
 import ./lists { Lists }
 import ./reader { Reading, read_lists }
 
@@ -71,4 +72,47 @@ test "one slip on any line stops the division" (seed: u32) {
   }
 
   expect paste(rows, edit rng).club is none
+}
+
+fn untidy_line(cells: [Text], edit rng: Rng) -> Text {
+  written = cells.map(cell => {
+    spaced = cell.replace(" ", one_of([" ", "  ", "\u{a0}"], edit rng))
+    one_of([spaced, spaced.upper_ascii(), "\u{a0}{spaced} "], edit rng)
+  })
+
+  "{written.join(one_of([",", "\t", ";"], edit rng))}\n"
+}
+
+test "however they're spelled, the members and their gaps read back as written" (seed: u32) {
+  var rng = random.new(seed), lists = Lists {}
+  members = List.filled_by(3, _ => (1 + rng.below(9999), Grade.all[rng.below(5)]))
+  for i, (stake, grade) in members {
+    lists.members.add(untidy_line(["Mr {i}", "£{stake}", grade.label], edit rng))
+  }
+
+  // Lot n is stamp n % 3 of set n / 3.
+  lists.sets = untidy_line(["Owls 1", "2d red", "1d red", "0d red", "-"], edit rng)
+  for lot in 0..6 {
+    lists.stamps.add(
+      untidy_line(["Owls {lot / 3}", "{lot % 3}d red", "superb used", "1"], edit rng)
+    )
+  }
+
+  wanted = List.filled_by(rng.below(12), _ => (Int(rng.below(3)), Int(rng.below(6))))
+  for (member, lot) in wanted {
+    spare = one_of(["", "-", "—"], edit rng)
+    lists.gaps.add(
+      untidy_line(["Mr {member}", "Owls {lot / 3}", spare, "{lot % 3}d red"], edit rng)
+    )
+  }
+
+  club = read_lists(lists).club else panic("the lists are valid")
+  expect club.members.map(it => (it.stake / 100, it.lowest_grade)) == members
+  expect club.sets.map(set => set.spaces.size) == [3, 3]
+  for member in 0..3 {
+    for position, lot in club.lots {
+      is_wanted = club.page_of(member, lot.set()) is some(page) and club.is_of_use(lot, page)
+      expect is_wanted == wanted.has((member, position))
+    }
+  }
 }
