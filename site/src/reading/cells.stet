@@ -16,7 +16,7 @@ pub fn read_amount(cell: Str, what: Str) -> Pence {
 
 // Whether a stamp is mint or used has no bearing on its grade, and either word alone means fine.
 pub fn read_grade(cell: Str) -> Grade {
-  written = read_name(cell, "condition").lower_ascii()
+  written = name_key(read_name(cell, "condition"))
   words = written.words().list().filter(word => word != "mint" and word != "used")
   match words.join(" ") {
     "superb" | "xf" => :superb
@@ -30,4 +30,12 @@ pub fn read_grade(cell: Str) -> Grade {
   }
 }
 
-pub fn is_same_name(a: Str, b: Str) -> Bool { unicode.name_key(a) == unicode.name_key(b) }
+// Names and labels that differ only in their case or their spacing are the same.
+pub fn name_key(name: Str) -> Text { unicode.name_key(unicode.words(name).join(" ")) }
+
+pub fn is_same_name(a: Str, b: Str) -> Bool { name_key(a) == name_key(b) }
+
+// People put a dash in a cell that has nothing to say.
+pub fn without_dashes(cell: Str) -> Str {
+  unicode.trim_where(cell, it => it is '-' | '–' | '—' | '−' | '_' | '.' | ' ')
+}

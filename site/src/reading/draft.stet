@@ -1,10 +1,11 @@
 // A club that's being put together a row at a time.
+import unicode
 import ../rules/club { AlbumPage, Member, StampSet }
 import ../rules/grade { Grade }
 import ../rules/lots { LotId, Stamp }
 import ../rules/money { Stake, read_pence }
-import ./cells { is_same_name, read_amount, read_grade, read_name }
-import ./labels { label_key, means_single, read_label }
+import ./cells { is_same_name, name_key, read_amount, read_grade, read_name, without_dashes }
+import ./labels { means_single, read_label }
 import ./lists { ListKind }
 import ./rows { Row, Unreadable }
 import ./singles { single_id }
@@ -17,6 +18,7 @@ pub type ClubDraft {
   // A set that's spelled out in the list of sets has just those spaces. Any other set grows as its
   // stamps are mentioned.
   spelled_out: Set<Int> = Set(),
+  sets_by_key: Map<Text, Int> = Map(),
 }
 
 pub fn ClubDraft.new() -> ClubDraft { ClubDraft {} }
@@ -82,7 +84,7 @@ pub spec fn gains_stamp(before: [Stamp], after: [Stamp], row: Row) -> Bool {
 
 // Whether the stamp has the row's value, and its label or lack of one.
 pub spec fn is_read_from(stamp: Stamp, row: Row) -> Bool {
-  label = label_key(row.cell(4))
+  label = name_key(row.cell(4))
   read_pence(row.cell(3)) == stamp.value
     and if means_single(label) { stamp.lot is :single(_, _) } else { stamp.lot == :joined(label) }
 }
@@ -109,7 +111,7 @@ pub fn ClubDraft.add_gaps(edit self, row: Row) {
 }
 
 pub fn ClubDraft.has_stamps_from(self, set_name: Str) -> Bool {
-  set = @sets.find_where(it => is_same_name(it.name, set_name)) else return false
+  set = @sets_by_key.get(name_key(set_name)) else return false
   @stamps.any(stamp => stamp.set == set)
 }
 
@@ -118,7 +120,8 @@ fn ClubDraft.member_named(self, name: Str) -> Int? {
 }
 
 fn ClubDraft.set_named(edit self, name: Str) -> Int {
-  if @sets.find_where(set => is_same_name(set.name, name)) is some(found) { return found }
+  if @sets_by_key.get(name_key(name)) is some(found) { return found }
+  @sets_by_key[name_key(name)] = @sets.size
   @sets.push(StampSet { name, spaces: [] })
   @sets.size - 1
 }
@@ -158,7 +161,8 @@ fn ClubDraft.refuse_label_of_other_set(self, set: Int, label: Str, written: Str)
 // A spreadsheet may have several names in one cell, or a cell for each.
 fn names_from(row: Row, column: Size) -> List<Text> {
   all = row.cells[min(column, row.cells.size)..].join(",").replace(";", ",")
-  all.split(',').list().map(name => Text(name.trim())).filter(name => not name.is_empty())
+  names = all.split(',').list().map(name => Text(unicode.trim(name)))
+  names.filter(name => not without_dashes(name).is_empty())
 }
 
 // Between commas, 1,250.00 would otherwise be read as £1, and 3,5 as £3. After an amount that

@@ -1,10 +1,9 @@
 // Carries the pins across an edit of the lists. A lot's id depends on its label or on its fellow
 // copies, so after an edit the same id may name other stamps, or none.
-import unicode
 import ../rules/club { Club }
 import ../rules/lots { Lot, LotId }
 import ../rules/pins { Pin, Pins }
-import ./cells { is_same_name }
+import ./cells { is_same_name, name_key }
 
 // What a lot can be known by. `kind` has its set, stamps and conditions, and `description` has its
 // values too.
@@ -88,9 +87,9 @@ fn share_a_stamp(was: Look, now: Look) -> Bool {
 }
 
 fn look_of(club: Club, lot: Lot) -> Look {
-  (set, spaces) = (unicode.name_key(club.sets[lot.set()].name), club.sets[lot.set()].spaces)
+  (set, spaces) = (name_key(club.sets[lot.set()].name), club.sets[lot.set()].spaces)
   stamps = lot.stamps
-    .map(it => (unicode.name_key(spaces[it.space]), unicode.name_key(it.condition), Int(it.value)))
+    .map(it => (name_key(spaces[it.space]), name_key(it.condition), Int(it.value)))
     .sorted()
 
   // No cell holds a line break, so different lots can't share a description.

@@ -1,5 +1,6 @@
 // Reads the label under Joined, which ties the stamps of a pair or a block together.
 import unicode
+import ./cells { name_key, without_dashes }
 import ./rows { Unreadable }
 
 const words_for_single: List<Text> = [
@@ -11,7 +12,7 @@ const unclear_words: List<Text> = ["yes", "true", "joined", "y", "n", "x", "0", 
 
 // A single stamp has no label.
 pub fn read_label(cell: Str) -> Text? {
-  label = label_key(cell)
+  label = name_key(cell)
   if means_single(label) { return none }
   if unclear_words.has(label) or not label.chars.any(it => unicode.is_word_char(it)) {
     fail Unreadable {
@@ -22,10 +23,7 @@ pub fn read_label(cell: Str) -> Text? {
   label
 }
 
-// Labels that differ only in their case or their spacing are the same.
-pub fn label_key(cell: Str) -> Text { unicode.name_key(unicode.words(cell).join(" ")) }
-
 pub fn means_single(label: Str) -> Bool {
-  word = unicode.trim_where(label, it => it is '-' | '–' | '—' | '−' | '_' | '.' | ' ')
+  word = without_dashes(label)
   word.is_empty() or words_for_single.has(word)
 }
