@@ -103,6 +103,18 @@ test "a first line that only looks like headings isn't dropped" {
   ]
 }
 
+test "headings that give other columns aren't skipped" {
+  swapped = "Stamp, Set, Condition, Value, Joined\n1d, Birds, fine, 1"
+  expect errors(Lists { ..birds, stamps: swapped, gaps: "" }) == [
+    "stamps 1: The column headed “Stamp” would be read as Set. The columns are Set, Stamp, Condition, Value, Joined.",
+  ]
+
+  counted = "Set, Stamp, Condition, Value, Quantity\nB, 1d, fine, 1.00, 2\nB, 2d, fine, 1.00, 2"
+  expect errors(Lists { ..birds, stamps: counted, gaps: "" }) == [
+    "stamps 1: The column headed “Quantity” would be read as Joined. The columns are Set, Stamp, Condition, Value, Joined.",
+  ]
+}
+
 fn two_birds(first: Str, second: Str) -> Lists {
   Lists { ..birds, stamps: "Birds, 1d, fine, {first}\nBirds, 2d, fine, {second}", gaps: "" }
 }
