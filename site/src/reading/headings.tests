@@ -1,3 +1,4 @@
+import random
 import ./rows { read_row }
 
 test "the page's own headings are known, in every column" {
@@ -23,4 +24,13 @@ test "a row with figures, or with only a few familiar words, isn't headings" {
     "Owl set, Red stamp, fine, no value",
   )
   expect not is_heading(read_row(stamp), :stamps)
+}
+
+test "the page's own headings are skipped in their own order, and in no other" (seed: u32) {
+  var rng = random.new(seed)
+  for list in ListKind.all {
+    var headings = list.headings()
+    rng.shuffle(edit headings)
+    expect is_heading(read_row(headings.join(", ")), list) == (headings == list.headings())
+  }
 }
