@@ -9,6 +9,7 @@ test "the page's own headings are known, in every column" {
 }
 
 test "headings may be worded in other ways" {
+  expect is_heading(read_row("Set, Value, Condition, Price, Pair/block"), :stamps)
   expect is_heading(read_row("Who, STAKE"), :members)
   expect is_heading(read_row("Country\tFace value\tGrade\tAgreed price (£)\t"), :stamps)
 }

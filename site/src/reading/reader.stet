@@ -3,7 +3,7 @@ import ../rules/club { Club }
 import ../rules/lots { Stamp, bundle }
 import ./draft { ClubDraft, is_read_from }
 import ./entries { Entry, entries_of }
-import ./headings { may_be_heading }
+import ./headings { may_be_heading, wrong_column }
 import ./lists { ListKind, Lists, Problem }
 import ./rows { Row, Unreadable, read_row }
 import ./singles { is_same_stamp, tell_apart }
@@ -135,9 +135,15 @@ fn add_row(edit draft: ClubDraft, list: ListKind, row: Row) {
       :sets => draft.add_set(row)
     }
   } catch e {
-    hint = if may_be_heading(row, list) { " If this line has the headings, delete it." } else { "" }
-    fail Unreadable { reason: "{e.reason}{hint}" }
+    fail Unreadable { reason: allowing_for_headings(e.reason, row, list) }
   }
+}
+
+fn allowing_for_headings(reason: Str, row: Row, list: ListKind) -> Text {
+  if not may_be_heading(row, list) { return reason }
+  column = wrong_column(row, list) else return "{reason} If this line has the headings, delete it."
+  headings = list.headings()
+  "The column headed “{row.cell(column)}” would be read as {headings[column]}. The columns are {headings.join(", ")}."
 }
 
 // A list whose rows were all refused already has its explanation.
