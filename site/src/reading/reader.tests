@@ -171,6 +171,10 @@ test "a figure is still a label where it can't be part of the value" {
   expect lot_sizes(Lists { ..birds, stamps: "Birds\t1d\tfine\t3\t5\nBirds\t2d\tfine\t4\t5" }) == [2]
 }
 
+test "the tenth pair can be numbered like the first nine" {
+  expect lot_sizes(two_birds("3.00, 10", "4.50, 10")) == [2]
+}
+
 test "a set is the same set whatever its spacing" {
   stamps = "Sea Birds, 1d, fine, 1\nSea{each("  ", "\u{a0}")}Birds, 2d, fine, 1"
   club = read_lists(Lists { ..birds, stamps, gaps: "Ann, Sea Birds, 2d" }).club

@@ -13,6 +13,8 @@ test "an amount that could be misread is refused" {
   expect read_pence(text) is none
 }
 
+test "half a pound with a decimal comma isn't £500" { expect read_pence("0,500") is none }
+
 test "amounts are shown to the penny" {
   expect pounds(125_007) == "£1,250.07"
   expect pounds(-5) == "−£0.05"
