@@ -175,6 +175,13 @@ test "the tenth pair can be numbered like the first nine" {
   expect lot_sizes(two_birds("3.00, 10", "4.50, 10")) == [2]
 }
 
+test "between commas, a number is a label just if the value already has its pence" (number: u16) {
+  label = Int(number) + 1
+  expect lot_sizes(two_birds("3.00,{label}", "4.5,{label}")) == [2]
+  expect errors(two_birds("3,{label}", "4,{label}")).size == 2
+  expect errors(two_birds("3.00,{label}.50", "4.50,{label}.50")).size == 2
+}
+
 test "a set is the same set whatever its spacing" {
   stamps = "Sea Birds, 1d, fine, 1\nSea{each("  ", "\u{a0}")}Birds, 2d, fine, 1"
   club = read_lists(Lists { ..birds, stamps, gaps: "Ann, Sea Birds, 2d" }).club

@@ -21,3 +21,9 @@ test "amounts are shown to the penny" {
 }
 
 test "what is shown reads back" (pence: Pence) { expect read_pence(pounds(pence)) == pence }
+
+test "a comma is read just where the page would write one" (high: u16, low: u16) {
+  text = "{each("{high}", "0{high}", "")},{(low % 2000).zero_pad(each(1, 3))}.00"
+  plain = read_pence(text.replace(",", "")) else panic("it's an amount without its comma")
+  expect read_pence(text) == if pounds(plain) == "£{text}" { some(plain) } else { none }
+}
