@@ -166,10 +166,10 @@ fn names_from(row: Row, column: Size) -> List<Text> {
 }
 
 // Between commas, 1,250.00 would otherwise be read as £1, and 3,5 as £3. After an amount that
-// already has its decimals, one figure can only be a label.
+// already has its decimals, a whole number can only be a label.
 fn refuse_split_amount(row: Row, column: Int) {
   next = row.cell(column + 1)
-  is_label = next.size == 1 and row.cell(column).has('.')
+  is_label = next.parse_digits(10) is not none and row.cell(column).has('.')
   if row.separator == ',' and read_pence(next) is not none and not is_label {
     fail Unreadable {
       reason: "“{row.cell(column)},{next}” looks like one amount. Write it with no comma, as in 1250.50.",

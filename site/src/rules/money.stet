@@ -21,9 +21,9 @@ pub fn read_pence(text: Str) -> Pence? {
 
 // A comma may only mark off thousands, or "12,50" would be taken for £1,250.
 fn without_commas(whole: Str) -> Text? {
-  groups = whole.split(',').list()
-  if groups[1..].any(group => group.size != 3) { return none }
-  groups.join("")
+  digits = whole.replace(",", "")
+  if whole.has(',') and (try digits.parse_digits(10)).with_commas() != whole { return none }
+  digits
 }
 
 pub fn pounds(pence: Int) -> Text {
