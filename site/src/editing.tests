@@ -1,4 +1,4 @@
-import test_tabs { BrowserTab, css, role, wait }
+import test_tabs { BrowserTab, css, open_tab, role, wait }
 import ./fixtures { open_with, pin, small_lists, wait_for_matcher }
 
 with test_tabs
@@ -133,4 +133,36 @@ test "a pin holds when its member's name is put in capitals" {
   pin(tab, "Ann's Birds", "6d", "Ann")
   edit_list(tab, "Members", small_lists.members.replace("Ann", "ANN"))
   expect tab.texts(css(".contests .facts")) == ["good · £16.00 → ANN"]
+}
+
+test "a reload asks before it throws away lists that haven't been divided" {
+  tab = open_with(small_lists)
+  tab.click("Paste a new collection")
+  fill(tab, "Members", "Di, 10")
+  tab.reload()
+  expect tab.browser_messages() == ["Leave site?"]
+}
+
+test "two tabs that edit different lists keep both edits" {
+  first = open_with(small_lists)
+  second = open_tab("/")
+  first.click("Edit lists")
+  fill(first, "Gaps", "Ann, Birds, 6d")
+  edit_list(second, "Members", small_lists.members + "\nDi, 1")
+  divide(first)
+  expect second.texts(css(".share h2")) == ["Ann", "Ben", "Cy", "Di", "Left over"]
+  expect second.count(css(".album .strip")) == 1
+}
+
+test "opening a file asks before it replaces what was just typed" {
+  tab = open_with(small_lists)
+  tab.click("Edit lists")
+  fill(tab, "Stamps", "Owls, 1d, fine, 1")
+  tab.add_file("stamps.csv", "text/csv", "Birds,1d,fine,2".bytes)
+  for (answer, kept) in [("Keep editing", "Owls, 1d, fine, 1"), ("Replace", "Birds,1d,fine,2")] {
+    tab.type(css("input[type=file]"), "stamps.csv")
+    wait(1s)
+    tab.click(answer)
+    expect tab.value("List of stamps") == kept
+  }
 }
