@@ -1,5 +1,6 @@
 import test_tabs { BrowserTab, css, open_tab, role, wait }
 import ./fixtures { open_with, pin, small_lists, wait_for_matcher }
+import ./reading/lists { ListKind }
 
 with test_tabs
 
@@ -165,4 +166,47 @@ test "opening a file asks before it replaces what was just typed" {
     tab.click(answer)
     expect tab.value("List of stamps") == kept
   }
+}
+
+fn add_line(tab: BrowserTab, list: ListKind, name: Str) {
+  line = match list {
+    :stamps => "{name}, 1d, fine, 1"
+    :members | :sets => "{name}, 1"
+    :gaps => "Ann, {name}, 1d"
+  }
+
+  tab.click("Edit lists")
+  tab.click(role(:tab, list.title))
+  fill(tab, list.title, "{tab.value("List of {list.name}")}\n{line}")
+}
+
+fn is_saved(tab: BrowserTab, name: Str) -> Bool {
+  tab.stored(:local, "worksheet") is some(saved) and saved.contains(name)
+}
+
+test "whichever lists two tabs edit, a saved line is only lost by choice" {
+  set_time_limit(2m)
+  (mine, theirs) = (ListKind.all[each(0..4)], ListKind.all[each(0..4)])
+  (first, second) = (open_with(small_lists), open_tab("/"))
+  add_line(first, mine, "Mine")
+  add_line(second, theirs, "Theirs")
+  divide(second)
+  divide(first)
+  if mine == theirs {
+    first.click("Keep editing")
+    expect is_saved(first, "Theirs") and not is_saved(first, "Mine")
+    divide(first)
+    first.click("Replace")
+  }
+
+  expect is_saved(first, "Mine") and is_saved(first, "Theirs") == (mine != theirs)
+}
+
+test "leaving asks just while a list has changes that aren't saved" {
+  set_time_limit(2m)
+  tab = open_with(small_lists)
+  add_line(tab, ListKind.all[each(0..4)], "Mine")
+  if each(false, true) { divide(tab) }
+  tab.reload()
+  expect tab.browser_messages().has("Leave site?") == not is_saved(tab, "Mine")
 }
