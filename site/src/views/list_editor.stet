@@ -1,13 +1,15 @@
 // The dialog in which the lists are pasted and corrected. Nothing changes until they're accepted.
+import router
 import uploads
 import extra/code_view
 import widgets/dialog
 import widgets/tabs
 import widgets/toasts
 import ../desk
-import ../reading/lists { ListKind, Lists, Problem }
+import ../reading/lists { ListKind, Lists, Problem, clashes, merged }
 import ../reading/reader { Reading, read_lists }
 import ../reading/rows { lines_of, with_plain_breaks }
+import ../report/names { listed }
 import ../rules/money { pounds }
 import ../sample/sample { sample_lists }
 
@@ -29,7 +31,24 @@ pub view ListEditor(editing: Editing, on.close) {
     @reading = read_lists(@draft)
   }
 
-  fn accept() {
+  task guard_changes {
+    run while @draft != @original
+
+    await router.ask_before_leaving("Discard your changes?")
+  }
+
+  action accept() {
+    skip if running
+
+    // Another tab may have saved since the editor opened, and may again while the question is up.
+    while editing == :these_lists and desk.lists != @original {
+      saved = desk.lists
+      titles = clashes(@original, @draft, saved).map(list => Text(list.title))
+      question = "Another tab has changed the {listed(titles)}. Replace its changes with yours?"
+      if not titles.is_empty() and not await may_replace(question) { return }
+      (@draft, @original) = (merged(@original, @draft, saved), saved)
+    }
+
     @reading = read_lists(@draft)
     if @reading.errors().first() is some(error) {
       @kind = error.list
@@ -63,6 +82,9 @@ pub view ListEditor(editing: Editing, on.close) {
         <button class="link" on.click={@draft = sample_lists()}>"Fill in the sample"</button>
       }
     </header>
+    if editing == :new_collection and not desk.is_sample {
+      <p class="muted">"Dividing this will replace the lists and pins that are on the page."</p>
+    }
     <tabs.Tabs
       id="lists"
       aria-label="Which list"
@@ -79,11 +101,12 @@ pub view ListEditor(editing: Editing, on.close) {
     </tabs.Tabs>
     <tabs.Panel id="lists">
       problems = @reading.problems.filter(problem => problem.list == @kind)
+      saved = @original.text_of(@kind)
       match @kind {
-        :stamps => <ListField kind={@kind} text={edit @draft.stamps} problems={problems}/>
-        :members => <ListField kind={@kind} text={edit @draft.members} problems={problems}/>
-        :gaps => <ListField kind={@kind} text={edit @draft.gaps} problems={problems}/>
-        :sets => <ListField kind={@kind} text={edit @draft.sets} problems={problems}/>
+        :stamps => <ListField kind={@kind} text={edit @draft.stamps} saved={saved} problems={problems}/>
+        :members => <ListField kind={@kind} text={edit @draft.members} saved={saved} problems={problems}/>
+        :gaps => <ListField kind={@kind} text={edit @draft.gaps} saved={saved} problems={problems}/>
+        :sets => <ListField kind={@kind} text={edit @draft.sets} saved={saved} problems={problems}/>
       }
     </tabs.Panel>
     <footer>
@@ -94,7 +117,11 @@ pub view ListEditor(editing: Editing, on.close) {
   </dialog.AlertDialog>
 }
 
-view ListField(kind: ListKind, edit text: Text, problems: List<Problem>) {
+fn may_replace(question: Str) -> Bool {
+  await dialog.confirm(question, accept: "Replace", decline: "Keep editing", is_destructive: true)
+}
+
+view ListField(kind: ListKind, edit text: Text, saved: Str, problems: List<Problem>) {
   action open_file(files: List<File>) {
     restart if running
 
@@ -103,6 +130,8 @@ view ListField(kind: ListKind, edit text: Text, problems: List<Problem>) {
       "That isn't a text file. Save it as CSV in UTF-8, or paste its cells.",
       kind: :error,
     )
+    has_changes = @text != saved and not @text.is_blank()
+    if has_changes and not await may_replace("Replace your changes with this file?") { return }
     @text = with_plain_breaks(opened)
   }
 
