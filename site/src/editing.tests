@@ -210,3 +210,11 @@ test "leaving asks just while a list has changes that aren't saved" {
   tab.reload()
   expect tab.browser_messages().has("Leave site?") == not is_saved(tab, "Mine")
 }
+
+test "Escape and then Tab leave a list's field, and don't cancel the editor" {
+  tab = open_with(small_lists)
+  tab.click("Edit lists")
+  tab.press_in("List of stamps", "escape")
+  tab.press("tab")
+  expect tab.texts(css("dialog :focus")) == ["Cancel"]
+}
