@@ -218,3 +218,13 @@ test "Escape and then Tab leave a list's field, and don't cancel the editor" {
   tab.press("tab")
   expect tab.texts(css("dialog :focus")) == ["Cancel"]
 }
+
+test "every list can be changed and divided from the keyboard" {
+  set_time_limit(2m)
+  (tab, list) = (open_with(small_lists), ListKind.all[each(0..4)])
+  add_line(tab, list, "Mine")
+  for key in ["escape", "shift+tab"] { tab.press(key) }
+  expect tab.count(css(".list-field header:focus-within")) == 1
+  for key in ["tab", "escape", "tab", "tab", "enter"] { tab.press(key) }
+  expect is_saved(tab, "Mine")
+}
