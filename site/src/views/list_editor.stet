@@ -147,13 +147,17 @@ view ListField(kind: ListKind, edit text: Text, saved: Str, problems: List<Probl
         "Open a file"
       </uploads.FileButton>
     </header>
-    <code_view.CodeField
-      aria-label="List of {kind.name}"
-      value={edit @text}
-      placeholder={example(kind)}
-      marks={marks_for(@text, problems)}
-      indent={"\t"}
-    />
+    // Escape lets Tab leave the field, so it mustn't close the dialog too.
+    <div on.keydown.escape={event.prevent_default()}>
+      <code_view.CodeField
+        aria-label="List of {kind.name}"
+        value={edit @text}
+        placeholder={example(kind)}
+        marks={marks_for(@text, problems)}
+        indent={"\t"}
+      />
+      <small class="muted">"Tab starts a new cell. To move on, press Esc and then Tab."</small>
+    </div>
     <ul class="problems" aria-live="polite">
       for i, problem in problems[..min(problems.size, most_problems_shown)] key i {
         <li class={if problem.is_bad_row() { "danger" } else { "warning" }}>
