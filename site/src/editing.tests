@@ -228,3 +228,9 @@ test "every list can be changed and divided from the keyboard" {
   for key in ["tab", "escape", "tab", "tab", "enter"] { tab.press(key) }
   expect is_saved(tab, "Mine")
 }
+
+test "the mistake that stops the division is shown, however many doubts come before it" {
+  tab = open_with(small_lists)
+  edit_list(tab, "Gaps", "Ann, Owls, 1d\n".repeat(20) + "Bem, Birds, 6d")
+  expect tab.texts(css(".problems li")).first() == "Line 21: Bem isn't in the list of members."
+}
