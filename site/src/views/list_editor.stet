@@ -100,7 +100,7 @@ pub view ListEditor(editing: Editing, on.close) {
       }
     </tabs.Tabs>
     <tabs.Panel id="lists">
-      problems = @reading.problems.filter(problem => problem.list == @kind)
+      problems = @reading.problems.filter(problem => problem.list == @kind).sorted_by(problem => problem.severity == :doubt)
       saved = @original.text_of(@kind)
       match @kind {
         :stamps => <ListField kind={@kind} text={edit @draft.stamps} saved={saved} problems={problems}/>
