@@ -58,3 +58,13 @@ test "each slip has its member's stamps, payments and finished sets" {
   ]
   expect tab.texts(css(".slip.owner-none li")) == ["Ships £5 fine £200.00", "Ships 1c poor £0.10"]
 }
+
+test "the download waits for a pin that has just been made" {
+  tab = open_with(small_lists)
+  tab.click(role(:tab, "Every lot"))
+  for button in ["Pin Birds 6d", "Pin to Cy", "Done"] { tab.click(button) }
+  expect tab.is_disabled("Download all")
+  wait_for_matcher()
+  tab.click("Download all")
+  expect tab.downloads()[0].text().contains("Birds,6d,good,16.00,Cy,")
+}
