@@ -234,3 +234,16 @@ test "the mistake that stops the division is shown, however many doubts come bef
   edit_list(tab, "Gaps", "Ann, Owls, 1d\n".repeat(20) + "Bem, Birds, 6d")
   expect tab.texts(css(".problems li")).first() == "Line 21: Bem isn't in the list of members."
 }
+
+test "lots of the old lists can't be pinned or unpinned while the new ones are divided" {
+  tab = open_with(small_lists)
+  pin(tab, "Ann's Birds", "6d", "Ann")
+  tab.click("Edit lists")
+  fill(tab, "Stamps", small_lists.stamps + "\nBirds, 1s, good, 2")
+  tab.click("Divide")
+  expect tab.is_disabled("Unpin Birds 6d")
+  tab.click("Pin Birds 6d")
+  expect tab.is_disabled("Pin to Cy")
+  wait_for_matcher()
+  expect tab.is_enabled("Pin to Cy")
+}

@@ -68,3 +68,31 @@ test "the download waits for a pin that has just been made" {
   tab.click("Download all")
   expect tab.downloads()[0].text().contains("Birds,6d,good,16.00,Cy,")
 }
+
+test "after any change, nothing is printed or downloaded until the page has caught up" {
+  set_time_limit(2m)
+  tab = open_with(small_lists)
+  (section, button) = each(("Every lot", "Download all"), ("Hand-out slips", "Print"))
+  tab.click(role(:tab, section))
+  for change in ["Rerun", "Undo", "Redo", "Edit lists"] {
+    tab.click(change)
+    if change == "Edit lists" {
+      tab.type("List of stamps", "Birds, 1d, fine, 1")
+      tab.click("Divide")
+    }
+
+    expect tab.is_disabled(button)
+    wait_for_matcher()
+    expect tab.is_enabled(button)
+  }
+}
+
+test "the browser's own Print leaves out slips that are out of date" {
+  tab = open_with(small_lists)
+  tab.click(role(:tab, "Hand-out slips"))
+  tab.click("Rerun")
+  tab.set_printing(true)
+  expect not tab.is_visible("Pay £0.99 to Ben.")
+  wait_for_matcher()
+  expect tab.is_visible("Pay £0.99 to Ben.")
+}
