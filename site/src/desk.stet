@@ -50,6 +50,9 @@ pub live club = read_lists(@lists).club
 pub var report: Report? = none
 pub var is_dividing = false
 
+// Until the report catches up with an edit, its lots' ids may not be those in the lists.
+pub live shows_old_lots = @report is some(shown) and @club != shown.club()
+
 task keep_dividing {
   restart on @worksheet
 

@@ -100,11 +100,23 @@ pub view ListEditor(editing: Editing, on.close) {
       }
     </tabs.Tabs>
     <tabs.Panel id="lists">
-      problems = @reading.problems.filter(problem => problem.list == @kind).sorted_by(problem => problem.severity == :doubt)
+      problems = @reading.problems
+        .filter(problem => problem.list == @kind)
+        .sorted_by(problem => problem.severity == :doubt)
       saved = @original.text_of(@kind)
       match @kind {
-        :stamps => <ListField kind={@kind} text={edit @draft.stamps} saved={saved} problems={problems}/>
-        :members => <ListField kind={@kind} text={edit @draft.members} saved={saved} problems={problems}/>
+        :stamps => <ListField
+          kind={@kind}
+          text={edit @draft.stamps}
+          saved={saved}
+          problems={problems}
+        />
+        :members => <ListField
+          kind={@kind}
+          text={edit @draft.members}
+          saved={saved}
+          problems={problems}
+        />
         :gaps => <ListField kind={@kind} text={edit @draft.gaps} saved={saved} problems={problems}/>
         :sets => <ListField kind={@kind} text={edit @draft.sets} saved={saved} problems={problems}/>
       }

@@ -2,6 +2,7 @@
 import browser
 import icons { Icon }
 import extra/data_table { column }
+import ../desk
 import ../report/lot_rows { LotRow, as_spreadsheet, lot_rows }
 import ../report/report { Report }
 import ../rules/money { pounds }
@@ -23,7 +24,10 @@ pub view LotTable(report: Report) {
 
   <section class="panel" aria-label="Every lot">
     <data_table.Toolbar table={@table}>
-      <button on.click={Files.download(File([as_spreadsheet(@rows)], "division.csv"))}>
+      <button
+        disabled={desk.is_dividing}
+        on.click={Files.download(File([as_spreadsheet(@rows)], "division.csv"))}
+      >
         <Icon name={icons.download}/>"Download all"
       </button>
     </data_table.Toolbar>

@@ -37,7 +37,12 @@ pub view PinPanel(report: Report) {
 }
 
 pub view UnpinButton(pin: Pin) {
-  <button class="small" aria-label="Unpin {pin.title}" on.click={desk.remove_pin(pin.lot)}>
+  <button
+    class="small"
+    aria-label="Unpin {pin.title}"
+    disabled={desk.shows_old_lots}
+    on.click={desk.remove_pin(pin.lot)}
+  >
     "Unpin"
   </button>
 }

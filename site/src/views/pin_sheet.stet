@@ -98,6 +98,7 @@ view Choice(club: Club, lot: Lot, owner: Owner) {
     aria-label="Pin to {name}"
     aria-description={interest_in(club, lot, owner)}
     aria-pressed={is_pinned}
+    disabled={desk.shows_old_lots}
     on.click={if not is_pinned { desk.add_pin(pin) }}
   >
     <b>

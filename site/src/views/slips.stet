@@ -1,5 +1,6 @@
 // A list for each member's envelope, to print and tick off as the stamps go in.
 import icons { Icon }
+import ../desk
 import ../report/names { condition_of, full_name, listed, owner_name }
 import ../report/report { Report }
 import ../rules/club { Owner }
@@ -9,9 +10,11 @@ import ./owner { color_class }
 pub view Slips(report: Report) {
   <header class="screen-only">
     <p class="muted">"There's a slip for each envelope. Tick the stamps off as they go in."</p>
-    <button class="primary" on.click={Window.print()}><Icon name={icons.printer}/>"Print"</button>
+    <button class="primary" disabled={desk.is_dividing} on.click={Window.print()}>
+      <Icon name={icons.printer}/>"Print"
+    </button>
   </header>
-  <div class="slips">
+  <div class="slips" class.screen-only={desk.is_dividing}>
     for member in 0..report.club().members.size {
       <Slip report={report} owner={:member(member)}>
         <Reckoning report={report} member={member}/>
