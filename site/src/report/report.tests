@@ -1,5 +1,5 @@
 import random
-import ../matcher/fixtures { crowded_club, pin, read_club, request_for, small_club }
+import ../matcher/fixtures { club_of, crowded_club, pin, read_club, request_for, small_club }
 import ../reading/lists { Lists }
 import ./space_notes { note_on }
 
@@ -48,4 +48,12 @@ test "a thousand stamps are divided within the cash limit" {
   check(report)
   expect report.division().owners.size == 1000 and report.division().pile(:leftover).is_empty()
   expect report.over_limit().is_empty()
+}
+
+test "a lot is left over when a pin has taken the only room for it" {
+  stamps = ["A, 2d, fine, 300", "A, 3d, fine, 100", "A, 4d, poor, 300"]
+  club = club_of(["Ann, 3", "Ben, 1"], stamps, [])
+  report = report_on(request_for(club, [pin(club, 2, "Ann")]), none)
+  expect report.division().owners == [:leftover, :member(1), :member(0)]
+  expect report.settlement.payments.is_empty()
 }
