@@ -1,4 +1,6 @@
-import ./fixtures { club_of, pin }
+import random
+import ../report/by_hand { values_held }
+import ./fixtures { club_of, pin, small_club }
 
 fn rarities() -> Club {
   stamps = ["A, 1d, fine, 100", "A, 2d, fine, 30", "A, 3d, fine, 10", "A, 4d, fine, 10"]
@@ -27,4 +29,20 @@ test "when a pin overfills one share, the others split the rest by their stakes"
   terms = terms_for(club, [pin(club, 0, "Ben")], 100)
   expect terms.standings == [:pinned(:member(1)), :free, :free]
   expect terms.targets == [300, 10_000, 900]
+}
+
+test "a lot is shared out just if someone could take it on top of their pins" (seed: u32) {
+  var rng = random.new(seed)
+  (club, limit) = (small_club(seed), rng.between(100, 600))
+  pins =
+    List.filled_by(rng.below(6), _ => pin(club, rng.below(7), club.members.get(rng.below(4))?.name))
+  standings = terms_for(club, pins, limit).standings
+  pinned = values_held(club, standings.map(it => fixed_owner(it) else Owner.leftover))
+  for lot, standing in standings {
+    if standing is not :free | :too_valuable { continue }
+    loose = club.lot_positions().filter(it => it == lot or standings[it] == :free)
+    shares = fair_shares(pinned.sum() + loose.sum(it => club.lots[it].value()), club.stakes())
+    least_bills = List.filled_by(3, i => pinned[i] + club.lots[lot].value() - shares[i])
+    expect (standing == :free) == least_bills.any(bill => bill <= limit)
+  }
 }
