@@ -19,12 +19,14 @@ pub table fixed_owner(standing: Standing) -> Owner? {
 
 pub fn terms_for(club: Club, pins: [Pin], cash_limit: Int) -> Terms {
   var standings = List.filled_by(club.lots.size, lot => first_standing(club, pins, lot))
+  pinned = pinned_values(club, standings)
 
   // Each lot that's set aside makes the shares smaller, so the dearest is judged first.
   for lot in dearest_first(club) {
     if standings[lot] != :free { continue }
     shares = fair_shares(value_to_share(club, standings), club.stakes())
-    if shares.any(share => club.lots[lot].value() <= share + cash_limit) { break }
+    rooms = List.filled_by(shares.size, member => shares[member] + cash_limit - pinned[member])
+    if rooms.any(room => club.lots[lot].value() <= room) { break }
     standings[lot] = :too_valuable
   }
 
@@ -69,6 +71,12 @@ fn value_to_share(club: Club, standings: [Standing]) -> Int {
   value_where(club, standings, standing => fixed_owner(standing) != :leftover)
 }
 
+fn pinned_values(club: Club, standings: [Standing]) -> List<Int> {
+  List.filled_by(club.members.size, member => {
+    value_where(club, standings, standing => standing == :pinned(:member(member)))
+  })
+}
+
 fn value_where(club: Club, standings: [Standing], counts: fn(Standing) -> Bool) -> Int {
   var total = 0
   for lot, standing in standings {
@@ -81,10 +89,7 @@ fn value_where(club: Club, standings: [Standing], counts: fn(Standing) -> Bool) 
 // If a member's pins already take them past the limit, their target is just what's pinned. The
 // others split what remains by their stakes, so that no one of them bears the whole shortfall.
 fn targets_for(club: Club, standings: [Standing], cash_limit: Int) -> List<Int> {
-  pinned = List.filled_by(club.members.size, member => {
-    value_where(club, standings, standing => standing == :pinned(:member(member)))
-  })
-
+  pinned = pinned_values(club, standings)
   var sharing = List.filled_by(club.members.size, member => Int(member))
   var remaining = value_to_share(club, standings), targets = List.filled(sharing.size, 0)
   loop {

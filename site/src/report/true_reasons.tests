@@ -4,6 +4,7 @@ import ../matcher/fixtures { crowded_club, pin, request_for, small_club }
 import ../matcher/runs { Outcome, divide }
 import ../rules/cash { fair_shares }
 import ../rules/club { AlbumPage, Owner }
+import ../rules/pins { pinned_owner }
 import ./by_hand {
   excess, fills, full_pages, is_within_limit, lots_of, nobody_needs, open_gaps, values_held,
 }
@@ -17,8 +18,8 @@ test "every reason is true, on any club and after any pins" (seed: u32) {
 test "between them, a few sessions give every kind of reason" {
   set_time_limit(2m)
 
-  // The last two once blamed the cash limit when there was room.
-  said = [0, 1, 2, 4, 8, 89, 255, 303, 709, 1454].flat_map(seed => check_session(seed))
+  // Sessions 709 and 1454 once blamed the cash limit when there was room.
+  said = [0, 1, 2, 4, 8, 89, 255, 303, 709, 1454, 2726].flat_map(seed => check_session(seed))
   kinds = [
     "Pinned to Ann", "Pinned to the leftover", "worth more than", "stays left over", "poor copy",
     "It finishes", "It fills", "It makes up", "goes without", "would still be", "already finished",
@@ -97,11 +98,10 @@ fn true_of_leftover(outcome: Outcome, lot: Int) -> List<Text> {
   }
 
   var truths = List<Text>()
-  if not has_room(outcome, outcome.division.owners, lot) {
-    truths.push("It's worth more than any share has room for.")
-  }
+  had_room = List.filled_by(outcome.runs.size, run => has_room(outcome, run, lot))
+  if had_room.last() == false { truths.push("It's worth more than any share has room for.") }
 
-  if the_pin(outcome) is not none and outcome.runs.any(it => not has_room(outcome, it, lot)) {
+  if the_pin(outcome) is not none and had_room.has(false) {
     truths.push(
       "No share had room for it before the pin, and it stays left over so that finished sets stay finished."
     )
@@ -110,10 +110,13 @@ fn true_of_leftover(outcome: Outcome, lot: Int) -> List<Text> {
   truths
 }
 
-fn has_room(outcome: Outcome, owners: [Owner], lot: Int) -> Bool {
-  club = outcome.division.club
+fn has_room(outcome: Outcome, run: Int, lot: Int) -> Bool {
+  (club, owners, pins) =
+    (outcome.division.club, outcome.runs[run], outcome.division.pins.all[..run])
+  pinned = values_held(club, club.lots.map(it => pinned_owner(pins, club, it.id) else :leftover))
   shares = fair_shares(values_held(club, moved(owners, [lot], :member(0))).sum(), club.stakes())
-  shares.any(share => club.lots[lot].value() <= share + outcome.cash_limit)
+  bills = List.filled_by(shares.size, i => pinned[i] + club.lots[lot].value() - shares[i])
+  bills.any(bill => bill <= outcome.cash_limit)
 }
 
 // All that could truly be said of why the member whose page this is didn't get the lot.
