@@ -21,7 +21,11 @@ pub data Club {
 
 pub type Owner = member(Int) | leftover
 
-pub fn Club.stakes(self) -> List<Stake> { @members.map(member => member.stake) }
+pub fn Club.stakes(self) -> List<Stake> {
+  claim result.size == @members.size and every i, member in @members { result[i] == member.stake }
+
+  @members.map(member => member.stake)
+}
 
 pub fn Club.has_owner(self, owner: Owner) -> Bool {
   :member(member) = owner else return true

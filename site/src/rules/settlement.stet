@@ -1,6 +1,8 @@
 // What a division comes to in money. The leftover pile still belongs to everyone, so it's in
 // nobody's share, and only what's handed out is evened up.
-import ./cash { Payment, fair_shares, paid_by, paid_to, payments_for, positive_part }
+import ./cash {
+  Payment, fair_shares, goes_the_right_way, paid_by, paid_to, payments_for, positive_part,
+}
 import ./division { Division }
 
 // The first three lists have an entry for each member. A balance is what the member has to pay, or
@@ -27,6 +29,9 @@ pub fn settle(division: Division) -> Settlement {
   claim every i in 0..stakes.size {
     result.received[i] - paid_by(result.payments, i) + paid_to(result.payments, i) == result.fair[i]
   }
+
+  // Each payment goes from a member who owes to one who is owed.
+  claim every payment in result.payments { goes_the_right_way(payment, result.balances) }
 
   claim result.balances == differences(result.received, result.fair)
   claim result.cash_in() == result.cash_out()
