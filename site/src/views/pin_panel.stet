@@ -51,7 +51,7 @@ pub view PinEffect(club: Club, cost: PinCost) {
   <div class="effect">
     match cost.state {
       :lot_is_gone => <p class="warning">
-        "This lot has changed or left the list. The pin will hold again if it comes back."
+        "This lot has changed or left the list. The pin will hold again if it comes back as it was."
       </p>
       :member_is_gone => <p class="warning">
         "This member is no longer in the list. The pin will hold again if they come back."
