@@ -33,7 +33,9 @@ fn plain_score(
     score.overshoot += max(0, surplus.abs() - terms.cash_limit)
     score.bother += max(0, surplus)
 
-    usable = held.filter(stamp => Int(stamp.grade) >= Int(member.lowest_grade))
+    usable = held
+      .filter(stamp => Int(stamp.grade) >= Int(member.lowest_grade))
+      .filter(stamp => member.kind is none or member.kind == stamp.kind)
     open = club.pages.filter(page => page.member == position).map(page => {
       page.gaps.count(space => not usable.any(it => it.set == page.set and it.space == space))
     })

@@ -1,6 +1,6 @@
 // Reads one cell, or says what it should have been.
 import unicode
-import ../rules/grade { Grade }
+import ../rules/grade { Grade, Kind }
 import ../rules/money { Pence, read_pence }
 import ./rows { Unreadable }
 
@@ -28,6 +28,24 @@ pub fn read_grade(cell: Str) -> Grade {
       reason: "The condition “{cell}” isn't superb, very fine, fine, good or poor.",
     }
   }
+}
+
+// This is none if the condition says neither mint nor used.
+pub fn read_kind(cell: Str) -> Kind? {
+  kinds = name_key(cell).words().list().filter_map(word => kind_for(word))
+  if kinds.has(:mint) and kinds.has(:used) {
+    fail Unreadable {
+      reason: "The condition “{cell}” says both mint and used. Give one, or neither.",
+    }
+  }
+
+  kinds.first()
+}
+
+table kind_for(word: Str) -> Kind? {
+  "mint" or "mnh" or "mm"         => :mint
+  "used" or "vfu" or "fu" or "gu" => :used
+  else                            => none
 }
 
 // Names and labels that differ only in their case or their spacing are the same.

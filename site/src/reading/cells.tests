@@ -8,6 +8,12 @@ test "conditions are read as collectors write them" {
   expect read_grade(each("", "lovely", "4.50")) fails Unreadable { .. }
 }
 
+test "a condition says mint, used or neither" {
+  expect read_kind(each("mint", "Superb  MINT", "MNH", "mm", "mint MM")) == :mint
+  expect read_kind(each("used", "used good", "VFU", "fu", "GU")) == :used
+  expect read_kind(each("", "very fine", "VF")) is none
+}
+
 test "an amount that's missing is told apart from one that's mistyped" {
   expect read_amount("", "stake") fails Unreadable { reason: "The stake is missing." }
   expect read_amount("4.5.0", "value") fails Unreadable {

@@ -4,7 +4,9 @@ import ../rules/club { AlbumPage, Member, StampSet }
 import ../rules/grade { Grade }
 import ../rules/lots { LotId, Stamp }
 import ../rules/money { Stake, read_pence }
-import ./cells { is_same_name, name_key, read_amount, read_grade, read_name, without_dashes }
+import ./cells {
+  is_same_name, name_key, read_amount, read_grade, read_kind, read_name, without_dashes,
+}
 import ./labels { means_single, read_label }
 import ./lists { ListKind }
 import ./rows { Row, Unreadable }
@@ -47,9 +49,10 @@ pub fn ClubDraft.add_member(edit self, row: Row) {
   refuse_split_amount(row, 1)
   stake = Stake.of(read_amount(row.cell(1), "stake"))
     else fail Unreadable { reason: "A stake has to be at least a penny." }
+  kind = read_kind(row.cell(2))
   lowest_grade = if row.cell(2).is_empty() { Grade.poor } else { read_grade(row.cell(2)) }
   refuse_extra_cells(row, :members)
-  @members.push(Member { name, stake, lowest_grade })
+  @members.push(Member { name, stake, lowest_grade, kind })
 }
 
 pub fn ClubDraft.add_stamp(edit self, row: Row) {
@@ -60,7 +63,7 @@ pub fn ClubDraft.add_stamp(edit self, row: Row) {
     fail Unreadable { reason: "In a list of gaps, “{name}” would read as two stamps. Reword it." }
   }
 
-  grade = read_grade(row.cell(2))
+  (kind, grade) = (read_kind(row.cell(2)), read_grade(row.cell(2)))
   refuse_split_amount(row, 3)
   value = read_amount(row.cell(3), "value")
   refuse_extra_cells(row, :stamps)
@@ -75,7 +78,7 @@ pub fn ClubDraft.add_stamp(edit self, row: Row) {
     single_id(set_name, name, condition)
   }
 
-  @stamps.push(Stamp { set, space, condition, grade, value, lot })
+  @stamps.push(Stamp { set, space, condition, grade, kind, value, lot })
 }
 
 pub spec fn gains_stamp(before: [Stamp], after: [Stamp], row: Row) -> Bool {

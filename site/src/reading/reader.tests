@@ -193,4 +193,11 @@ test "a dash in a spare cell isn't a gap" {
   expect club?.pages == [AlbumPage { member: 0, set: 0, gaps: [0] }]
 }
 
+test "a condition that says both mint and used is an error, in either list" {
+  both = each("mint used", "Used fine mint", "MNH used", "mint VFU", "MM GU")
+  message = "The condition “{both}” says both mint and used. Give one, or neither."
+  expect errors(Lists { members: "Ann, 1, {both}", stamps: "A, 1d, {both}, 1" })
+    == ["members 1: {message}", "stamps 1: {message}"]
+}
+
 test "no text makes the reader panic" (lists: Lists) { _ = read_lists(lists) }

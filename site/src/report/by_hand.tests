@@ -4,10 +4,13 @@ import ../rules/cash { fair_shares }
 import ../rules/club { AlbumPage, Club, Owner }
 
 pub fn fills(club: Club, lot: Int, page: AlbumPage, space: Int) -> Bool {
-  lowest = Int(club.members[page.member].lowest_grade)
-  club.lots[lot].stamps.any(
-    it => it.set == page.set and it.space == space and Int(it.grade) >= lowest
-  )
+  member = club.members[page.member]
+  club.lots[lot].stamps.any(it => {
+    it.set == page.set
+      and it.space == space
+      and Int(it.grade) >= Int(member.lowest_grade)
+      and (member.kind is none or member.kind == it.kind)
+  })
 }
 
 pub fn nobody_needs(club: Club, lot: Int) -> Bool {

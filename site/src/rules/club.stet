@@ -1,11 +1,16 @@
 // Everything that's known before the dividing starts. Members, sets, spaces and lots are referred
 // to by their positions in these lists.
-import ./grade { Grade }
-import ./lots { Lot, LotId }
+import ./grade { Grade, Kind }
+import ./lots { Lot, LotId, Stamp }
 import ./money { Stake }
 
-// A copy below a member's `lowest_grade` doesn't fill a gap of theirs.
-pub data Member { name: Text, stake: Stake, lowest_grade: Grade = :poor }
+// A copy fills a member's gap only if it's at least their `lowest_grade`, and is of their `kind` if
+// they have one.
+pub data Member { name: Text, stake: Stake, lowest_grade: Grade = :poor, kind: Kind? = none }
+
+pub fn Member.takes_grade_of(self, stamp: Stamp) -> Bool { stamp.grade.is_at_least(@lowest_grade) }
+
+pub fn Member.takes_kind_of(self, stamp: Stamp) -> Bool { @kind is none or stamp.kind == @kind }
 
 pub data StampSet { name: Text, spaces: List<Text> }
 
@@ -49,15 +54,20 @@ pub fn Club.copies_of(self, set: Int, space: Int) -> List<Int> {
 pub spec fn Club.can_fill(self, lot: Lot, page: AlbumPage, space: Int) -> Bool {
   member = @members.get(page.member) else return false
   any stamp in lot.stamps {
-    stamp.set == page.set and stamp.space == space and Int(stamp.grade) >= Int(member.lowest_grade)
+    stamp.set == page.set
+      and stamp.space == space
+      and Int(stamp.grade) >= Int(member.lowest_grade)
+      and if member.kind is some(kind) { stamp.kind == kind } else { true }
   }
 }
 
 pub fn Club.fits(self, lot: Lot, page: AlbumPage, space: Int) -> Bool {
   claim result == @can_fill(lot, page, space)
 
-  lowest_grade = @members[page.member].lowest_grade
-  lot.stamps.any(stamp => stamp.is_for(page.set, space) and stamp.grade.is_at_least(lowest_grade))
+  member = @members[page.member]
+  lot.stamps.any(stamp => {
+    stamp.is_for(page.set, space) and member.takes_grade_of(stamp) and member.takes_kind_of(stamp)
+  })
 }
 
 pub fn Club.is_of_use(self, lot: Lot, page: AlbumPage) -> Bool {

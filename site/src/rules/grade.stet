@@ -8,3 +8,6 @@ pub table Grade | label: Str {
 }
 
 pub fn Grade.is_at_least(self, other: Grade) -> Bool { Int(self) >= Int(other) }
+
+// Whether a copy has been through the post, which has no bearing on its grade.
+pub type Kind = mint | used

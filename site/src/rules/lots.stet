@@ -1,7 +1,7 @@
 // A lot is the smallest thing that can change hands: a single stamp, a joined pair or a block.
 // The rest of the program only ever hands out lots, so it has no way to tear one apart.
 import json { Json }
-import ./grade { Grade }
+import ./grade { Grade, Kind }
 import ./money { Pence }
 
 // This names a lot within one list of stamps. Pins are saved with it, so a list has to go on giving
@@ -15,8 +15,17 @@ pub type LotId =
 
 pub LotId is Json
 
-// `set` is a position in the club's sets, and `space` is a position within that set.
-pub data Stamp { set: Int, space: Int, condition: Text, grade: Grade, value: Pence, lot: LotId }
+// `set` is a position in the club's sets, and `space` is a position within that set. `kind` is none
+// if the condition says neither mint nor used.
+pub data Stamp {
+  set: Int,
+  space: Int,
+  condition: Text,
+  grade: Grade,
+  kind: Kind? = none,
+  value: Pence,
+  lot: LotId,
+}
 
 pub data Lot { id: LotId, stamps: List<Stamp> } where not stamps.is_empty()
 

@@ -183,7 +183,7 @@ view ListField(kind: ListKind, edit text: Text, saved: Str, problems: List<Probl
 
 table advice(kind: ListKind) -> Str {
   :stamps  => "Paste from a spreadsheet, or type a stamp on each line. Give the stamps of a pair or a block the same label under Joined."
-  :members => "A stake is what they paid in. A copy below their lowest condition, if they have one, won't fill a gap of theirs."
+  :members => "A stake is what they paid in. A copy below their lowest condition, if they have one, won't fill a gap of theirs. If it says mint or used, only that kind will."
   :gaps    => "Give a line to each set that a member is collecting. They're taken to own the rest of that set."
   :sets    => "This list is optional. Spell out a set to see all its spaces in order, and to catch mistyped stamps."
 }

@@ -35,7 +35,7 @@ pub view LotPicture(club: Club, lot: Lot) {
 view StampPicture(club: Club, stamp: Stamp) {
   hue = (stamp.set * 97 + stamp.space * 61 + 20) % 360
 
-  <span class="stamp" class.used={is_used(stamp.condition)} class.poor={stamp.grade == :poor}>
+  <span class="stamp" class.used={stamp.kind == :used} class.poor={stamp.grade == :poor}>
     <span class="design" style.background-color="oklch(0.47 0.11 {hue})">
       <Icon name={subject_of(club.sets[stamp.set].name)} class="subject"/>
       {stamp_name(club, stamp)}
@@ -47,8 +47,4 @@ fn subject_of(set_name: Str) -> Drawing {
   name = set_name.lower_ascii()
   named = subjects.find_where(((word, _)) => name.contains(word))
   subjects[named else (name.bytes.sum(byte => Int(byte)) % subjects.size)].1
-}
-
-fn is_used(condition: Str) -> Bool {
-  condition.lower_ascii().words().list().any(word => word is "used" | "vfu" | "fu" | "gu")
 }
