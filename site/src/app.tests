@@ -1,5 +1,5 @@
 import test_tabs { BrowserTab, css, open_blank_tab, open_tab, role }
-import ./fixtures { open_with, small_lists, wait_for_matcher }
+import ./fixtures { open_with, small_lists, tip, wait_for_matcher }
 import ./reading/lists { Lists }
 
 with test_tabs
@@ -33,10 +33,6 @@ fn strip(tab: BrowserTab, label: Str) -> List<Text> {
   ["owned", "gained", "missing"].map(
     state => tab.texts(css("[aria-label=\"{label}\"] .{state}")).join(" ")
   )
-}
-
-fn tip(tab: BrowserTab, label: Str, space: Str) -> Text? {
-  tab.attribute(css("[aria-label^=\"{label}\"] .space", text: space), "data-tip")
 }
 
 test "the album marks each space as owned, gained or missing" {

@@ -43,3 +43,7 @@ pub fn pin(tab: BrowserTab, page: Str, space: Str, owner: Str) {
   wait_for_matcher()
   tab.click("Done")
 }
+
+pub fn tip(tab: BrowserTab, page: Str, space: Str) -> Text? {
+  tab.attribute(css("[aria-label^=\"{page}\"] .space", text: space), "data-tip")
+}

@@ -4,6 +4,7 @@ import ../matcher/fixtures { pin, read_club, request_for }
 import ../reading/lists { Lists }
 import ../rules/album { space_on }
 import ./report { Report, report_on }
+import ./space_notes { note_on }
 
 // What a collector means by a condition. The grades count up from 0, which is poor.
 data Wording { text: Text, grade: Int, kind: Text }
@@ -74,5 +75,24 @@ test "a space is gained just by a copy of the kind and grade that its member ask
     }
 
     expect report.finished.has(page) == page.gaps.all(space => mounted.has(space))
+  }
+}
+
+test "when no copy will do, the note gives what stands in the way" (seed: u32) {
+  set_time_limit(3m)
+  Session { wishes, stamps, report } = draw_session(seed)
+  for page in report.club().pages {
+    for space in page.gaps {
+      (wish, copies) = (wishes[page.member], stamps.filter(it => it.space == space))
+      right_kind = copies.filter(it => is_right_kind(it, wish))
+      if copies.is_empty() or right_kind.any(it => is_good_enough(it, wish)) { continue }
+
+      note = note_on(report, page, space)
+      has_grade = copies.any(it => is_good_enough(it, wish))
+      expect note.contains("takes only {wish.kind}") == (has_grade or right_kind.is_empty())
+      expect note.contains("takes nothing below") == not (has_grade and right_kind.is_empty())
+      if note.contains("no copy is that good") { expect not has_grade }
+      if note.contains("no copy is listed as") { expect right_kind.is_empty() }
+    }
   }
 }

@@ -112,9 +112,11 @@ fn interest_in(club: Club, lot: Lot, owner: Owner) -> Text {
   :member(member) = owner else return "set aside"
   page = club.page_of(member, lot.set()) else return "not collecting"
   if club.is_of_use(lot, page) { return "needs it" }
-  if lot.stamps.any(stamp => page.gaps.has(stamp.space)) {
-    "wants better"
-  } else {
-    "already has it"
-  }
+
+  lacked = lot.stamps.filter(stamp => page.gaps.has(stamp.space))
+  if lacked.is_empty() { return "already has it" }
+
+  collector = club.members[member]
+  has_kind = lacked.any(stamp => collector.takes_kind_of(stamp))
+  if collector.kind is some(kind) and not has_kind { "wants {kind.name}" } else { "wants better" }
 }
