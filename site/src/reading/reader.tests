@@ -200,4 +200,13 @@ test "a condition that says both mint and used is an error, in either list" {
     == ["members 1: {message}", "stamps 1: {message}"]
 }
 
+test "a spreadsheet's total isn't a member" {
+  total = each("Total", "GRAND TOTAL:", "Sub-total")
+  members = "Name, Stake\nAnn, 50\nBen, 50"
+  expect errors(Lists { ..birds, members: "{members}\n{total}, 100" })
+    == ["members 4: “{total}” looks like a total, and not a member. Delete this line."]
+  expect read_lists(Lists { ..birds, members: "{members}\nTotally Stamps, 100" }).club?.members.size
+    == 3
+}
+
 test "no text makes the reader panic" (lists: Lists) { _ = read_lists(lists) }
