@@ -116,3 +116,26 @@ test "however they're spelled, the members and their gaps read back as written" 
     }
   }
 }
+
+test "a member's line is refused just if a whole word of its name is one for a total" (seed: u32) {
+  var rng = random.new(seed)
+  totals: List<Text> = ["Total", "totals", "subtotal"]
+  others: List<Text> = ["Grand", "sub", "Totally", "Teetotal", "Totalé", "subtotals", "Sum", "2026"]
+  words = List.filled_by(1 + rng.below(3), _ => one_of(totals + others, edit rng))
+  var name = one_of(["", "(", "**", "“"], edit rng)
+  for word in words {
+    name.add(one_of([word, word.upper_ascii()], edit rng))
+    name.add(one_of([" ", "\u{a0}", "-", "—", "_", ":", ".", "/", ")", "’", "£"], edit rng))
+  }
+
+  var lines: List<Text> = ["Ann, 50\n", "Ben, 50\n"]
+  position = rng.below(3)
+  lines.insert(position, untidy_line([name, "100"], edit rng))
+  errors = read_lists(Lists { members: lines.join(""), stamps: "A, 1d, fine, 1" }).errors()
+  if words.any(word => totals.has(word)) {
+    expect errors.map(it => (it.list, it.line)) == [(:members, position + 1)]
+    expect errors[0].message.ends_with("Delete this line.")
+  } else {
+    expect errors.is_empty()
+  }
+}
