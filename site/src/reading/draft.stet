@@ -44,6 +44,7 @@ pub fn ClubDraft.add_member(edit self, row: Row) {
   claim @stamps == old @stamps
 
   name = read_name(row.cell(0), "name")
+  refuse_total(name)
   if @member_named(name) is not none { fail Unreadable { reason: "{name} is listed twice." } }
 
   refuse_split_amount(row, 1)
@@ -166,6 +167,15 @@ fn names_from(row: Row, column: Size) -> List<Text> {
   all = row.cells[min(column, row.cells.size)..].join(",").replace(";", ",")
   names = all.split(',').list().map(name => Text(unicode.trim(name)))
   names.filter(name => not without_dashes(name).is_empty())
+}
+
+// The sum under a spreadsheet's stakes would otherwise be given half of the collection.
+fn refuse_total(name: Str) {
+  folded = name_key(name)
+  words = unicode.split_where(folded, it => not unicode.is_word_char(it))
+  if words.any(word => word is "total" | "totals" | "subtotal") {
+    fail Unreadable { reason: "“{name}” looks like a total, and not a member. Delete this line." }
+  }
 }
 
 // Between commas, 1,250.00 would otherwise be read as £1, and 3,5 as £3. After an amount that
