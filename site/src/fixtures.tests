@@ -23,9 +23,11 @@ pub const small_lists = Lists {
   sets: "Birds, 1d, 6d, 9d, 1s\nShips, 1c, 2c, 5c, £5",
 }
 
-pub fn open_with(lists: Lists) -> BrowserTab {
+pub fn open_with(lists: Lists) -> BrowserTab { open_saved(Worksheet { lists }) }
+
+pub fn open_saved(sheet: Worksheet) -> BrowserTab {
   tab = open_blank_tab()
-  tab.store(:local, "worksheet", json.encode(Worksheet { lists }))
+  tab.store(:local, "worksheet", json.encode(sheet))
   tab.visit("/")
   wait_for_matcher()
   tab
