@@ -14,7 +14,8 @@ fn draw_item(pence: Int, edit rng: Rng) -> Item {
   Item { set: rng.below(2), stamps: List.filled_by(1 + rng.below(2), _ => rng.below(2)), pence }
 }
 
-// Each time, the lines come in a new order, the pairs are numbered afresh, and the case may change.
+// Each time, the lines come in a new order, the pairs are numbered afresh, and the case and the
+// members' conditions may change.
 fn write_out(items: [Item], edit rng: Rng) -> Lists {
   var listed = items.filter(item => item.is_listed), lines = List<Text>()
   rng.shuffle(edit listed)
@@ -25,7 +26,8 @@ fn write_out(items: [Item], edit rng: Rng) -> Lists {
   }
 
   rng.shuffle(edit lines)
-  Lists { stamps: lines.join("\n"), members: ["Ann, 1\nBen, 1", "ANN, 1\nben, 1"][rng.below(2)] }
+  members = ["Ann, 1\nBen, 1", "ANN, 1\nben, 1", "Ann, 1, mint\nBen, 1, superb used"][rng.below(3)]
+  Lists { stamps: lines.join("\n"), members }
 }
 
 test "through any edits, a lot is pinned just if it was promised, and to that member" (seed: u32) {
@@ -42,6 +44,8 @@ test "through any edits, a lot is pinned just if it was promised, and to that me
       else => promise(edit sheet, edit items[chosen], rng.below(2))
     }
 
+    // An earlier build may have saved a line that's now an error.
+    sheet.lists.members.add(["", "", "\nTotal, 2", "\nCy, 1, mint used"][rng.below(4)])
     sheet.set_lists(write_out(items, edit rng))
     sheet = json.decode<Worksheet>(json.encode(sheet))
     club = read_club(sheet.lists)
