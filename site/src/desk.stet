@@ -43,7 +43,7 @@ pub live lists = @worksheet.lists
 pub live is_sample = @lists == sample_lists()
 pub live is_save_unreadable = @saved.is_unreadable
 
-// This is none only if what was saved has been changed by something other than this page.
+// This is none only if the lists were saved by an earlier build, or changed outside this page.
 pub live club = read_lists(@lists).club
 
 // The last report stays on show while the next is being worked out.
@@ -101,12 +101,8 @@ fn revise(change: pure fn(edit Worksheet)) {
   if @worksheet != before { @history.record(before) }
 }
 
-// Saved lists with a mistake in them have no lots to go by, so their pins are left as they are.
 pub fn Worksheet.set_lists(edit self, edited: Lists) {
-  if read_lists(@lists).club is some(before) and read_lists(edited).club is some(after) {
-    @pins = carry_over(@pins, before, after)
-  }
-
+  if read_lists(edited).club is some(after) { @pins = carry_over(@pins, @lists.stamps, after) }
   @lists = edited
 }
 

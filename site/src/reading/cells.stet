@@ -32,14 +32,22 @@ pub fn read_grade(cell: Str) -> Grade {
 
 // This is none if the condition says neither mint nor used.
 pub fn read_kind(cell: Str) -> Kind? {
-  kinds = name_key(cell).words().list().filter_map(word => kind_for(word))
-  if kinds.has(:mint) and kinds.has(:used) {
+  if says_both_kinds(cell) {
     fail Unreadable {
       reason: "The condition “{cell}” says both mint and used. Give one, or neither.",
     }
   }
 
-  kinds.first()
+  kinds_in(cell).first()
+}
+
+pub fn says_both_kinds(cell: Str) -> Bool {
+  kinds = kinds_in(cell)
+  kinds.has(:mint) and kinds.has(:used)
+}
+
+fn kinds_in(cell: Str) -> List<Kind> {
+  name_key(cell).words().list().filter_map(word => kind_for(word))
 }
 
 table kind_for(word: Str) -> Kind? {

@@ -1,7 +1,7 @@
 // A club that's being put together a row at a time.
 import unicode
 import ../rules/club { AlbumPage, Member, StampSet }
-import ../rules/grade { Grade }
+import ../rules/grade { Grade, Kind }
 import ../rules/lots { LotId, Stamp }
 import ../rules/money { Stake, read_pence }
 import ./cells {
@@ -56,7 +56,9 @@ pub fn ClubDraft.add_member(edit self, row: Row) {
   @members.push(Member { name, stake, lowest_grade, kind })
 }
 
-pub fn ClubDraft.add_stamp(edit self, row: Row) {
+pub fn ClubDraft.add_stamp(edit self, row: Row) { @add_stamp_of_kind(row, read_kind(row.cell(2))) }
+
+pub fn ClubDraft.add_stamp_of_kind(edit self, row: Row, kind: Kind?) {
   claim if succeeds { gains_stamp(old @stamps, @stamps, row) }
 
   (set_name, name) = (read_name(row.cell(0), "set"), read_name(row.cell(1), "stamp"))
@@ -64,7 +66,7 @@ pub fn ClubDraft.add_stamp(edit self, row: Row) {
     fail Unreadable { reason: "In a list of gaps, “{name}” would read as two stamps. Reword it." }
   }
 
-  (kind, grade) = (read_kind(row.cell(2)), read_grade(row.cell(2)))
+  grade = read_grade(row.cell(2))
   refuse_split_amount(row, 3)
   value = read_amount(row.cell(3), "value")
   refuse_extra_cells(row, :stamps)

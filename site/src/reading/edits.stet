@@ -1,22 +1,37 @@
 // Carries the pins across an edit of the lists. A lot's id depends on its label or on its fellow
 // copies, so after an edit the same id may name other stamps, or none.
-import ../rules/club { Club }
-import ../rules/lots { Lot, LotId }
+import ../rules/club { Club, StampSet }
+import ../rules/lots { Lot, LotId, bundle }
 import ../rules/pins { Pin, Pins }
-import ./cells { is_same_name, name_key }
+import ./cells { is_same_name, name_key, says_both_kinds }
+import ./draft { ClubDraft }
+import ./entries { entries_of }
+import ./rows { read_row }
+import ./singles { tell_apart }
 
 // What a lot can be known by. `kind` has its set, stamps and conditions, and `description` has its
-// values too.
-data Look { id: LotId, set: Text, stamps: List<Text>, kind: Text, description: Text }
+// values too. `outline` has just grades in place of the description's conditions.
+data Look {
+  id: LotId,
+  set: Text,
+  stamps: List<Text>,
+  kind: Text,
+  description: Text,
+  outline: Text,
+  says_mint_and_used: Bool,
+}
 
 // The lots that are still to be paired, and the new id of each that has been.
 data Pairing { before: List<Look>, after: List<Look>, new_ids: Map<LotId, LotId> = Map() }
 
-pub fn carry_over(pins: Pins, before: Club, after: Club) -> Pins {
+// `old_stamps` is the list that the pins were made on. If it has no lots to go by, they're left as
+// they are.
+pub fn carry_over(pins: Pins, old_stamps: Str, after: Club) -> Pins {
   // No edit drops a pin, or turns a promise to a member into one to the leftover pile.
   claim result.all.size == pins.all.size
   claim every i, pin in pins.all { (result.all[i].member is none) == (pin.member is none) }
 
+  before = looks_in(old_stamps) catch _ { return pins }
   new_ids = new_ids_for(pins, before, after)
   var carried = Pins()
   for pin in pins.all {
@@ -27,20 +42,25 @@ pub fn carry_over(pins: Pins, before: Club, after: Club) -> Pins {
   carried
 }
 
+// An earlier build accepted a condition that says both mint and used, so this doesn't read kinds.
+fn looks_in(stamps: Str) -> List<Look> {
+  var draft = ClubDraft()
+  for entry in entries_of(stamps, :stamps) { draft.add_stamp_of_kind(read_row(entry.text), none) }
+
+  bundle(tell_apart(draft.stamps)).map(lot => look_of(draft.sets, lot))
+}
+
 fn spelling_in(club: Club, name: Str) -> Text {
   club.members.first_where(member => is_same_name(member.name, name))?.name else name
 }
 
 // The surest likenesses come first.
-fn new_ids_for(pins: Pins, before: Club, after: Club) -> Map<LotId, LotId> {
-  var pairing = Pairing {
-    before: before.lots.map(lot => look_of(before, lot)),
-    after: after.lots.map(lot => look_of(after, lot)),
-  }
-
+fn new_ids_for(pins: Pins, take before: List<Look>, after: Club) -> Map<LotId, LotId> {
+  var pairing = Pairing { before, after: after.lots.map(lot => look_of(after.sets, lot)) }
   pairing.pair((was, now) => was.description == now.description and was.id == now.id)
   pairing.pair((was, now) => was.description == now.description)
   pairing.bring_back(pins)
+  pairing.pair((was, now) => was.says_mint_and_used and was.outline == now.outline)
   revalued = pairing.lone_kinds()
   pairing.pair((was, now) => was.kind == now.kind and revalued.has(was.kind))
   pairing.pair((was, now) => was.id == now.id and share_a_stamp(was, now))
@@ -86,8 +106,8 @@ fn share_a_stamp(was: Look, now: Look) -> Bool {
   was.set == now.set and was.stamps.any(stamp => now.stamps.has(stamp))
 }
 
-fn look_of(club: Club, lot: Lot) -> Look {
-  (set, spaces) = (name_key(club.sets[lot.set()].name), club.sets[lot.set()].spaces)
+fn look_of(sets: [StampSet], lot: Lot) -> Look {
+  (set, spaces) = (name_key(sets[lot.set()].name), sets[lot.set()].spaces)
   stamps = lot.stamps
     .map(it => (name_key(spaces[it.space]), name_key(it.condition), Int(it.value)))
     .sorted()
@@ -95,5 +115,14 @@ fn look_of(club: Club, lot: Lot) -> Look {
   // No cell holds a line break, so different lots can't share a description.
   kind = ([set] + stamps.map(((name, condition, _)) => "{name}\n{condition}")).join("\n")
   description = ([kind] + stamps.map(((_, _, value)) => "{value}")).join("\n")
-  Look { id: lot.id, set, stamps: stamps.map(((name, _, _)) => name), kind, description }
+  graded = lot.stamps.map(it => "{name_key(spaces[it.space])}\n{it.grade.label}\n{it.value}")
+  Look {
+    id: lot.id,
+    set,
+    stamps: stamps.map(((name, _, _)) => name),
+    kind,
+    description,
+    outline: ([set] + graded.sorted()).join("\n"),
+    says_mint_and_used: lot.stamps.any(it => says_both_kinds(it.condition)),
+  }
 }
