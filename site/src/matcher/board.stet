@@ -24,6 +24,19 @@ pub data Score {
 
 pub Score is Ordered
 
+// exact.stet relies on each count being a sum of one part for each member.
+pub fn Score.plus(self, other: Score) -> Score {
+  Score {
+    breaks_promise: @breaks_promise or other.breaks_promise,
+    overshoot: @overshoot + other.overshoot,
+    unfinished_sets: @unfinished_sets + other.unfinished_sets,
+    lost_sets: @lost_sets + other.lost_sets,
+    crowding: @crowding + other.crowding,
+    open_gaps: @open_gaps + other.open_gaps,
+    bother: @bother + other.bother,
+  }
+}
+
 data Move { lot: Int, from: Owner }
 
 pub type Board {

@@ -3,6 +3,7 @@ import random { Rng }
 import ../rules/cash { position_of_smallest }
 import ../rules/club { Owner }
 import ./board { Board, Score }
+import ./exact { best_within_limit }
 import ./moves { bid_for, rebalance, shake }
 import ./puzzle { Puzzle }
 import ./terms { fixed_owner }
@@ -30,7 +31,9 @@ export fn search(puzzle: Puzzle, draw: Int) -> List<Owner> {
     if found.score < best.score { best = found }
   }
 
-  best.owners
+  // A harmless pin's search starts within the limit, so it always ends here.
+  if best.score.overshoot == 0 { return best.owners }
+  best_within_limit(puzzle, edit rng) else best.owners
 }
 
 fn attempt(edit board: Board, start: [Owner], edit rng: Rng) -> Found {

@@ -35,6 +35,22 @@ test "on small clubs it finishes as many sets as trying every division does" {
   expect (found.overshoot, found.unfinished_sets) == (best.overshoot, best.unfinished_sets)
 }
 
+test "weighing a small club finds the best division within the limit, if there's one" (seed: u32) {
+  set_time_limit(3m)
+  var rng = random.new(seed)
+  club = small_club(seed)
+  pins =
+    List.filled_by(rng.below(4), _ => pin(club, rng.below(7), club.members.get(rng.below(4))?.name))
+  choices: List<Owner> = [:member(0), :member(1), :member(2), :leftover]
+  previous = List.filled_by(if pins.is_empty() { 0 } else { 7 }, _ => choices[rng.below(4)])
+  puzzle = Puzzle(club, terms_for(club, pins, rng.between(0, 400)), previous)
+  best = best_possible(puzzle)
+  match best_within_limit(puzzle, edit rng) {
+    some(owners) => expect best.overshoot == 0 and score_of(puzzle, owners) == best
+    none => expect best.overshoot > 0
+  }
+}
+
 test "every draw finishes 31 of the sample's sets within the cash limit" {
   set_time_limit(2m)
   club = read_club(sample_lists())
