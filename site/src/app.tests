@@ -9,6 +9,8 @@ test "the page opens on the sample, already divided" {
   wait_for_matcher()
   expect tab.texts(css(".share h2"))
     == ["Agnes", "Bertram", "Cressida", "Dev", "Winifred", "Left over"]
+  expect tab.is_visible("31 of 58 sets finished")
+  expect tab.texts(css(".share .cash"))[4] == "pays £8.20"
 }
 
 test "each share and payment is as worked out by hand" {

@@ -1,5 +1,5 @@
 import json
-import test_tabs { BrowserTab, css, open_blank_tab, wait }
+import test_tabs { BrowserTab, css, open_blank_tab, role, wait }
 import ./desk { Worksheet }
 import ./reading/lists { Lists }
 
@@ -48,4 +48,16 @@ pub fn pin(tab: BrowserTab, page: Str, space: Str, owner: Str) {
 
 pub fn tip(tab: BrowserTab, page: Str, space: Str) -> Text? {
   tab.attribute(css("[aria-label^=\"{page}\"] .space", text: space), "data-tip")
+}
+
+// A lot that nobody needs has no space to choose in the albums.
+pub fn pin_from_table(tab: BrowserTab, lot: Str, owner: Str) {
+  tab.click(role(:tab, "Every lot"))
+  tab.type(css("input[type=search]"), lot)
+  wait_for_matcher()
+  tab.click("Pin {lot}")
+  tab.click("Pin to {owner}")
+  wait_for_matcher()
+  tab.click("Done")
+  tab.click(role(:tab, "Albums"))
 }

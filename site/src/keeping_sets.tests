@@ -1,22 +1,10 @@
 // A pin is blamed only for the sets that it had to cost.
 import test_tabs { BrowserTab, css, role }
-import ./fixtures { open_with, pin, small_lists, wait_for_matcher }
+import ./fixtures { open_with, pin, pin_from_table, small_lists, wait_for_matcher }
 import ./matcher/fixtures as clubs { lists_of, triple_lists }
 import ./sample/sample { sample_lists }
 
 with test_tabs
-
-// A lot that nobody needs has no space to choose in the albums.
-fn pin_from_table(tab: BrowserTab, lot: Str, owner: Str) {
-  tab.click(role(:tab, "Every lot"))
-  tab.type(css("input[type=search]"), lot)
-  wait_for_matcher()
-  tab.click("Pin {lot}")
-  tab.click("Pin to {owner}")
-  wait_for_matcher()
-  tab.click("Done")
-  tab.click(role(:tab, "Albums"))
-}
 
 fn sets_changed(tab: BrowserTab) -> List<Text> { tab.texts(css(".pins .effect p:not(.muted)")) }
 

@@ -10,6 +10,12 @@ pub fn lists_of(members: [Str], stamps: [Str], gaps: [Str]) -> Lists {
   Lists { members: members.join("\n"), stamps: stamps.join("\n"), gaps: gaps.join("\n") }
 }
 
+// The stamps are A 1d, A 2d and so on, all fine, and nobody has a gap.
+pub fn lists_worth(members: [Str], pounds: [Int]) -> Lists {
+  stamps = List.filled_by(pounds.size, i => "A, {i + 1}d, fine, {pounds[i]}")
+  Lists { members: members.join("\n"), stamps: stamps.join("\n") }
+}
+
 pub fn read_club(lists: Lists) -> Club { read_lists(lists).club else panic("the lists are valid") }
 
 pub fn club_of(members: [Str], stamps: [Str], gaps: [Str]) -> Club {

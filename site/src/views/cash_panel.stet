@@ -29,7 +29,8 @@ pub view CashPanel(report: Report) {
     over_limit = report.over_limit()
     if not over_limit.is_empty() {
       <p class="alert warning">
-        "The cash is over the limit for {listed(over_limit)}. Pins, or a few dear lots, can force that."
+        "The cash is over the limit for {listed(over_limit)}. Pins, or a few dear lots, can force that. "
+        "You could raise the limit, or pin a dear lot to the leftover pile."
       </p>
     }
   </section>
