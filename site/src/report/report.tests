@@ -57,3 +57,17 @@ test "a lot is left over when a pin has taken the only room for it" {
   expect report.division().owners == [:leftover, :member(1), :member(0)]
   expect report.settlement.payments.is_empty()
 }
+
+test "a leftover that a pin has made room for says so, and pinning it hands it out" {
+  stamps = ["A, 1d, fine, 65", "A, 2d, fine, 20", "A, 3d, fine, 20", "A, 4d, poor, 8"]
+  club = club_of(["Ann, 50", "Ben, 50"], stamps, [])
+  pins = [pin(club, 3, "Ann"), pin(club, 0, "Ben")]
+  first = report_on(request_for(club, pins[..1]), none)
+  expect first.division().owners[0] == :leftover and first.settlement.balances == [400, -400]
+  expect first.reasons[0].in_full()
+    == "No share had room for it before the pin. There's room now, and pinning it to a member will hand it out."
+
+  second = report_on(request_for(club, pins), none)
+  expect second.division().owners == [:member(1), :member(0), :member(0), :member(0)]
+  expect second.settlement.balances == [-850, 850]
+}
