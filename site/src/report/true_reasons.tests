@@ -3,7 +3,7 @@ import random
 import ../matcher/fixtures { crowded_club, pin, request_for, small_club }
 import ../matcher/runs { Outcome, divide }
 import ../rules/cash { fair_shares }
-import ../rules/club { AlbumPage, Owner }
+import ../rules/club { AlbumPage, Club, Owner }
 import ../rules/pins { pinned_owner }
 import ./by_hand {
   excess, fills, full_pages, is_within_limit, lots_of, nobody_needs, open_gaps, values_held,
@@ -21,7 +21,7 @@ test "between them, a few sessions give every kind of reason" {
   // Sessions 709 and 1454 once blamed the cash limit when there was room.
   said = [0, 1, 2, 4, 8, 89, 255, 303, 709, 1454, 2726].flat_map(seed => check_session(seed))
   kinds = [
-    "Pinned to Ann", "Pinned to the leftover", "worth more than", "stays left over", "poor copy",
+    "Pinned to Ann", "Pinned to the leftover", "worth more than", "room now", "poor copy",
     "It finishes", "It fills", "It makes up", "goes without", "would still be", "already finished",
     "would then have", "fewer gaps", "set, but that would break", "it, but that would break",
     "nobody needs", "set, but a pin that moves no", "it, but a pin that moves no", "tie-break",
@@ -91,30 +91,45 @@ fn true_of_lot(outcome: Outcome, lot: Int) -> List<Text> {
 }
 
 fn true_of_leftover(outcome: Outcome, lot: Int) -> List<Text> {
-  club = outcome.division.club
   if outcome.division.is_pinned(lot) { return ["Pinned to the leftover pile."] }
-  if club.lots[lot].stamps.all(stamp => stamp.grade == :poor) and nobody_needs(club, lot) {
+  if is_too_poor(outcome.division.club, lot) {
     return ["It's a poor copy that nobody would mount."]
   }
 
   var truths = List<Text>()
-  had_room = List.filled_by(outcome.runs.size, run => has_room(outcome, run, lot))
+  had_room = List.filled_by(outcome.runs.size, run => has_room(outcome, run, lot, [lot]))
   if had_room.last() == false { truths.push("It's worth more than any share has room for.") }
 
-  if the_pin(outcome) is not none and had_room.has(false) {
+  if the_pin(outcome) is not none
+      and had_room.has(false)
+      and leftovers_with_room(outcome).has(lot) {
     truths.push(
-      "No share had room for it before the pin, and it stays left over so that finished sets stay finished."
+      "No share had room for it before the pin. There's room now, and pinning it to a member will hand it out."
     )
   }
 
   truths
 }
 
-fn has_room(outcome: Outcome, run: Int, lot: Int) -> Bool {
+// Each leftover that comes in makes the shares larger, so these have room if they all come in.
+fn leftovers_with_room(outcome: Outcome) -> List<Int> {
+  (division, run) = (outcome.division, outcome.runs.size - 1)
+  var lots = division.pile(:leftover)
+    .filter(lot => not division.is_pinned(lot) and not is_too_poor(division.club, lot))
+  for _ in division.owners { lots = lots.filter(lot => has_room(outcome, run, lot, lots)) }
+
+  lots
+}
+
+fn is_too_poor(club: Club, lot: Int) -> Bool {
+  club.lots[lot].stamps.all(stamp => stamp.grade == :poor) and nobody_needs(club, lot)
+}
+
+fn has_room(outcome: Outcome, run: Int, lot: Int, incoming: [Int]) -> Bool {
   (club, owners, pins) =
     (outcome.division.club, outcome.runs[run], outcome.division.pins.all[..run])
   pinned = values_held(club, club.lots.map(it => pinned_owner(pins, club, it.id) else :leftover))
-  shares = fair_shares(values_held(club, moved(owners, [lot], :member(0))).sum(), club.stakes())
+  shares = fair_shares(values_held(club, moved(owners, incoming, :member(0))).sum(), club.stakes())
   bills = List.filled_by(shares.size, i => pinned[i] + club.lots[lot].value() - shares[i])
   bills.any(bill => bill <= outcome.cash_limit)
 }
