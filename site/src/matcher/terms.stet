@@ -19,14 +19,11 @@ pub table fixed_owner(standing: Standing) -> Owner? {
 
 pub fn terms_for(club: Club, pins: [Pin], cash_limit: Int) -> Terms {
   var standings = List.filled_by(club.lots.size, lot => first_standing(club, pins, lot))
-  pinned = pinned_values(club, standings)
 
   // Each lot that's set aside makes the shares smaller, so the dearest is judged first.
   for lot in dearest_first(club) {
     if standings[lot] != :free { continue }
-    shares = fair_shares(value_to_share(club, standings), club.stakes())
-    rooms = List.filled_by(shares.size, member => shares[member] + cash_limit - pinned[member])
-    if rooms.any(room => club.lots[lot].value() <= room) { break }
+    if has_room(club, standings, cash_limit, lot) { break }
     standings[lot] = :too_valuable
   }
 
@@ -55,6 +52,20 @@ pub fn Terms.are_met_by(self, club: Club, owners: [Owner]) -> Bool {
   }
 
   shortfalls.all(shortfall => shortfall.abs() <= @cash_limit)
+}
+
+// Whether a share would have room for this leftover if it were the only one to come in.
+pub fn Terms.have_room_for(self, club: Club, lot: Int) -> Bool {
+  var standings = copy @standings
+  standings[lot] = :free
+  has_room(club, standings, @cash_limit, lot)
+}
+
+fn has_room(club: Club, standings: [Standing], cash_limit: Int, lot: Int) -> Bool {
+  pinned = pinned_values(club, standings)
+  shares = fair_shares(value_to_share(club, standings), club.stakes())
+  rooms = List.filled_by(shares.size, member => shares[member] + cash_limit - pinned[member])
+  rooms.any(room => club.lots[lot].value() <= room)
 }
 
 pub fn dearest_first(club: Club) -> List<Int> {

@@ -1,7 +1,7 @@
 // Says in words why each lot went where it did.
 import ../matcher/board { Board }
 import ../matcher/runs { Outcome }
-import ../matcher/terms { Standing }
+import ../matcher/terms { Terms }
 import ../rules/album { is_finished, space_on }
 import ../rules/club { AlbumPage }
 import ../rules/division { Division }
@@ -23,17 +23,18 @@ pub fn reasons_for(outcome: Outcome) -> List<Reason> {
   var board = Board(outcome.puzzle())
   board.arrange(division.owners)
   List.filled_by(division.owners.size, lot => Reason {
-    why: why_placed(division, lot, board.puzzle.terms.standings[lot]),
+    why: why_placed(division, lot, board.puzzle.terms),
     rivals: rivals_for(division, edit board, lot),
   })
 }
 
-fn why_placed(division: Division, lot: Int, standing: Standing) -> Text {
-  match standing {
+fn why_placed(division: Division, lot: Int, terms: Terms) -> Text {
+  match terms.standings[lot] {
     :pinned(:leftover) => "Pinned to the leftover pile."
     :pinned(owner) => "Pinned to {owner_name(division.club, owner)}."
     :too_valuable => "It's worth more than any share has room for."
-    :held_back => "No share had room for it before the pin, and it stays left over so that finished sets stay finished."
+    :held_back if terms.have_room_for(division.club, lot) => "No share had room for it before the pin. There's room now, and pinning it to a member will hand it out."
+    :held_back => "No share had room for it before the pin. There's room now only if other leftovers come in too, and pinning each to a member will hand it out."
     :too_poor => "It's a poor copy that nobody would mount."
     :free => why_given(division, lot)
   }

@@ -71,3 +71,13 @@ test "a leftover that a pin has made room for says so, and pinning it hands it o
   expect second.division().owners == [:member(1), :member(0), :member(0), :member(0)]
   expect second.settlement.balances == [-850, 850]
 }
+
+test "two leftovers that only have room together aren't said to have it alone" {
+  stamps = ["A, 1d, fine, 100", "A, 2d, fine, 70", "A, 3d, fine, 5", "A, 4d, poor, 8"]
+  club = club_of(["Ann, 1", "Ben, 1"], stamps, [])
+  pins = [pin(club, 3, "Ann"), pin(club, 0, "Ben"), pin(club, 1, "Ann")]
+  reports = [1, 2, 3].map(count => report_on(request_for(club, pins[..count]), none))
+  expect reports[0].reasons[..2].all(it => it.why.contains("only if other leftovers come in too"))
+  expect reports[1].settlement.balances == [-4350, 4350]
+  expect reports[2].division().pile(:leftover).is_empty() and reports[2].over_limit().is_empty()
+}

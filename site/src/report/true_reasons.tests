@@ -1,6 +1,6 @@
 // Reads each reason on drawn clubs, and checks by hand that what it says is so.
 import random
-import ../matcher/fixtures { crowded_club, pin, request_for, small_club }
+import ../matcher/fixtures { club_of, crowded_club, pin, request_for, small_club }
 import ../matcher/runs { Outcome, divide }
 import ../rules/cash { fair_shares }
 import ../rules/club { AlbumPage, Club, Owner }
@@ -27,6 +27,16 @@ test "between them, a few sessions give every kind of reason" {
     "nobody needs", "set, but a pin that moves no", "it, but a pin that moves no", "tie-break",
   ]
   for kind in kinds { expect said.any(sentence => sentence.contains(kind)) }
+}
+
+test "every reason is true when pins of poor copies make room for dear lots" (seed: u32) {
+  set_time_limit(3m)
+  var rng = random.new(seed)
+  poor = List.filled_by(2, _ => "A, 1d, poor, {1 + rng.below(30)}")
+  dear = [8, 80, 160].map(most => "A, 2d, fine, {rng.between(most / 4, most)}")
+  club = club_of(["Ann, 1", "Ben, 1"], [poor.join("\n"), dear.join("\n")], [])
+  pins = List.filled_by(1 + rng.below(2), lot => pin(club, lot, club.members[rng.below(2)].name))
+  _ = check_reasons(divide(request_for(club, pins), none))
 }
 
 // Makes a few pins, some of them where the lot already is, and returns every sentence checked.
@@ -100,11 +110,15 @@ fn true_of_leftover(outcome: Outcome, lot: Int) -> List<Text> {
   had_room = List.filled_by(outcome.runs.size, run => has_room(outcome, run, lot, [lot]))
   if had_room.last() == false { truths.push("It's worth more than any share has room for.") }
 
-  if the_pin(outcome) is not none
-      and had_room.has(false)
-      and leftovers_with_room(outcome).has(lot) {
+  if the_pin(outcome) is none or not had_room.has(false) { return truths }
+
+  if had_room.last() == true {
     truths.push(
       "No share had room for it before the pin. There's room now, and pinning it to a member will hand it out."
+    )
+  } else if leftovers_with_room(outcome).has(lot) {
+    truths.push(
+      "No share had room for it before the pin. There's room now only if other leftovers come in too, and pinning each to a member will hand it out."
     )
   }
 
