@@ -56,7 +56,11 @@ pub fn ClubDraft.add_member(edit self, row: Row) {
   @members.push(Member { name, stake, lowest_grade, kind })
 }
 
-pub fn ClubDraft.add_stamp(edit self, row: Row) { @add_stamp_of_kind(row, read_kind(row.cell(2))) }
+pub fn ClubDraft.add_stamp(edit self, row: Row) {
+  claim if succeeds { gains_stamp(old @stamps, @stamps, row) }
+
+  @add_stamp_of_kind(row, read_kind(row.cell(2)))
+}
 
 pub fn ClubDraft.add_stamp_of_kind(edit self, row: Row, kind: Kind?) {
   claim if succeeds { gains_stamp(old @stamps, @stamps, row) }
