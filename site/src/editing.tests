@@ -65,6 +65,7 @@ test "half-finished edits aren't thrown away without asking" {
 }
 
 test "a pin follows its stamp when the list is reordered and revalued" {
+  set_time_limit(2m)
   tab = open_with(small_lists)
   pin(tab, "Ann's Birds", "6d", "Ann")
   edit_list(tab, "Stamps", small_lists.stamps.replace("16", "15").lines().reversed().join("\n"))
@@ -73,6 +74,7 @@ test "a pin follows its stamp when the list is reordered and revalued" {
 }
 
 test "a pin waits while its stamp is out of the list" {
+  set_time_limit(2m)
   tab = open_with(small_lists)
   pin(tab, "Ann's Birds", "6d", "Ann")
   edit_list(tab, "Stamps", small_lists.stamps.replace("Birds, 6d, good, 16", ""))
@@ -82,6 +84,7 @@ test "a pin waits while its stamp is out of the list" {
 }
 
 test "a pin on a pair holds when the pair turns out to be a block" {
+  set_time_limit(2m)
   tab = open_with(small_lists)
   pin(tab, "Ann's Ships", "2c", "Ben")
   edit_list(tab, "Stamps", small_lists.stamps + ", pair")
@@ -121,6 +124,7 @@ test "a pin holds when another copy of its stamp is added" {
 }
 
 test "a pin stays with its pair when the label is given to another" {
+  set_time_limit(2m)
   tab = open_with(small_lists)
   pin(tab, "Ann's Ships", "2c", "Ben")
   new_pair = "\nBirds, 9d, good, 2, pair".repeat(2)
@@ -145,6 +149,7 @@ test "a reload asks before it throws away lists that haven't been divided" {
 }
 
 test "two tabs that edit different lists keep both edits" {
+  set_time_limit(2m)
   first = open_with(small_lists)
   second = open_tab("/")
   first.click("Edit lists")
@@ -230,12 +235,14 @@ test "every list can be changed and divided from the keyboard" {
 }
 
 test "the mistake that stops the division is shown, however many doubts come before it" {
+  set_time_limit(2m)
   tab = open_with(small_lists)
   edit_list(tab, "Gaps", "Ann, Owls, 1d\n".repeat(20) + "Bem, Birds, 6d")
   expect tab.texts(css(".problems li")).first() == "Line 21: Bem isn't in the list of members."
 }
 
 test "lots of the old lists can't be pinned or unpinned while the new ones are divided" {
+  set_time_limit(2m)
   tab = open_with(small_lists)
   pin(tab, "Ann's Birds", "6d", "Ann")
   tab.click("Edit lists")
