@@ -1,5 +1,6 @@
 import ../rules/album { finished_pages, is_finished }
 import ../rules/club { Club }
+import ../rules/hand_outs { HandOuts }
 import ./fixtures { small_club }
 import ./promise { Promise }
 import ./terms { Terms, terms_for }
@@ -63,7 +64,7 @@ test "the running score matches a plain count, and moves can be taken back" (
   moves: List<(SmallLot, SmallMember)>,
 ) {
   club = small_club(seed)
-  terms = terms_for(club, [], 300)
+  terms = terms_for(club, [], HandOuts {}, 300)
   previous = List.filled_by(7, lot => Owner.member(lot % 3))
   var board = Board(Puzzle(club, terms, previous, promise: promise))
   start = board.score()

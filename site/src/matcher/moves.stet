@@ -1,4 +1,5 @@
-// The changes that the search tries. None of them touches a lot that's pinned or left over.
+// The changes that the search tries. None of them touches a lot that's handed out, pinned or left
+// over.
 import random { Rng }
 import ../rules/cash { position_of_smallest }
 import ./board { Board }

@@ -3,7 +3,8 @@
 import ../rules/album { fills_page, is_finished }
 import ../rules/club { Club, Owner }
 import ../rules/division { Division }
-import ../rules/pins { Pin, Pins, pinned_owner }
+import ../rules/hand_outs { HandOuts, bound_owner }
+import ../rules/pins { Pin, Pins }
 import ../rules/settlement { settle }
 import ./terms { terms_around }
 
@@ -11,25 +12,32 @@ import ./terms { terms_around }
 pub type Promise = nothing | loses_no_set | changes_no_set
 
 // This is about the last of the pins. `previous` has the owners just before it.
-pub fn promise_for(club: Club, pins: [Pin], cash_limit: Int, previous: [Owner]) -> Promise {
+pub fn promise_for(
+  club: Club,
+  pins: [Pin],
+  hand_outs: HandOuts,
+  cash_limit: Int,
+  previous: [Owner],
+) -> Promise {
   // Every harmless pin is judged so.
   claim if pins.last() is some(pin)
       and pin.owner(club) is not none
       and club.position_of(pin.lot) is some(lot)
-      and is_harmless(club, cash_limit, previous, handed_over(club, pins, previous)) {
+      and is_harmless(club, cash_limit, previous, handed_over(club, pins, hand_outs, previous)) {
     result == if club.is_needed(club.lots[lot]) { Promise.loses_no_set } else { :changes_no_set }
   }
 
   // A pin that breaks up a set never is.
-  claim result == :nothing or loses_no_set(club, previous, handed_over(club, pins, previous))
+  claim result == :nothing
+    or loses_no_set(club, previous, handed_over(club, pins, hand_outs, previous))
 
   newest = pins.last() else return :nothing
   lot = club.position_of(newest.lot) else return :nothing
   if newest.owner(club) is none { return :nothing }
 
-  handed = handed_over(club, pins, previous)
+  handed = handed_over(club, pins, hand_outs, previous)
   if not keeps_sets(club, previous, handed) { return :nothing }
-  if not is_within_limit(club, pins, cash_limit, handed) { return :nothing }
+  if not is_within_limit(club, pins, hand_outs, cash_limit, handed) { return :nothing }
 
   if club.is_needed(club.lots[lot]) { :loses_no_set } else { :changes_no_set }
 }
@@ -56,14 +64,17 @@ pub fn Promise.is_kept(self, club: Club, before: [Owner], after: [Owner]) -> Boo
   }
 }
 
-pub fn handed_over(club: Club, pins: [Pin], owners: [Owner]) -> List<Owner> {
+pub fn handed_over(club: Club, pins: [Pin], hand_outs: HandOuts, owners: [Owner]) -> List<Owner> {
   require owners.size == club.lots.size
   claim result.size == owners.size
   claim every i, lot in club.lots {
-    result[i] == (pinned_owner(pins, club, lot.id) else owners[i])
+    result[i] == (bound_owner(pins, hand_outs, club, lot.id) else owners[i])
   }
 
-  List.filled_by(owners.size, lot => pinned_owner(pins, club, club.lots[lot].id) else owners[lot])
+  List.filled_by(
+    owners.size,
+    lot => bound_owner(pins, hand_outs, club, club.lots[lot].id) else owners[lot],
+  )
 }
 
 fn keeps_sets(club: Club, before: [Owner], after: [Owner]) -> Bool {
@@ -73,7 +84,13 @@ fn keeps_sets(club: Club, before: [Owner], after: [Owner]) -> Bool {
 }
 
 // The limit is on the payments, unless a pin has overfilled a share. Then it's measured from there.
-fn is_within_limit(club: Club, pins: [Pin], cash_limit: Int, owners: [Owner]) -> Bool {
+fn is_within_limit(
+  club: Club,
+  pins: [Pin],
+  hand_outs: HandOuts,
+  cash_limit: Int,
+  owners: [Owner],
+) -> Bool {
   settle(Division(club, Pins(), owners)).balances.all(balance => balance.abs() <= cash_limit)
-    or terms_around(club, pins, cash_limit, owners).are_met_by(club, owners)
+    or terms_around(club, pins, hand_outs, cash_limit, owners).are_met_by(club, owners)
 }

@@ -2,14 +2,21 @@
 // the difference between its run and the one before.
 import ../rules/club { Club, Owner }
 import ../rules/division { Division }
-import ../rules/pins { Pin, Pins, pinned_owner }
+import ../rules/hand_outs { HandOuts, bound_owner }
+import ../rules/pins { Pin, Pins }
 import ./promise { handed_over, loses_no_set, promise_for }
 import ./puzzle { Puzzle }
 import ./search { search }
 import ./terms { terms_around, terms_for }
 
 // `draw` seeds the search, and so settles the ties.
-pub data Request { club: Club, pins: Pins, cash_limit: Int, draw: Int }
+pub data Request {
+  club: Club,
+  pins: Pins,
+  hand_outs: HandOuts = HandOuts {},
+  cash_limit: Int,
+  draw: Int,
+}
 
 // `runs[n]` has the owners under the first n pins.
 pub type Outcome {
@@ -20,7 +27,9 @@ pub type Outcome {
 }
   // Each run starts from the one before it, and the last is the division that's shown.
   claim @runs.size == @division.pins.all.size + 1
-  claim follow_on(@division.club, @cash_limit, @draw, @division.pins.all, @runs)
+  claim follow_on(
+    @division.club, @cash_limit, @draw, @division.pins.all, @division.hand_outs, @runs,
+  )
   claim @runs[@runs.size - 1] == @division.owners
 
 spec fn follow_on(
@@ -28,12 +37,13 @@ spec fn follow_on(
   cash_limit: Int,
   draw: Int,
   pins: [Pin],
+  hand_outs: HandOuts,
   runs: [List<Owner>],
 ) -> Bool {
   runs.size <= pins.size + 1 and every n in 0..runs.size {
     previous = if n == 0 { List<Owner>() } else { runs[n - 1] }
-    run(club, cash_limit, draw, pins[..n], previous) returns _
-      and runs[n] == run(club, cash_limit, draw, pins[..n], previous)
+    run(club, cash_limit, draw, pins[..n], hand_outs.heeded_by(n), previous) returns _
+      and runs[n] == run(club, cash_limit, draw, pins[..n], hand_outs.heeded_by(n), previous)
   }
 }
 
@@ -43,7 +53,31 @@ pub fn divide(request: Request, earlier: Outcome?) -> Outcome {
   claim result.division.pins == request.pins and result.division.club == request.club
   claim result.cash_limit == request.cash_limit and result.draw == request.draw
 
-  Request { club, pins, cash_limit, draw } = request
+  Request { club, pins, cash_limit, draw, .. } = request
+  var hand_outs = copy request.hand_outs, runs = runs_for(request, earlier)
+
+  // Marks are made on the division that the runs come to, so the two agree, unless another build
+  // made them. Then it's the lots that are still here that have to move.
+  if not obeys(club, pins.all, hand_outs, runs[runs.size - 1]) {
+    hand_outs = hand_outs.from_the_start()
+    runs = runs_for(Request { ..request, hand_outs }, earlier)
+  }
+
+  Outcome {
+    division: Division(club, pins, runs[runs.size - 1], hand_outs: hand_outs),
+    cash_limit,
+    draw,
+    runs,
+  }
+}
+
+fn runs_for(request: Request, earlier: Outcome?) -> List<List<Owner>> {
+  claim result.size == request.pins.all.size + 1
+  claim follow_on(
+    request.club, request.cash_limit, request.draw, request.pins.all, request.hand_outs, result,
+  )
+
+  Request { club, pins, hand_outs, cash_limit, draw } = request
   var runs = if earlier is some(outcome) {
     runs_still_good(outcome, request)
   } else {
@@ -51,18 +85,29 @@ pub fn divide(request: Request, earlier: Outcome?) -> Outcome {
   }
 
   for count in runs.size..pins.all.size + 1 {
-    invariant runs.size == count and follow_on(club, cash_limit, draw, pins.all, runs)
+    invariant runs.size == count and follow_on(club, cash_limit, draw, pins.all, hand_outs, runs)
 
-    runs.push(run(club, cash_limit, draw, pins.all[..count], runs.last() else []))
+    runs.push(
+      run(
+        club,
+        cash_limit,
+        draw,
+        pins.all[..count],
+        hand_outs.heeded_by(count),
+        runs.last() else [],
+      )
+    )
   }
 
-  prove obeys(club, pins.all, runs[runs.size - 1])
-  Outcome { division: Division(club, pins, runs[runs.size - 1]), cash_limit, draw, runs }
+  runs
 }
 
-// Whether the only difference in what was asked for is one more pin.
+// Whether the only difference in what was asked for is one more pin, on a lot that isn't out.
 pub spec fn is_one_pin_later(before: Outcome, pin: Pin, after: Outcome) -> Bool {
   after.division.pins.all == before.division.pins.all + [pin]
+    and after.division.hand_outs == before.division.hand_outs
+    and after.division.hand_outs.heeded_by(after.division.pins.all.size) == after.division.hand_outs
+    and after.division.hand_outs.holder_of(pin.lot) is none
     and after.division.club == before.division.club
     and after.cash_limit == before.cash_limit
     and after.draw == before.draw
@@ -74,12 +119,14 @@ pub proof fn a_pin_adds_one_run(before: Outcome, pin: Pin, after: Outcome) {
 
   spec club = after.division.club
   spec pins = after.division.pins.all
+  spec hand_outs = after.division.hand_outs
   spec was = before.division.owners
   spec now = after.division.owners
-  spec promised = promise_for(club, pins, after.cash_limit, was)
+  spec promised = promise_for(club, pins, hand_outs, after.cash_limit, was)
   claim after.runs == before.runs + [now]
   claim if promised != :nothing { loses_no_set(club, was, now) }
-  claim if promised == :changes_no_set and loses_no_set(club, handed_over(club, pins, was), was) {
+  claim if promised == :changes_no_set
+      and loses_no_set(club, handed_over(club, pins, hand_outs, was), was) {
     loses_no_set(club, now, was)
   }
 
@@ -90,65 +137,94 @@ pub proof fn a_pin_adds_one_run(before: Outcome, pin: Pin, after: Outcome) {
 // The puzzle that this division answers. A pin that moved nothing has no search of its own, so the
 // sets to keep and the promise are those of the last pin that did.
 pub fn Outcome.puzzle(self) -> Puzzle {
-  (club, pins) = (@division.club, @division.pins.all)
-  terms = terms_around(club, pins, @cash_limit, @division.owners)
+  (club, pins, hand_outs) = (@division.club, @division.pins.all, @division.hand_outs)
+  terms = terms_around(club, pins, hand_outs, @cash_limit, @division.owners)
   before =
     @runs.find_last_where(owners => owners != @division.owners) else return Puzzle(club, terms, [])
-  promise = promise_for(club, pins[..before + 1], @cash_limit, @runs[before])
+  promise = promise_for(
+    club,
+    pins[..before + 1],
+    hand_outs.heeded_by(before + 1),
+    @cash_limit,
+    @runs[before],
+  )
   Puzzle(club, terms, @runs[before], promise: promise)
 }
 
-fn run(club: Club, cash_limit: Int, draw: Int, pins: [Pin], previous: [Owner]) -> List<Owner> {
-  claim obeys(club, pins, result)
+fn run(
+  club: Club,
+  cash_limit: Int,
+  draw: Int,
+  pins: [Pin],
+  hand_outs: HandOuts,
+  previous: [Owner],
+) -> List<Owner> {
+  claim obeys(club, pins, hand_outs, result)
 
   // A harmless pin never costs anyone a finished set, and wins none if nobody needs its lot.
-  spec promised = promise_for(club, pins, cash_limit, previous)
+  spec promised = promise_for(club, pins, hand_outs, cash_limit, previous)
   claim if promised != :nothing { loses_no_set(club, previous, result) }
   claim if promised == :changes_no_set
-      and loses_no_set(club, handed_over(club, pins, previous), previous) {
+      and loses_no_set(club, handed_over(club, pins, hand_outs, previous), previous) {
     loses_no_set(club, result, previous)
   }
 
-  promise = promise_for(club, pins, cash_limit, previous)
-  if not needs_search(club, pins, previous) { return handed_over(club, pins, previous) }
+  promise = promise_for(club, pins, hand_outs, cash_limit, previous)
+  if not needs_search(club, pins, hand_outs, previous) {
+    return handed_over(club, pins, hand_outs, previous)
+  }
 
   terms = if promise == :nothing {
-    terms_for(club, pins, cash_limit)
+    terms_for(club, pins, hand_outs, cash_limit)
   } else {
-    terms_around(club, pins, cash_limit, handed_over(club, pins, previous))
+    terms_around(club, pins, hand_outs, cash_limit, handed_over(club, pins, hand_outs, previous))
   }
 
   // The search isn't proved, so the pins overrule it, and it's ignored if it breaks the promise.
-  found = handed_over(club, pins, search(Puzzle(club, terms, previous, promise: promise), draw))
-  if promise.is_kept(club, previous, found) { found } else { handed_over(club, pins, previous) }
-}
-
-spec fn obeys(club: Club, pins: [Pin], owners: [Owner]) -> Bool {
-  owners.size == club.lots.size and every i, lot in club.lots {
-    owners[i] == (pinned_owner(pins, club, lot.id) else owners[i])
+  found = handed_over(
+    club,
+    pins,
+    hand_outs,
+    search(Puzzle(club, terms, previous, promise: promise), draw),
+  )
+  if promise.is_kept(club, previous, found) {
+    found
+  } else {
+    handed_over(club, pins, hand_outs, previous)
   }
 }
 
+fn obeys(club: Club, pins: [Pin], hand_outs: HandOuts, owners: [Owner]) -> Bool {
+  owners.size == club.lots.size and handed_over(club, pins, hand_outs, owners) == owners
+}
+
 // A pin whose member has gone binds nothing, but it does free its lot from an earlier pin.
-fn needs_search(club: Club, pins: [Pin], previous: [Owner]) -> Bool {
+fn needs_search(club: Club, pins: [Pin], hand_outs: HandOuts, previous: [Owner]) -> Bool {
   newest = pins.last() else return true
   lot = club.position_of(newest.lot) else return false
-  if newest.owner(club) is some(owner) { return previous[lot] != owner }
-  pinned_owner(pins[..pins.size - 1], club, newest.lot) is not none
+  if bound_owner(pins, hand_outs, club, newest.lot) is some(owner) { return previous[lot] != owner }
+  bound_owner(pins[..pins.size - 1], hand_outs, club, newest.lot) is not none
 }
 
 fn runs_still_good(earlier: Outcome, request: Request) -> List<List<Owner>> {
-  claim follow_on(request.club, request.cash_limit, request.draw, request.pins.all, result)
+  claim follow_on(
+    request.club, request.cash_limit, request.draw, request.pins.all, request.hand_outs, result,
+  )
 
   if earlier.cash_limit != request.cash_limit or earlier.draw != request.draw { return [] }
   if earlier.division.club != request.club { return [] }
+
+  (was, now) = (earlier.division.hand_outs, request.hand_outs)
+  if was.heeded_by(0) != now.heeded_by(0) { return [] }
 
   var shared = 0
   for at, pin in earlier.division.pins.all {
     invariant shared == at and shared <= request.pins.all.size
     invariant every i in 0..shared { request.pins.all[i] == earlier.division.pins.all[i] }
+    invariant every n in 0..=shared { was.heeded_by(n) == now.heeded_by(n) }
 
     if request.pins.all.get(shared) != pin { break }
+    if was.heeded_by(shared + 1) != now.heeded_by(shared + 1) { break }
     shared += 1
   }
 

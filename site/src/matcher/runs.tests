@@ -33,3 +33,12 @@ test "pinning a lot where it already is moves nothing" {
   pinned = divide(request_for(club, [pin(club, 0, club.members[member].name)]), first)
   expect pinned.division.owners == first.division.owners
 }
+
+test "lots stay with their holders even if the marks were made on some other division" {
+  club = small_club(3)
+  var request = request_for(club, [pin(club, 0, "Ann")])
+  for lot in club.lots[..4] { request.hand_outs.mark(lot.id, "Cy", 1) }
+
+  outcome = divide(request, none)
+  expect outcome.runs.all(owners => owners[..4].all(owner => owner == :member(2)))
+}

@@ -1,6 +1,7 @@
 import ../reading/lists { Lists }
 import ../rules/club { Club }
 import ../sample/sample { sample_lists }
+import ../rules/hand_outs { HandOuts }
 import ./fixtures { club_of, pin, read_club, small_club }
 import ./terms { terms_for }
 
@@ -24,13 +25,13 @@ fn best_possible(puzzle: Puzzle) -> Score {
 }
 
 fn owners_for(club: Club, cash_limit: Int) -> List<Owner> {
-  search(Puzzle(club, terms_for(club, [], cash_limit), []), 1)
+  search(Puzzle(club, terms_for(club, [], HandOuts {}, cash_limit), []), 1)
 }
 
 test "on small clubs it finishes as many sets as trying every division does" {
   set_time_limit(2m)
   club = small_club(each(0..40))
-  puzzle = Puzzle(club, terms_for(club, [], each(200, 1000)), [])
+  puzzle = Puzzle(club, terms_for(club, [], HandOuts {}, each(200, 1000)), [])
   (found, best) = (score_of(puzzle, search(puzzle, 1)), best_possible(puzzle))
   expect (found.overshoot, found.unfinished_sets) == (best.overshoot, best.unfinished_sets)
 }
@@ -43,7 +44,7 @@ test "weighing a small club finds the best division within the limit, if there's
     List.filled_by(rng.below(4), _ => pin(club, rng.below(7), club.members.get(rng.below(4))?.name))
   choices: List<Owner> = [:member(0), :member(1), :member(2), :leftover]
   previous = List.filled_by(if pins.is_empty() { 0 } else { 7 }, _ => choices[rng.below(4)])
-  puzzle = Puzzle(club, terms_for(club, pins, rng.between(0, 400)), previous)
+  puzzle = Puzzle(club, terms_for(club, pins, HandOuts {}, rng.between(0, 400)), previous)
   best = best_possible(puzzle)
   match best_within_limit(puzzle, edit rng) {
     some(owners) => expect best.overshoot == 0 and score_of(puzzle, owners) == best
@@ -54,7 +55,7 @@ test "weighing a small club finds the best division within the limit, if there's
 test "every draw finishes 31 of the sample's sets within the cash limit" {
   set_time_limit(2m)
   club = read_club(sample_lists())
-  puzzle = Puzzle(club, terms_for(club, [], 1000), [])
+  puzzle = Puzzle(club, terms_for(club, [], HandOuts {}, 1000), [])
   score = score_of(puzzle, search(puzzle, each(1..=6)))
   expect score.overshoot == 0 and club.pages.size - score.unfinished_sets == 31
 }
@@ -87,7 +88,7 @@ test "a member with many finished sets is still given more" {
 
   club =
     read_club(Lists { members: "Ann, 1\nBen, 1", stamps: stamps.join("\n"), gaps: gaps.join("\n") })
-  puzzle = Puzzle(club, terms_for(club, [], 100), [])
+  puzzle = Puzzle(club, terms_for(club, [], HandOuts {}, 100), [])
 
   // There's no 9d, so Ben can finish none of his 80 sets, and Ann should finish all of hers.
   expect score_of(puzzle, search(puzzle, 1)).unfinished_sets == 80
@@ -95,7 +96,8 @@ test "a member with many finished sets is still given more" {
 
 test "it leaves pinned lots alone, so that a run has nothing to overrule" {
   club = small_club(each(0..12))
-  terms = terms_for(club, [pin(club, 0, "Ben"), pin(club, 1, none), pin(club, 2, "Cy")], 300)
+  terms =
+    terms_for(club, [pin(club, 0, "Ben"), pin(club, 1, none), pin(club, 2, "Cy")], HandOuts {}, 300)
   previous = each(List<Owner>(), owners_for(club, 300))
   expect search(Puzzle(club, terms, previous), 1)[..3] == [:member(1), :leftover, :member(2)]
 }

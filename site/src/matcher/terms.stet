@@ -1,11 +1,12 @@
 // What's settled before the search begins: which lots it may move, and how large each share may be.
 import ../rules/cash { fair_shares }
 import ../rules/club { Club, Owner }
-import ../rules/pins { Pin, pinned_owner }
+import ../rules/hand_outs { HandOuts, bound_owner }
+import ../rules/pins { Pin }
 
 // Lots that are too poor or too valuable go to the leftover pile. One is held back there if a
 // harmless pin has made room for it, since sharing it out could break up sets.
-pub type Standing = free | pinned(Owner) | too_poor | too_valuable | held_back
+pub type Standing = free | handed_out(Owner) | pinned(Owner) | too_poor | too_valuable | held_back
 
 // `standings` has an entry for each lot. `targets` has the value that each member should get, give
 // or take the cash limit.
@@ -13,12 +14,13 @@ pub data Terms { standings: List<Standing>, targets: List<Int>, cash_limit: Int 
 
 pub table fixed_owner(standing: Standing) -> Owner? {
   :free                                    => none
+  :handed_out(owner)                       => owner
   :pinned(owner)                           => owner
   :too_poor or :too_valuable or :held_back => :leftover
 }
 
-pub fn terms_for(club: Club, pins: [Pin], cash_limit: Int) -> Terms {
-  var standings = List.filled_by(club.lots.size, lot => first_standing(club, pins, lot))
+pub fn terms_for(club: Club, pins: [Pin], hand_outs: HandOuts, cash_limit: Int) -> Terms {
+  var standings = List.filled_by(club.lots.size, lot => first_standing(club, pins, hand_outs, lot))
 
   // Each lot that's set aside makes the shares smaller, so the dearest is judged first.
   for lot in dearest_first(club) {
@@ -31,12 +33,18 @@ pub fn terms_for(club: Club, pins: [Pin], cash_limit: Int) -> Terms {
 }
 
 // The terms that leave over just the lots that `owners` does.
-pub fn terms_around(club: Club, pins: [Pin], cash_limit: Int, owners: [Owner]) -> Terms {
-  var standings = terms_for(club, pins, cash_limit).standings
+pub fn terms_around(
+  club: Club,
+  pins: [Pin],
+  hand_outs: HandOuts,
+  cash_limit: Int,
+  owners: [Owner],
+) -> Terms {
+  var standings = terms_for(club, pins, hand_outs, cash_limit).standings
   for lot, owner in owners {
     match (standings[lot], owner) {
       (:free, :leftover) => standings[lot] = :held_back
-      (:too_valuable, :member(_)) => standings[lot] = :free
+      (:too_valuable | :too_poor, :member(_)) => standings[lot] = :free
       else => {}
     }
   }
@@ -72,9 +80,10 @@ pub fn dearest_first(club: Club) -> List<Int> {
   club.lot_positions().sorted_by(lot => -club.lots[lot].value())
 }
 
-fn first_standing(club: Club, pins: [Pin], position: Int) -> Standing {
+fn first_standing(club: Club, pins: [Pin], hand_outs: HandOuts, position: Int) -> Standing {
   lot = club.lots[position]
-  if pinned_owner(pins, club, lot.id) is some(owner) { return :pinned(owner) }
+  if hand_outs.owner_of(club, lot.id) is some(holder) { return :handed_out(holder) }
+  if bound_owner(pins, hand_outs, club, lot.id) is some(owner) { return :pinned(owner) }
   if lot.is_poor() and not club.is_needed(lot) { :too_poor } else { :free }
 }
 
@@ -82,9 +91,10 @@ fn value_to_share(club: Club, standings: [Standing]) -> Int {
   value_where(club, standings, standing => fixed_owner(standing) != :leftover)
 }
 
+// A lot that has been handed out counts as if it were pinned to its holder.
 fn pinned_values(club: Club, standings: [Standing]) -> List<Int> {
   List.filled_by(club.members.size, member => {
-    value_where(club, standings, standing => standing == :pinned(:member(member)))
+    value_where(club, standings, standing => fixed_owner(standing) == :member(member))
   })
 }
 

@@ -43,7 +43,8 @@ pub proof fn a_harmless_pin_costs_no_set(before: Report, pin: Pin, after: Report
   }
 
   a_pin_adds_one_run(before.outcome, pin, after.outcome)
-  prove handed == handed_over(club, after.outcome.division.pins.all, owners)
+  prove handed
+    == handed_over(club, after.outcome.division.pins.all, after.outcome.division.hand_outs, owners)
   if is_unneeded(club, pin) { an_unneeded_lot_fills_no_gap(club, owners, pin, handed) }
 }
 

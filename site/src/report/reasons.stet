@@ -30,6 +30,7 @@ pub fn reasons_for(outcome: Outcome) -> List<Reason> {
 
 fn why_placed(division: Division, lot: Int, terms: Terms) -> Text {
   match terms.standings[lot] {
+    :handed_out(holder) => "It's been handed out to {owner_name(division.club, holder)}."
     :pinned(:leftover) => "Pinned to the leftover pile."
     :pinned(owner) => "Pinned to {owner_name(division.club, owner)}."
     :too_valuable => "It's worth more than any share has room for."

@@ -1,0 +1,63 @@
+// The record of which lots have gone home, and with whom.
+//
+// The division isn't saved. It's worked out again, with one run for no pins and one more for each
+// pin. So that marking a lot moves nothing, each mark says which run is the first to heed it, and
+// that's one that hasn't been made yet.
+import json { Json }
+import ./club { Club, Owner }
+import ./lots { LotId }
+import ./pins { Pin, pinned_owner }
+
+// `holder` is a member's name, or none if this takes the lot back.
+pub data Mark { lot: LotId, holder: Text?, first_run: Size }
+pub Mark is Json
+
+// If a lot has several marks, the latest is the one that counts.
+pub data HandOuts { marks: List<Mark> = [] }
+pub HandOuts is Json
+
+pub fn HandOuts.holder_of(self, lot: LotId) -> Text? {
+  (try @marks.last_where(mark => mark.lot == lot)).holder
+}
+
+// Only a member can hold a lot, so this is never the leftover pile.
+pub fn HandOuts.owner_of(self, club: Club, lot: LotId) -> Owner? {
+  name = try @holder_of(lot)
+  :member(try club.members.find_where(member => member.name == name))
+}
+
+// Hands a lot out or takes it back, on the division that has this many pins.
+pub fn HandOuts.mark(edit self, lot: LotId, holder: Text?, pin_count: Size) {
+  // A mark that no run has heeded can just be rubbed out.
+  @marks.retain(mark => mark.lot != lot or mark.first_run <= pin_count)
+  if @holder_of(lot) != holder { @marks.push(Mark { lot, holder, first_run: pin_count + 1 }) }
+}
+
+pub fn HandOuts.heeded_by(self, run: Int) -> HandOuts {
+  HandOuts { marks: @marks.filter(mark => mark.first_run <= run) }
+}
+
+// Just the lots that are out now, for a division that's made around them from its first run.
+pub fn HandOuts.from_the_start(self) -> HandOuts {
+  var marks = List<Mark>()
+  for mark in @marks {
+    marks.retain(earlier => earlier.lot != mark.lot)
+    if mark.holder is not none { marks.push(Mark { ..mark, first_run: 0 }) }
+  }
+
+  HandOuts { marks }
+}
+
+// Whether the lot's latest pin waits, since its run found the lot handed out to someone else. It
+// goes on waiting if the lot is taken back, or that would move the lot.
+pub fn HandOuts.makes_pin_wait(self, pins: [Pin], lot: LotId) -> Bool {
+  position = pins.find_last_where(pin => pin.lot == lot) else return false
+  holder = @heeded_by(position + 1).holder_of(lot)
+  holder is not none and holder != pins[position].member
+}
+
+// Who has to get the lot, or none if that's up to the matcher.
+pub fn bound_owner(pins: [Pin], hand_outs: HandOuts, club: Club, lot: LotId) -> Owner? {
+  if hand_outs.owner_of(club, lot) is some(holder) { return holder }
+  if hand_outs.makes_pin_wait(pins, lot) { none } else { pinned_owner(pins, club, lot) }
+}
