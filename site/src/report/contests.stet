@@ -15,7 +15,7 @@ pub type Defeat =
   | no_room(would_finish: Bool)
   // It would finish the rival's set, but the pin was of a lot that nobody needs.
   | pin_changes_no_set
-  // The rival has the better claim, and a pin has made room without moving any lot.
+  // The rival has the better claim, and a pin or a mark has made room without moving any lot.
   | not_rerun(would_finish: Bool)
   | tie
 

@@ -14,7 +14,15 @@ pub data Effect {
   cash_after: Int,
 }
 
-pub type PinState = held | replaced | lot_is_gone | member_is_gone
+pub type PinState =
+  | held
+  | replaced
+  | lot_is_gone
+  | member_is_gone
+  // The lot has been handed out to someone else.
+  | lot_is_out(holder: Text)
+  // It had been, and the division hasn't been made afresh since it was taken back.
+  | lot_is_back
 
 pub data PinCost { pin: Pin, state: PinState, effect: Effect }
 
@@ -24,7 +32,7 @@ pub fn pin_costs(outcome: Outcome) -> List<PinCost> {
   (club, pins) = (outcome.division.club, outcome.division.pins)
   List.filled_by(pins.all.size, i => PinCost {
     pin: pins.all[i],
-    state: state_of(club, pins, i),
+    state: state_of(outcome.division, i),
     effect: effect_of(pins.all[i], club, outcome.runs[i], outcome.runs[i + 1]),
   })
 }
@@ -60,10 +68,16 @@ pub fn lost_to_pins(outcome: Outcome) -> List<AlbumPage> {
   finished_only_in(outcome.division.club, outcome.runs[0], outcome.division.owners)
 }
 
-fn state_of(club: Club, pins: Pins, position: Size) -> PinState {
+fn state_of(division: Division, position: Size) -> PinState {
+  (club, pins, pin) = (division.club, division.pins, division.pins.all[position])
   if pins.is_replaced(position) { return :replaced }
-  if club.position_of(pins.all[position].lot) is none { return :lot_is_gone }
-  if pins.all[position].owner(club) is none { :member_is_gone } else { :held }
+  if club.position_of(pin.lot) is none { return :lot_is_gone }
+  if division.hand_outs.holder_of(pin.lot) is some(holder) and pin.member != holder {
+    return :lot_is_out(holder)
+  }
+
+  if pin.owner(club) is none { return :member_is_gone }
+  if division.hand_outs.makes_pin_wait(pins.all, pin.lot) { :lot_is_back } else { :held }
 }
 
 fn effect_of(pin: Pin, club: Club, before: [Owner], after: [Owner]) -> Effect {

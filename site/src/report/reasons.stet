@@ -29,13 +29,18 @@ pub fn reasons_for(outcome: Outcome) -> List<Reason> {
 }
 
 fn why_placed(division: Division, lot: Int, terms: Terms) -> Text {
+  // Taking a lot back can make room, as a pin can.
+  is_any_taken_back = division.hand_outs.marks.any(mark => mark.holder is none)
+  no_room =
+    "No share had room for it {if is_any_taken_back { "earlier" } else { "before the pin" }}."
   match terms.standings[lot] {
     :handed_out(holder) => "It's been handed out to {owner_name(division.club, holder)}."
     :pinned(:leftover) => "Pinned to the leftover pile."
     :pinned(owner) => "Pinned to {owner_name(division.club, owner)}."
+    :held_back | :too_valuable if terms.have_room_for(division.club, lot) =>
+      "{no_room} There's room now, and pinning it to a member will hand it out."
     :too_valuable => "It's worth more than any share has room for."
-    :held_back if terms.have_room_for(division.club, lot) => "No share had room for it before the pin. There's room now, and pinning it to a member will hand it out."
-    :held_back => "No share had room for it before the pin. There's room now only if other leftovers come in too, and pinning each to a member will hand it out."
+    :held_back => "{no_room} There's room now only if other leftovers come in too, and pinning each to a member will hand it out."
     :too_poor => "It's a poor copy that nobody would mount."
     :free => why_given(division, lot)
   }
@@ -67,7 +72,7 @@ fn rivals_for(division: Division, edit board: Board, lot: Int) -> List<Rival> {
     name = club.members[member].name
     why_not = if board.puzzle.terms.standings[lot] == :free {
       defeat = defeat_of(edit board, lot, board.puzzle.gaps[gap].page)
-      describe(defeat, name, owner_name(club, division.owners[lot]))
+      describe(defeat, name, owner_name(club, division.owners[lot]), last_step(division))
     } else {
       "{name} goes without."
     }
@@ -78,7 +83,16 @@ fn rivals_for(division: Division, edit board: Board, lot: Int) -> List<Rival> {
   rivals
 }
 
-fn describe(defeat: Defeat, rival: Str, holder: Str) -> Text {
+// What he last did, if it wasn't followed by a search.
+fn last_step(division: Division) -> Text {
+  if division.hand_outs.has_changed_since(division.pins.all.size) {
+    "handing out or taking back"
+  } else {
+    "a pin that moves no lot"
+  }
+}
+
+fn describe(defeat: Defeat, rival: Str, holder: Str, step: Str) -> Text {
   match defeat {
     :still_short(gaps) => "{rival} would still be {gaps.with_noun("stamp", "stamps")} short."
     :already_finished =>
@@ -88,10 +102,8 @@ fn describe(defeat: Defeat, rival: Str, holder: Str) -> Text {
     :no_room(true) => "{rival} could finish the set, but that would break the cash limit."
     :no_room(false) => "{rival} has more use for it, but that would break the cash limit."
     :pin_changes_no_set => "{rival} could finish the set, but pinning a lot that nobody needs leaves the finished sets as they were."
-    :not_rerun(true) =>
-      "{rival} could finish the set, but a pin that moves no lot leaves the rest as it was."
-    :not_rerun(false) =>
-      "{rival} has more use for it, but a pin that moves no lot leaves the rest as it was."
+    :not_rerun(true) => "{rival} could finish the set, but {step} leaves the rest as it was."
+    :not_rerun(false) => "{rival} has more use for it, but {step} leaves the rest as it was."
     :tie => "{rival} has an equal claim, and lost the tie-break."
   }
 }

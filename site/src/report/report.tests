@@ -81,3 +81,34 @@ test "two leftovers that only have room together aren't said to have it alone" {
   expect reports[1].settlement.balances == [-4350, 4350]
   expect reports[2].division().pile(:leftover).is_empty() and reports[2].over_limit().is_empty()
 }
+
+test "the note on a missing space tells of every copy that has been handed out" {
+  stamps = ["A, 1d, fine, 5", "A, 1d, good, 4"]
+  club = club_of(["Ann, 1", "Ben, 1", "Cy, 1"], stamps, ["Cy, A, 1d"])
+  var request = request_for(club, [pin(club, 0, "Ann"), pin(club, 1, "Ben")])
+  request.hand_outs.mark(club.lots[1].id, "Ben", 2)
+  expect note_on(report_on(request, none), club.pages[0], 0)
+    == "Pinned to Ann. Cy goes without. Another copy has been handed out to Ben."
+
+  request.hand_outs.mark(club.lots[0].id, "Ann", 2)
+  expect note_on(report_on(request, none), club.pages[0], 0)
+    == "It's been handed out to Ann. Cy goes without. Another copy has been handed out to Ben."
+}
+
+test "a pin that disagrees with a hand-out waits, and holds once the lot is back and rerun" {
+  club = club_of(["Ann, 1", "Ben, 1"], ["A, 1d, fine, 5"], [])
+  var request = request_for(club, [pin(club, 0, "Ben")])
+  request.hand_outs.mark(club.lots[0].id, "Ann", 1)
+  request.hand_outs = request.hand_outs.from_the_start()
+  out = report_on(request, none)
+  expect out.pin_costs[0].state == :lot_is_out("Ann") and out.division().owners == [:member(0)]
+
+  request.hand_outs.mark(club.lots[0].id, none, 1)
+  back = report_on(request, none)
+  expect back.pin_costs[0].state == :lot_is_back and back.division().owners == [:member(0)]
+  expect back.reasons[0].why == "It makes up Ann's share."
+
+  request.hand_outs = request.hand_outs.from_the_start()
+  rerun = report_on(request, none)
+  expect rerun.pin_costs[0].state == :held and rerun.division().owners == [:member(1)]
+}

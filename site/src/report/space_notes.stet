@@ -2,6 +2,7 @@
 import ../rules/album { space_on }
 import ../rules/club { AlbumPage, Member }
 import ../rules/lots { Stamp }
+import ./names { owner_name }
 import ./report { Report }
 
 pub fn note_on(report: Report, page: AlbumPage, space: Int) -> Text {
@@ -17,7 +18,8 @@ fn why_missing(report: Report, page: AlbumPage, space: Int) -> Text {
   copies = club.copies_of(page.set, space)
   if copies.is_empty() { return "The collection has no copy." }
 
-  lot = copies.first_where(it => club.fits(club.lots[it], page, space)) else {
+  fitting = copies.filter(it => club.fits(club.lots[it], page, space))
+  lot = fitting.first() else {
     stamps = copies.flat_map(it => club.lots[it].stamps).filter(it => it.is_for(page.set, space))
     return why_none_will_do(member, stamps)
   }
@@ -25,7 +27,11 @@ fn why_missing(report: Report, page: AlbumPage, space: Int) -> Text {
   reason = report.reasons[lot]
   rival = reason.rivals.first_where(it => it.member == page.member)
     else panic("whoever goes without is a rival")
-  "{reason.why} {rival.why_not}"
+  others_out = fitting[1..].filter(it => report.division().is_handed_out(it)).map(it => {
+    " Another copy has been handed out to {owner_name(club, report.division().owners[it])}."
+  })
+
+  "{reason.why} {rival.why_not}{others_out.join("")}"
 }
 
 fn why_none_will_do(member: Member, copies: [Stamp]) -> Text {

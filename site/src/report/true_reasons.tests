@@ -4,7 +4,7 @@ import ../matcher/fixtures { club_of, crowded_club, pin, request_for, small_club
 import ../matcher/runs { Outcome, divide }
 import ../rules/cash { fair_shares }
 import ../rules/club { AlbumPage, Club, Owner }
-import ../rules/pins { pinned_owner }
+import ../rules/hand_outs { bound_owner }
 import ./by_hand {
   excess, fills, full_pages, is_within_limit, lots_of, nobody_needs, open_gaps, values_held,
 }
@@ -37,6 +37,47 @@ test "every reason is true when pins of poor copies make room for dear lots" (se
   club = club_of(["Ann, 1", "Ben, 1"], [poor.join("\n"), dear.join("\n")], [])
   pins = List.filled_by(1 + rng.below(2), lot => pin(club, lot, club.members[rng.below(2)].name))
   _ = check_reasons(divide(request_for(club, pins), none))
+}
+
+test "every reason is true as lots are handed out and taken back" (seed: u32) {
+  set_time_limit(5m)
+  _ = check_handing_out(seed)
+}
+
+test "between them, a few sessions give every reason that's about handing out" {
+  set_time_limit(2m)
+  said = [248, 252, 263].flat_map(seed => check_handing_out(seed))
+  kinds = ["been handed out", "set, but handing out", "it, but handing out", "room for it earlier"]
+  for kind in kinds { expect said.any(sentence => sentence.contains(kind)) }
+}
+
+// Starts with some lots out to anyone at all, and then takes lots back, hands them out or pins
+// them.
+fn check_handing_out(seed: Int) -> List<Text> {
+  var rng = random.new(seed), said = List<Text>()
+  club = if seed % 2 == 0 { small_club(seed) } else { crowded_club(seed, 2 + rng.below(4)) }
+  var request = request_for(club, [], cash_limit: rng.between(100, 600))
+  for _ in 0..4 {
+    request.hand_outs.mark(club.lots[rng.below(5)].id, club.members[rng.below(3)].name, 0)
+  }
+
+  request.hand_outs = request.hand_outs.from_the_start()
+  var outcome = divide(request, none)
+  for _ in 0..6 {
+    (lot, count) = (rng.below(5), request.pins.all.size)
+    if outcome.division.is_handed_out(lot) {
+      request.hand_outs.mark(club.lots[lot].id, none, count)
+    } else if rng.below(3) > 0 and outcome.division.owners[lot] is :member(member) {
+      request.hand_outs.mark(club.lots[lot].id, club.members[member].name, count)
+    } else {
+      request.pins.add(pin(club, lot, club.members.get(rng.below(4))?.name))
+    }
+
+    outcome = divide(request, outcome)
+    said += check_reasons(outcome)
+  }
+
+  said
 }
 
 // Makes a few pins, some of them where the lot already is, and returns every sentence checked.
@@ -84,6 +125,7 @@ fn true_of_lot(outcome: Outcome, lot: Int) -> List<Text> {
   (club, owners) = (outcome.division.club, outcome.division.owners)
   :member(holder) = owners[lot] else return true_of_leftover(outcome, lot)
   name = club.members[holder].name
+  if outcome.division.is_handed_out(lot) { return ["It's been handed out to {name}."] }
   if outcome.division.is_pinned(lot) { return ["Pinned to {name}."] }
 
   var truths = List<Text>()
@@ -107,18 +149,20 @@ fn true_of_leftover(outcome: Outcome, lot: Int) -> List<Text> {
   }
 
   var truths = List<Text>()
-  had_room = List.filled_by(outcome.runs.size, run => has_room(outcome, run, lot, [lot]))
+  had_room = List.filled_by(outcome.runs.size + 1, run => has_room(outcome, run, lot, [lot]))
   if had_room.last() == false { truths.push("It's worth more than any share has room for.") }
 
-  if the_pin(outcome) is none or not had_room.has(false) { return truths }
+  is_any_back = outcome.division.hand_outs.marks.any(mark => mark.holder is none)
+  if (the_pin(outcome) is none and not is_any_back) or not had_room.has(false) { return truths }
 
+  when = if is_any_back { "earlier" } else { "before the pin" }
   if had_room.last() == true {
     truths.push(
-      "No share had room for it before the pin. There's room now, and pinning it to a member will hand it out."
+      "No share had room for it {when}. There's room now, and pinning it to a member will hand it out."
     )
   } else if leftovers_with_room(outcome).has(lot) {
     truths.push(
-      "No share had room for it before the pin. There's room now only if other leftovers come in too, and pinning each to a member will hand it out."
+      "No share had room for it {when}. There's room now only if other leftovers come in too, and pinning each to a member will hand it out."
     )
   }
 
@@ -127,7 +171,7 @@ fn true_of_leftover(outcome: Outcome, lot: Int) -> List<Text> {
 
 // Each leftover that comes in makes the shares larger, so these have room if they all come in.
 fn leftovers_with_room(outcome: Outcome) -> List<Int> {
-  (division, run) = (outcome.division, outcome.runs.size - 1)
+  (division, run) = (outcome.division, outcome.runs.size)
   var lots = division.pile(:leftover)
     .filter(lot => not division.is_pinned(lot) and not is_too_poor(division.club, lot))
   for _ in division.owners { lots = lots.filter(lot => has_room(outcome, run, lot, lots)) }
@@ -139,10 +183,13 @@ fn is_too_poor(club: Club, lot: Int) -> Bool {
   club.lots[lot].stamps.all(stamp => stamp.grade == :poor) and nobody_needs(club, lot)
 }
 
+// The run after the last stands for the page as it is, with the latest marks.
 fn has_room(outcome: Outcome, run: Int, lot: Int, incoming: [Int]) -> Bool {
-  (club, owners, pins) =
-    (outcome.division.club, outcome.runs[run], outcome.division.pins.all[..run])
-  pinned = values_held(club, club.lots.map(it => pinned_owner(pins, club, it.id) else :leftover))
+  (division, made) = (outcome.division, min(run, outcome.runs.size - 1))
+  (club, owners, pins) = (division.club, outcome.runs[made], division.pins.all[..made])
+  marks = division.hand_outs.heeded_by(run)
+  pinned =
+    values_held(club, club.lots.map(it => bound_owner(pins, marks, club, it.id) else :leftover))
   shares = fair_shares(values_held(club, moved(owners, incoming, :member(0))).sum(), club.stakes())
   bills = List.filled_by(shares.size, i => pinned[i] + club.lots[lot].value() - shares[i])
   bills.any(bill => bill <= outcome.cash_limit)
@@ -153,7 +200,7 @@ fn true_of_rival(outcome: Outcome, lot: Int, page: AlbumPage) -> List<Text> {
   (club, owners) = (outcome.division.club, outcome.division.owners)
   rival = club.members[page.member].name
   :member(holder) = owners[lot] else return ["{rival} goes without."]
-  if outcome.division.is_pinned(lot) { return ["{rival} goes without."] }
+  if is_tied_down(outcome, lot) { return ["{rival} goes without."] }
 
   ways_to_give(outcome, lot, page).flat_map(given => true_of_giving(outcome, given, page, holder))
 }
@@ -165,7 +212,7 @@ fn ways_to_give(outcome: Outcome, lot: Int, page: AlbumPage) -> List<List<Owner>
   var ways: List<List<Owner>> = [alone]
   for space in open_gaps(club, alone, page) {
     copies = club.lot_positions()
-      .filter(it => fills(club, it, page, space) and not outcome.division.is_pinned(it))
+      .filter(it => fills(club, it, page, space) and not is_tied_down(outcome, it))
     ways = ways.flat_map(way => copies.map(it => moved(way, [it], rival)))
   }
 
@@ -191,6 +238,8 @@ fn true_of_giving(outcome: Outcome, given: [Owner], page: AlbumPage, holder: Int
     plea = if short == 0 { "{rival} could finish the set" } else { "{rival} has more use for it" }
     if breaks_limit(outcome, given) {
       truths.push("{plea}, but that would break the cash limit.")
+    } else if outcome.division.hand_outs.marks.any(it => it.first_run == outcome.runs.size) {
+      truths.push("{plea}, but handing out or taking back leaves the rest as it was.")
     } else if outcome.runs.get(outcome.runs.size - 2) == owners {
       truths.push("{plea}, but a pin that moves no lot leaves the rest as it was.")
     }
@@ -238,7 +287,7 @@ fn rank(outcome: Outcome, owners: [Owner]) -> (Int, Int, Int, Int) {
 // A share that pins have overfilled counts as just those, and the others split the rest.
 fn breaks_limit(outcome: Outcome, given: [Owner]) -> Bool {
   (club, owners, limit) = (outcome.division.club, outcome.division.owners, outcome.cash_limit)
-  loose = club.lot_positions().filter(lot => not outcome.division.is_pinned(lot))
+  loose = club.lot_positions().filter(lot => not is_tied_down(outcome, lot))
   (held, pinned) = (values_held(club, owners), values_held(club, moved(owners, loose, :leftover)))
   var shares = copy pinned, sharing = List.filled_by(held.size, member => Int(member))
   for _ in club.members {
@@ -267,6 +316,10 @@ fn the_pin(outcome: Outcome) -> (Int, List<Owner>)? {
 fn full_before_pin(outcome: Outcome) -> List<AlbumPage> {
   (_, owners) = the_pin(outcome) else return []
   full_pages(outcome.division.club, owners)
+}
+
+fn is_tied_down(outcome: Outcome, lot: Int) -> Bool {
+  outcome.division.is_pinned(lot) or outcome.division.is_handed_out(lot)
 }
 
 fn all_open_gaps(outcome: Outcome, owners: [Owner]) -> Int {

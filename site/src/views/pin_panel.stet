@@ -56,6 +56,13 @@ pub view PinEffect(club: Club, cost: PinCost) {
       :member_is_gone => <p class="warning">
         "This member is no longer in the list. The pin will hold again if they come back."
       </p>
+      :lot_is_out(holder) => <p class="warning">
+        "This pin waits, because the lot has been handed out to {holder}."
+      </p>
+      :lot_is_back => <p class="warning">
+        "This pin waits, because the lot had been handed out, and taking it back moves nothing. "
+        "It will hold again after a rerun."
+      </p>
       :replaced => <p class="muted">
         "A later pin replaced this one. Unpinning the lot removes both."
       </p>
