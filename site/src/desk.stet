@@ -10,6 +10,8 @@ import ./reading/lists { Lists }
 import ./reading/reader { read_lists }
 import ./report/report { Report, report_on }
 import ./rules/club { Club }
+import ./rules/division { Division }
+import ./rules/hand_outs { HandOuts }
 import ./rules/lots { LotId }
 import ./rules/pins { Pin, Pins }
 import ./sample/sample { sample_lists }
@@ -23,6 +25,7 @@ pub data Worksheet {
   pins: Pins = Pins(),
   cash_limit: WholePounds = 10,
   draw: Int = 1,
+  hand_outs: HandOuts = HandOuts {},
 }
 
 pub Worksheet is Json
@@ -72,14 +75,14 @@ task keep_dividing {
 
 pub fn add_pin(pin: Pin) {
   shown = @report?.outcome.division.pins else Pins()
-  revise(it => it.pins.add_after(shown, pin))
+  revise(it => it.add_pin(shown, pin))
 }
 
-pub fn remove_pin(lot: LotId) { revise(it => it.pins.remove(lot)) }
+pub fn remove_pin(lot: LotId) { revise(it => it.remove_pin(lot)) }
 
-pub fn rerun() { revise(it => it.draw += 1) }
+pub fn rerun() { revise(it => it.rerun()) }
 
-pub fn set_cash_limit(limit: WholePounds) { revise(it => it.cash_limit = limit) }
+pub fn set_cash_limit(limit: WholePounds) { revise(it => it.set_cash_limit(limit)) }
 
 pub fn set_lists(edited: Lists) { revise(it => it.set_lists(edited)) }
 
@@ -101,13 +104,46 @@ fn revise(change: pure fn(edit Worksheet)) {
   if @worksheet != before { @history.record(before) }
 }
 
+// `division` has to be the one that this worksheet comes to. Leftovers have nobody to go to.
+pub fn Worksheet.hand_out(edit self, division: Division, lots: [Int]) {
+  for lot in lots {
+    :member(member) = division.owners[lot] else continue
+    @hand_outs.mark(division.club.lots[lot].id, division.club.members[member].name, @pins.all.size)
+  }
+}
+
+pub fn Worksheet.take_back(edit self, lots: [LotId]) {
+  for lot in lots { @hand_outs.mark(lot, none, @pins.all.size) }
+}
+
+pub fn Worksheet.add_pin(edit self, shown: Pins, pin: Pin) {
+  if @hand_outs.holder_of(pin.lot) is not none { return }
+
+  // A pin that this tab hasn't shown can't be forgotten if another has marked lots under it.
+  if @hand_outs.has_changed_since(@pins.all.size) { @pins.add(pin) } else { @pins.add_after(shown, pin) }
+}
+
+pub fn Worksheet.remove_pin(edit self, lot: LotId) {
+  position = @pins.all.find_where(pin => pin.lot == lot) else return
+
+  // Any marks since the pin were made on a division that will no longer come about.
+  if @hand_outs.has_changed_since(position + 1) { @hand_outs = @hand_outs.from_the_start() }
+  @pins.remove(lot)
+}
+
+pub fn Worksheet.rerun(edit self) { (@draw, @hand_outs) = (@draw + 1, @hand_outs.from_the_start()) }
+
+pub fn Worksheet.set_cash_limit(edit self, limit: WholePounds) {
+  if limit != @cash_limit { (@cash_limit, @hand_outs) = (limit, @hand_outs.from_the_start()) }
+}
+
 pub fn Worksheet.set_lists(edit self, edited: Lists) {
   if read_lists(edited).club is some(after) { @pins = carry_over(@pins, @lists.stamps, after) }
   @lists = edited
 }
 
-fn Worksheet.request_for(self, club: Club) -> Request {
-  Request { club, pins: @pins, cash_limit: @cash_limit * 100, draw: @draw }
+pub fn Worksheet.request_for(self, club: Club) -> Request {
+  Request { club, pins: @pins, hand_outs: @hand_outs, cash_limit: @cash_limit * 100, draw: @draw }
 }
 
 fn is_rerun(last: Outcome, next: Outcome) -> Bool {
