@@ -5,13 +5,15 @@ import worker
 import extra/undo
 import widgets/toasts
 import ./matcher/runs { Outcome, Request }
-import ./reading/edits { carry_over }
+import ./reading/edits { carry_over, looks_of, spelling_in, with_stamps }
+import ./reading/holdings { follow_hand_outs }
 import ./reading/lists { Lists }
 import ./reading/reader { read_lists }
+import ./report/refusals { Refusal, Refused, refusals_for_holders, refusals_for_lots }
 import ./report/report { Report, report_on }
 import ./rules/club { Club }
 import ./rules/division { Division }
-import ./rules/hand_outs { HandOuts }
+import ./rules/hand_outs { HandOuts, Mark }
 import ./rules/lots { LotId }
 import ./rules/pins { Pin, Pins }
 import ./sample/sample { sample_lists }
@@ -47,7 +49,8 @@ pub live is_sample = @lists == sample_lists()
 pub live is_save_unreadable = @saved.is_unreadable
 
 // This is none only if the lists were saved by an earlier build, or changed outside this page.
-pub live club = read_lists(@lists).club
+live listed_club = read_lists(@lists).club
+pub live club = if @listed_club is some(it) and @worksheet.has_record_of(it) { @listed_club } else { none }
 
 // The last report stays on show while the next is being worked out.
 pub var report: Report? = none
@@ -84,7 +87,13 @@ pub fn rerun() { revise(it => it.rerun()) }
 
 pub fn set_cash_limit(limit: WholePounds) { revise(it => it.set_cash_limit(limit)) }
 
+// This goes by the newest save, so it also heeds what another tab has only just done.
 pub fn set_lists(edited: Lists) { revise(it => it.set_lists(edited)) }
+
+pub fn take_back(lots: [LotId]) {
+  seen = @lists
+  revise(it => if it.lists == seen { it.take_back(lots) })
+}
 
 pub fn start_over(fresh: Lists) { revise(it => it = Worksheet { lists: copy fresh }) }
 
@@ -98,7 +107,7 @@ pub fn step_forward() {
   if @history.redo(edit sheet) { @saved.set(sheet) }
 }
 
-fn revise(change: pure fn(edit Worksheet)) {
+fn revise<E>(change: pure fn(edit Worksheet) fails E) fails E {
   before = @worksheet
   @saved.change(change)
   if @worksheet != before { @history.record(before) }
@@ -137,9 +146,51 @@ pub fn Worksheet.set_cash_limit(edit self, limit: WholePounds) {
   if limit != @cash_limit { (@cash_limit, @hand_outs) = (limit, @hand_outs.from_the_start()) }
 }
 
+// `edited` has to be free of errors.
 pub fn Worksheet.set_lists(edit self, edited: Lists) {
-  if read_lists(edited).club is some(after) { @pins = carry_over(@pins, @lists.stamps, after) }
+  claim if fails { identical(self, old self) }
+
+  after = read_lists(edited).club else panic("the editor only accepts lists that can be read")
+  new_ids = @follow_record(after)
+  @pins = carry_over(@pins, @lists.stamps, after, known: new_ids)
+
+  // An edit that leaves the club as it was moves no lot.
+  if @club() != after {
+    @hand_outs = HandOuts {
+      marks: @hand_outs.holdings().map(((lot, holder)) => Mark {
+        lot: new_ids.get(lot) else panic("every handed-out lot was followed"),
+        holder: spelling_in(after, holder),
+        first_run: 0,
+      }),
+    }
+  }
+
   @lists = edited
+}
+
+// Gives the id in `after` of each handed-out lot, or fails with all that stands in the edit's way.
+pub fn Worksheet.follow_record(self, after: Club) -> Map<LotId, LotId> {
+  if @hand_outs.marks.is_empty() { return Map() }
+
+  before = with_stamps(after, @lists.stamps) catch _ { after }
+  found = follow_hand_outs(@hand_outs, looks_of(before), looks_of(after))
+  refusals = refusals_for_lots(@hand_outs, before, found) + refusals_for_holders(@hand_outs, before, after)
+  if not refusals.is_empty() { fail Refused { refusals } }
+
+  found.new_ids
+}
+
+// This is none if the worksheet breaks the page's rules.
+pub fn Worksheet.club(self) -> Club? {
+  listed = try read_lists(@lists).club
+  if @has_record_of(listed) { listed } else { none }
+}
+
+// Whether the hand-outs are of this club's lots and members, and of runs that there have been.
+fn Worksheet.has_record_of(self, club: Club) -> Bool {
+  (lots, names) = (Set.of(club.lots.map(lot => lot.id)), club.members.map(member => member.name))
+  not @hand_outs.has_changed_since(@pins.all.size + 1)
+    and @hand_outs.marks.all(mark => lots.has(mark.lot) and (mark.holder.map(name => names.has(name)) else true))
 }
 
 pub fn Worksheet.request_for(self, club: Club) -> Request {

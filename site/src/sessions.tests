@@ -38,10 +38,11 @@ fn expect_same_division(before: Report, after: Report) {
 
 fn change_at_random(edit sheet: Worksheet, shown: Report, edit rng: Rng) {
   (club, lot) = (shown.club(), rng.below(lot_count))
-  match rng.below(7) {
+  match rng.below(8) {
     0..=2 => sheet.add_pin(sheet.pins, pin(club, lot, club.members.get(rng.below(4))?.name))
     3..=4 => if rng.choice(sheet.pins.all) is some(chosen) { sheet.remove_pin(chosen.lot) }
     5 => sheet.rerun()
+    6 => sheet.set_lists(draw_lists(edit rng))
     else => sheet.set_cash_limit(rng.between(1, 6))
   }
 }

@@ -11,7 +11,7 @@ import ./singles { tell_apart }
 
 // What a lot can be known by. `kind` has its set, stamps and conditions, and `description` has its
 // values too. `outline` has just grades in place of the description's conditions.
-data Look {
+pub data Look {
   id: LotId,
   set: Text,
   stamps: List<Text>,
@@ -22,17 +22,22 @@ data Look {
 }
 
 // The lots that are still to be paired, and the new id of each that has been.
-data Pairing { before: List<Look>, after: List<Look>, new_ids: Map<LotId, LotId> = Map() }
+pub data Pairing { before: List<Look>, after: List<Look>, new_ids: Map<LotId, LotId> = Map() }
 
 // `old_stamps` is the list that the pins were made on. If it has no lots to go by, they're left as
-// they are.
-pub fn carry_over(pins: Pins, old_stamps: Str, after: Club) -> Pins {
+// they are. `known` has the new ids of the lots that have already been followed.
+pub fn carry_over(
+  pins: Pins,
+  old_stamps: Str,
+  after: Club,
+  known: Map<LotId, LotId> = Map(),
+) -> Pins {
   // No edit drops a pin, or turns a promise to a member into one to the leftover pile.
   claim result.all.size == pins.all.size
   claim every i, pin in pins.all { (result.all[i].member is none) == (pin.member is none) }
 
-  before = looks_in(old_stamps) catch _ { return pins }
-  new_ids = new_ids_for(pins, before, after)
+  before = with_stamps(after, old_stamps) catch _ { return pins }
+  new_ids = new_ids_for(pins, before, after, known)
   var carried = Pins()
   for pin in pins.all {
     member = pin.member.map(name => spelling_in(after, name))
@@ -42,21 +47,35 @@ pub fn carry_over(pins: Pins, old_stamps: Str, after: Club) -> Pins {
   carried
 }
 
-// An earlier build accepted a condition that says both mint and used, so this doesn't read kinds.
-fn looks_in(stamps: Str) -> List<Look> {
+// The club's members, with these stamps and no gaps. An earlier build accepted a condition that
+// says both mint and used, so this doesn't read kinds.
+pub fn with_stamps(club: Club, stamps: Str) -> Club {
   var draft = ClubDraft()
   for entry in entries_of(stamps, :stamps) { draft.add_stamp_of_kind(read_row(entry.text), none) }
 
-  bundle(tell_apart(draft.stamps)).map(lot => look_of(draft.sets, lot))
+  Club {
+    members: club.members,
+    sets: draft.sets,
+    lots: bundle(tell_apart(draft.stamps)),
+    pages: [],
+  }
 }
 
-fn spelling_in(club: Club, name: Str) -> Text {
+pub fn looks_of(club: Club) -> List<Look> { club.lots.map(lot => look_of(club.sets, lot)) }
+
+pub fn spelling_in(club: Club, name: Str) -> Text {
   club.members.first_where(member => is_same_name(member.name, name))?.name else name
 }
 
 // The surest likenesses come first.
-fn new_ids_for(pins: Pins, take before: List<Look>, after: Club) -> Map<LotId, LotId> {
-  var pairing = Pairing { before, after: after.lots.map(lot => look_of(after.sets, lot)) }
+fn new_ids_for(
+  pins: Pins,
+  before: Club,
+  after: Club,
+  known: Map<LotId, LotId>,
+) -> Map<LotId, LotId> {
+  var pairing = Pairing { before: looks_of(before), after: looks_of(after) }
+  if not known.is_empty() { pairing.pair((was, now) => known.get(was.id) == now.id) }
   pairing.pair((was, now) => was.description == now.description and was.id == now.id)
   pairing.pair((was, now) => was.description == now.description)
   pairing.bring_back(pins)
@@ -74,7 +93,7 @@ fn new_ids_for(pins: Pins, take before: List<Look>, after: Club) -> Map<LotId, L
   pairing.new_ids
 }
 
-fn Pairing.pair(edit self, is_match: fn(Look, Look) -> Bool) {
+pub fn Pairing.pair(edit self, is_match: fn(Look, Look) -> Bool) {
   for was in replace(edit @before, []) {
     match @after.find_where(now => is_match(was, now)) {
       some(found) => @new_ids[was.id] = @after.remove(found).id

@@ -20,6 +20,11 @@ pub fn HandOuts.holder_of(self, lot: LotId) -> Text? {
   (try @marks.last_where(mark => mark.lot == lot)).holder
 }
 
+// Each lot that's out now, with its holder.
+pub fn HandOuts.holdings(self) -> List<(LotId, Text)> {
+  @from_the_start().marks.filter_map(mark => (mark.lot, try mark.holder))
+}
+
 // Only a member can hold a lot, so this is never the leftover pile.
 pub fn HandOuts.owner_of(self, club: Club, lot: LotId) -> Owner? {
   name = try @holder_of(lot)

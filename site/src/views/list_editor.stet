@@ -10,6 +10,7 @@ import ../reading/lists { ListKind, Lists, Problem, clashes, merged }
 import ../reading/reader { Reading, read_lists }
 import ../reading/rows { lines_of, with_plain_breaks }
 import ../report/names { listed }
+import ../report/refusals { Refusal }
 import ../rules/money { pounds }
 import ../sample/sample { sample_lists }
 
@@ -23,6 +24,9 @@ pub view ListEditor(editing: Editing, on.close) {
   var draft = @original
   var kind = ListKind.stamps
   var reading = read_lists(@original)
+
+  // If another tab has saved, these wait until its lists have been merged with the draft.
+  live refusals = if editing == :these_lists and desk.lists == @original { refusals_of(desk.worksheet, @reading) } else { List<Refusal>() }
 
   task check_after_typing {
     restart on @draft
@@ -55,7 +59,15 @@ pub view ListEditor(editing: Editing, on.close) {
       return
     }
 
-    if editing == :these_lists { desk.set_lists(@draft) } else { desk.start_over(@draft) }
+    if editing == :these_lists {
+      desk.set_lists(@draft) catch refused {
+        @kind = refused.refusals[0].list
+        return
+      }
+    } else {
+      desk.start_over(@draft)
+    }
+
     on.close()
   }
 
@@ -121,12 +133,32 @@ pub view ListEditor(editing: Editing, on.close) {
         :sets => <ListField kind={@kind} text={edit @draft.sets} saved={saved} problems={problems}/>
       }
     </tabs.Panel>
+    <Refusals refusals={@refusals}/>
     <footer>
-      <p class="tally muted" role="status">{tally(@reading)}</p>
+      <p class="tally muted" role="status">{tally(@reading, @refusals)}</p>
       <button on.click={cancel()}>"Cancel"</button>
       <button class="primary" on.click={accept()}>"Divide"</button>
     </footer>
   </dialog.AlertDialog>
+}
+
+fn refusals_of(sheet: desk.Worksheet, reading: Reading) -> List<Refusal> {
+  _ = sheet.follow_record(reading.club else return []) catch refused { return refused.refusals }
+  []
+}
+
+// Each can be dealt with from here, since closing the editor would lose what he has typed.
+view Refusals(refusals: List<Refusal>) {
+  <ul class="problems refusals" aria-live="polite" tabindex="-1">
+    for refusal in refusals[..min(refusals.size, most_problems_shown)] key refusal.remedy {
+      <li class="danger">
+        <span>{refusal.message}</span>
+        match refusal.remedy {
+          :take_back(lots) => <button class="small" on.click={desk.take_back(lots)}>"Take back"</button>
+        }
+      </li>
+    }
+  </ul>
 }
 
 fn may_replace(question: Str) -> Bool {
@@ -203,9 +235,11 @@ fn marks_for(text: Str, problems: [Problem]) -> List<code_view.Mark> {
   })
 }
 
-fn tally(reading: Reading) -> Text {
-  club = reading.club
-    else return "{reading.errors().size.with_noun("thing", "things")} to see to before dividing."
+fn tally(reading: Reading, refusals: [Refusal]) -> Text {
+  to_do = "{(reading.errors().size + refusals.size).with_noun("thing", "things")} to see to before dividing."
+  club = reading.club else return to_do
+  if not refusals.is_empty() { return to_do }
+
   stamps = reading.stamps.size.with_noun("stamp", "stamps")
   worth = pounds(club.lots.sum(lot => lot.value()))
   "{stamps} worth {worth}, for {club.members.size.with_noun("member", "members")}."
