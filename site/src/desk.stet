@@ -59,21 +59,27 @@ pub var is_dividing = false
 // Until the report catches up with an edit, its lots' ids may not be those in the lists.
 pub live shows_old_lots = @report is some(shown) and @club != shown.club()
 
+// The worksheet that the report was made from. Marks go by what's on show, so they wait for any
+// change that may move a lot, but not for each other.
+var reported: Worksheet? = none
+pub live can_mark = @reported is some(sheet) and sheet.divides_like(@worksheet)
+
 task keep_dividing {
   restart on @worksheet
 
   valid_club = @club else {
-    (@report, @is_dividing) = (none, false)
+    (@report, @reported, @is_dividing) = (none, none, false)
     return
   }
 
   @is_dividing = true
-  (request, earlier) = (@worksheet.request_for(valid_club), @report?.outcome)
+  sheet = copy @worksheet
+  (request, earlier) = (sheet.request_for(valid_club), @report?.outcome)
 
   // If the browser won't start a worker, the page does the work itself.
   next = await worker.run(() => report_on(request, earlier)) else report_on(request, earlier)
   if earlier is some(last) and is_rerun(last, next.outcome) { toasts.show(rerun_news(last, next)) }
-  (@report, @is_dividing) = (next, false)
+  (@report, @reported, @is_dividing) = (next, sheet, false)
 }
 
 pub fn add_pin(pin: Pin) {
@@ -89,6 +95,11 @@ pub fn set_cash_limit(limit: WholePounds) { revise(it => it.set_cash_limit(limit
 
 // This goes by the newest save, so it also heeds what another tab has only just done.
 pub fn set_lists(edited: Lists) { revise(it => it.set_lists(edited)) }
+
+pub fn hand_out(lots: [Int]) {
+  (some(shown), some(sheet)) = (@report, @reported) else return
+  revise(it => if it.divides_like(sheet) { it.hand_out(shown.division(), lots) })
+}
 
 pub fn take_back(lots: [LotId]) {
   seen = @lists
@@ -191,6 +202,12 @@ fn Worksheet.has_record_of(self, club: Club) -> Bool {
   (lots, names) = (Set.of(club.lots.map(lot => lot.id)), club.members.map(member => member.name))
   not @hand_outs.has_changed_since(@pins.all.size + 1)
     and @hand_outs.marks.all(mark => lots.has(mark.lot) and (mark.holder.map(name => names.has(name)) else true))
+}
+
+// Whether the two differ only in marks that no run has heeded.
+fn Worksheet.divides_like(self, other: Worksheet) -> Bool {
+  (@lists, @pins, @cash_limit, @draw) == (other.lists, other.pins, other.cash_limit, other.draw)
+    and @hand_outs.heeded_by(@pins.all.size) == other.hand_outs.heeded_by(@pins.all.size)
 }
 
 pub fn Worksheet.request_for(self, club: Club) -> Request {

@@ -1,24 +1,8 @@
 import test_tabs { BrowserTab, css, open_tab, role, wait }
-import ./fixtures { open_with, pin, small_lists, wait_for_matcher }
+import ./fixtures { divide, edit_list, fill, open_with, pin, small_lists, wait_for_matcher }
 import ./reading/lists { ListKind }
 
 with test_tabs
-
-fn fill(tab: BrowserTab, list: Str, text: Str) {
-  tab.click(role(:tab, list))
-  tab.type("List of {list.lower_ascii()}", text)
-}
-
-fn divide(tab: BrowserTab) {
-  tab.click("Divide")
-  wait_for_matcher()
-}
-
-fn edit_list(tab: BrowserTab, list: Str, text: Str) {
-  tab.click("Edit lists")
-  fill(tab, list, text)
-  divide(tab)
-}
 
 test "a new collection is pasted in and divided, and Undo brings the old one back" {
   tab = open_with(small_lists)

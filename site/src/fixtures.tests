@@ -23,6 +23,13 @@ pub const small_lists = Lists {
   sets: "Birds, 1d, 6d, 9d, 1s\nShips, 1c, 2c, 5c, £5",
 }
 
+// Ann gets both As and Ben both Bs, and Ann pays Ben £2.
+pub const two_sets = Lists {
+  members: "Ann, 50\nBen, 50",
+  stamps: "A, 1d, fine, 12\nA, 2d, fine, 8\nB, 1d, fine, 10\nB, 2d, fine, 6",
+  gaps: "Ann, A, 1d, 2d\nBen, B, 1d, 2d",
+}
+
 pub fn open_with(lists: Lists) -> BrowserTab { open_saved(Worksheet { lists }) }
 
 pub fn open_saved(sheet: Worksheet) -> BrowserTab {
@@ -60,4 +67,35 @@ pub fn pin_from_table(tab: BrowserTab, lot: Str, owner: Str) {
   wait_for_matcher()
   tab.click("Done")
   tab.click(role(:tab, "Albums"))
+}
+
+pub fn fill(tab: BrowserTab, list: Str, text: Str) {
+  tab.click(role(:tab, list))
+  tab.type("List of {list.lower_ascii()}", text)
+}
+
+pub fn divide(tab: BrowserTab) { click_and_wait(tab, "Divide") }
+
+pub fn edit_list(tab: BrowserTab, list: Str, text: Str) {
+  tab.click("Edit lists")
+  fill(tab, list, text)
+  divide(tab)
+}
+
+pub fn click_and_wait(tab: BrowserTab, label: Str) {
+  tab.click(label)
+  wait_for_matcher()
+}
+
+// This leaves the slips on show.
+pub fn hand_out_slips(tab: BrowserTab, names: [Str]) {
+  tab.click(role(:tab, "Hand-out slips"))
+  for name in names { tab.click("Hand out all of {name}'s slip") }
+
+  wait_for_matcher()
+}
+
+// The lots under one heading of a member's slip.
+pub fn on_slip(tab: BrowserTab, member: Int, heading: Str) -> List<Text> {
+  tab.texts(css(".slip.owner-{member} [aria-label=\"{heading}\"] li"))
 }

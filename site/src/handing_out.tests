@@ -29,14 +29,14 @@ test "the download has every lot with its owner and reason" {
 
   // A test's tab drops the byte-order mark, so lot_rows.stet checks for that.
   expect tab.downloads()[0].text().lines() == [
-    "Set,Lot,Condition,Value,Goes to,Why",
-    "Birds,1d,fine used,13.01,Cy,It finishes Cy's set.",
-    "Birds,6d,good,16.00,Ben,It finishes Ben's set. Ann would still be 1 stamp short.",
-    "Birds,1s,superb mint,21.00,Ann,It makes up Ann's share.",
+    "Set,Lot,Condition,Value,Goes to,Why,Handed out",
+    "Birds,1d,fine used,13.01,Cy,It finishes Cy's set.,No",
+    "Birds,6d,good,16.00,Ben,It finishes Ben's set. Ann would still be 1 stamp short.,No",
+    "Birds,1s,superb mint,21.00,Ann,It makes up Ann's share.,No",
     // The writer quotes this row, so that a spreadsheet can't take its + for a formula.
-    `"Ships","2c + 5c pair","fine","10.00","Ann","It finishes Ann's set."`,
-    "Ships,£5,fine,200.00,Leftover pile,It's worth more than any share has room for.",
-    "Ships,1c,poor,0.10,Leftover pile,It's a poor copy that nobody would mount.",
+    `"Ships","2c + 5c pair","fine","10.00","Ann","It finishes Ann's set.","No"`,
+    "Ships,£5,fine,200.00,Leftover pile,It's worth more than any share has room for.,No",
+    "Ships,1c,poor,0.10,Leftover pile,It's a poor copy that nobody would mount.,No",
   ]
 }
 

@@ -14,6 +14,7 @@ pub data LotRow {
   value: Pounds,
   owner: Text,
   reason: Text,
+  handed_out: Text,
 }
 
 pub LotRow is fields.Fields
@@ -30,15 +31,16 @@ pub fn lot_rows(report: Report) -> List<LotRow> {
       value: Pounds.units(lot.value()),
       owner: owner_name(club, report.division().owners[position]),
       reason: report.reasons[position].in_full(),
+      handed_out: if report.division().is_handed_out(position) { "Yes" } else { "No" },
     }
   })
 }
 
 pub fn as_spreadsheet(rows: [LotRow]) -> Text {
   var sheet = csv.Writer.for_people(',', columns: [:words, :words])
-  sheet.write_row(["Set", "Lot", "Condition", "Value", "Goes to", "Why"])
+  sheet.write_row(["Set", "Lot", "Condition", "Value", "Goes to", "Why", "Handed out"])
   for row in rows {
-    sheet.write_row([row.set, row.name, row.condition, "{row.value}", row.owner, row.reason])
+    sheet.write_row([row.set, row.name, row.condition, "{row.value}", row.owner, row.reason, row.handed_out])
   }
 
   // Excel needs this mark to read the file as UTF-8.

@@ -19,6 +19,7 @@ pub view LotTable(report: Report) {
     column("owner", "Goes to", filter: true),
     column("reason", "Why", sortable: false, cell_class: "wrap"),
     data_table.actions_column("Pin", width: 84),
+    column("handed_out", "Handed out", filter: true),
   ]
   live table = data_table.table(@rows, row => "{row.position}", @columns)
 

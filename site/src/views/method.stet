@@ -13,6 +13,7 @@ pub view Method() {
     <p>
       "It leaves over any lot that's too dear for every share, and poor copies that nobody wants."
     </p>
+    <p>"A lot that's been handed out stays with its holder, and the rest is divided around it."</p>
     <p>
       "A pin loses no set if just handing the lot over, even to the leftover pile, would break up no "
       "finished set and leave everyone within the cash limit. If nobody needs the lot, it wins none "

@@ -11,6 +11,7 @@ import ../rules/pins { Pin }
 import ./lot_summary { LotSummary }
 import ./owner { color_class }
 import ./pin_panel { PinEffect, UnpinButton }
+import ./slips { HandOutBox }
 
 // This has ids and not positions, since another tab may change the lists while the sheet is open.
 data Showing { title: Text, lots: List<LotId> }
@@ -54,13 +55,17 @@ view LotChoices(report: Report, position: Int) {
 
   <section class="choices" tabindex="-1">
     <LotSummary report={report} position={position}/>
+    if report.division().owners[position] != :leftover {
+      <label><HandOutBox club={club} position={position}/>"Handed out"</label>
+    }
     <p class="muted">
-      if lot.stamps.size > 1 {
-        "These {lot.stamps.size} stamps stay together. Pin them"
+      if report.division().is_handed_out(position) {
+        "It can't be pinned until it's taken back."
+      } else if lot.stamps.size > 1 {
+        "These {lot.stamps.size} stamps stay together. Pin them to someone, and the rest is rerun."
       } else {
-        "Pin it"
+        "Pin it to someone, and the rest is rerun."
       }
-      " to someone, and the rest is rerun."
     </p>
     <div class="owners">
       for member in 0..club.members.size {
@@ -90,15 +95,16 @@ view Choice(club: Club, lot: Lot, owner: Owner) {
     member: if owner == :leftover { none } else { name },
   }
 
-  latest = desk.worksheet.pins.all.last_where(it => it.lot == pin.lot)
-  is_pinned = latest is some(it) and it.member == pin.member
+  (pins, hand_outs) = (desk.worksheet.pins.all, desk.worksheet.hand_outs)
+  latest = pins.last_where(it => it.lot == pin.lot)
+  is_pinned = latest is some(it) and it.member == pin.member and not hand_outs.makes_pin_wait(pins, pin.lot)
 
   <button
     class="choice {color_class(owner)}"
     aria-label="Pin to {name}"
     aria-description={interest_in(club, lot, owner)}
     aria-pressed={is_pinned}
-    disabled={desk.shows_old_lots}
+    disabled={desk.shows_old_lots or hand_outs.holder_of(pin.lot) is not none}
     on.click={if not is_pinned { desk.add_pin(pin) }}
   >
     <b>

@@ -22,6 +22,7 @@ header {
 
 h2 { margin: 0; color: var(--owner); font-size: 1.15rem; overflow-wrap: anywhere; }
 p { margin: 0; }
+.handed-out { margin-top: 0.25rem; padding-top: 0.25rem; border-top: 1px dotted var(--border); }
 .cash { font-weight: 600; }
 .headline b { font: 700 1.6rem/1.3 var(--font-heading); }
 

@@ -21,6 +21,7 @@ view Share(report: Report, member: Int) {
   percent = 100.0 * F64(stake) / F64(club.stakes().sum())
   finished = report.finished.count(page => page.member == member)
   collected = club.pages.count(page => page.member == member)
+  (pile, handed_out) = (report.division().pile(:member(member)), report.division().handed_out_to(:member(member)))
 
   <article class="share {color_class(:member(member))}">
     <header>
@@ -33,6 +34,7 @@ view Share(report: Report, member: Int) {
       <dt>"Fair share"</dt><dd>{pounds(report.settlement.fair[member])}</dd>
       <dt>"Gets in stamps"</dt><dd>{pounds(report.settlement.received[member])}</dd>
     </dl>
+    <p class="handed-out">"{handed_out.size} of {pile.size.with_noun("lot", "lots")} handed out"</p>
   </article>
 }
 

@@ -8,24 +8,22 @@ p { margin: 0; }
   border-top: 4px solid var(--owner);
   font-size: 0.85rem;
   break-inside: avoid;
+  outline: none;
 }
 
 h2 { color: var(--owner); }
+h3 { margin: 0; font-size: 1rem; }
+.slip header { margin-bottom: 0.3rem; }
 
 ul { margin: 0; padding: 0; list-style: none; font-variant-numeric: tabular-nums; }
 
-li {
-  display: flex;
-  align-items: baseline;
-  gap: 0.5rem;
-  margin: 0;
-  border-bottom: 1px dotted var(--border);
-}
-
-li::before { content: ""; flex: none; width: 0.7em; height: 0.7em; border: 1px solid var(--input); }
+li { margin: 0; border-bottom: 1px dotted var(--border); }
+label, .leftovers li { display: flex; align-items: center; gap: 0.5rem; font: inherit; }
+input { flex: none; print-color-adjust: exact; }
 li span { flex: 1; }
 .total { font-weight: 700; text-align: end; }
 
 @media print {
   .slips { columns: auto; }
+  .leftovers li::before { content: ""; width: 0.7em; height: 0.7em; border: 1px solid var(--input); }
 }
