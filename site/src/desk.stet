@@ -9,11 +9,13 @@ import ./reading/edits { carry_over, looks_of, spelling_in, with_stamps }
 import ./reading/holdings { follow_hand_outs }
 import ./reading/lists { Lists }
 import ./reading/reader { read_lists }
-import ./report/refusals { Refusal, Refused, refusals_for_holders, refusals_for_lots }
+import ./report/refusals { Refusal, Refused, refusals_for_holders, refusals_for_lots, refusals_for_payments }
 import ./report/report { Report, report_on }
+import ./rules/cash { Payment }
 import ./rules/club { Club }
 import ./rules/division { Division }
 import ./rules/hand_outs { HandOuts, Mark }
+import ./rules/ledger { Paid, ledger_for }
 import ./rules/lots { LotId }
 import ./rules/pins { Pin, Pins }
 import ./sample/sample { sample_lists }
@@ -28,6 +30,7 @@ pub data Worksheet {
   cash_limit: WholePounds = 10,
   draw: Int = 1,
   hand_outs: HandOuts = HandOuts {},
+  paid: List<Paid> = [],
 }
 
 pub Worksheet is Json
@@ -74,10 +77,10 @@ task keep_dividing {
 
   @is_dividing = true
   sheet = copy @worksheet
-  (request, earlier) = (sheet.request_for(valid_club), @report?.outcome)
+  (request, earlier, paid) = (sheet.request_for(valid_club), @report?.outcome, sheet.paid)
 
   // If the browser won't start a worker, the page does the work itself.
-  next = await worker.run(() => report_on(request, earlier)) else report_on(request, earlier)
+  next = await worker.run(() => report_on(request, earlier, paid: paid)) else report_on(request, earlier, paid: paid)
   if earlier is some(last) and is_rerun(last, next.outcome) { toasts.show(rerun_news(last, next)) }
   (@report, @reported, @is_dividing) = (next, sheet, false)
 }
@@ -105,6 +108,13 @@ pub fn take_back(lots: [LotId]) {
   seen = @lists
   revise(it => if it.lists == seen { it.take_back(lots) })
 }
+
+pub fn mark_paid(payment: Payment) {
+  (some(shown), some(sheet)) = (@report, @reported) else return
+  revise(it => if it.divides_like(sheet) { it.mark_paid(shown, payment) })
+}
+
+pub fn unmark_paid(payment: Paid) { revise(it => it.unmark_paid(payment)) }
 
 pub fn start_over(fresh: Lists) { revise(it => it = Worksheet { lists: copy fresh }) }
 
@@ -134,6 +144,16 @@ pub fn Worksheet.hand_out(edit self, division: Division, lots: [Int]) {
 
 pub fn Worksheet.take_back(edit self, lots: [LotId]) {
   for lot in lots { @hand_outs.mark(lot, none, @pins.all.size) }
+}
+
+// `shown` may be behind with the payments, so one that has just been marked isn't marked again.
+pub fn Worksheet.mark_paid(edit self, shown: Report, payment: Payment) {
+  due = ledger_for(shown.club(), shown.settlement.balances, @paid).due
+  if due.has(payment) { @paid.push(Paid(shown.club(), payment)) }
+}
+
+pub fn Worksheet.unmark_paid(edit self, payment: Paid) {
+  if @paid.find_last_where(it => it == payment) is some(position) { _ = @paid.remove(position) }
 }
 
 pub fn Worksheet.add_pin(edit self, shown: Pins, pin: Pin) {
@@ -176,16 +196,17 @@ pub fn Worksheet.set_lists(edit self, edited: Lists) {
     }
   }
 
+  @paid = @paid.map(it => Paid { ..it, from: spelling_in(after, it.from), to: spelling_in(after, it.to) })
   @lists = edited
 }
 
 // Gives the id in `after` of each handed-out lot, or fails with all that stands in the edit's way.
 pub fn Worksheet.follow_record(self, after: Club) -> Map<LotId, LotId> {
-  if @hand_outs.marks.is_empty() { return Map() }
+  if @hand_outs.marks.is_empty() and @paid.is_empty() { return Map() }
 
   before = with_stamps(after, @lists.stamps) catch _ { after }
   found = follow_hand_outs(@hand_outs, looks_of(before), looks_of(after))
-  refusals = refusals_for_lots(@hand_outs, before, found) + refusals_for_holders(@hand_outs, before, after)
+  refusals = refusals_for_lots(@hand_outs, before, found) + refusals_for_holders(@hand_outs, before, after) + refusals_for_payments(@paid, after)
   if not refusals.is_empty() { fail Refused { refusals } }
 
   found.new_ids
@@ -197,14 +218,15 @@ pub fn Worksheet.club(self) -> Club? {
   if @has_record_of(listed) { listed } else { none }
 }
 
-// Whether the hand-outs are of this club's lots and members, and of runs that there have been.
+// Whether the hand-outs and payments are of this club's lots and members, and of its runs.
 fn Worksheet.has_record_of(self, club: Club) -> Bool {
   (lots, names) = (Set.of(club.lots.map(lot => lot.id)), club.members.map(member => member.name))
-  not @hand_outs.has_changed_since(@pins.all.size + 1)
+  @paid.all(payment => payment.among(club) is not none)
+    and not @hand_outs.has_changed_since(@pins.all.size + 1)
     and @hand_outs.marks.all(mark => lots.has(mark.lot) and (mark.holder.map(name => names.has(name)) else true))
 }
 
-// Whether the two differ only in marks that no run has heeded.
+// Whether the two differ only in payments, and in marks that no run has heeded.
 fn Worksheet.divides_like(self, other: Worksheet) -> Bool {
   (@lists, @pins, @cash_limit, @draw) == (other.lists, other.pins, other.cash_limit, other.draw)
     and @hand_outs.heeded_by(@pins.all.size) == other.hand_outs.heeded_by(@pins.all.size)

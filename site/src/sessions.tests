@@ -4,7 +4,9 @@ import random { Rng }
 import ./desk { Worksheet }
 import ./matcher/fixtures { pin, read_club }
 import ./reading/lists { Lists }
+import ./report/by_hand { values_held }
 import ./report/report { Report, report_on }
+import ./rules/cash { Payment }
 import ./rules/club { Owner }
 import ./rules/lots { LotId }
 
@@ -26,7 +28,7 @@ fn draw_lists(edit rng: Rng) -> Lists {
 // This saves the work and divides it from nothing, as a reload does.
 fn reloaded(sheet: Worksheet) -> Report {
   saved = json.decode<Worksheet>(json.encode(sheet))
-  report_on(saved.request_for(read_club(saved.lists)), none)
+  report_on(saved.request_for(read_club(saved.lists)), none, paid: saved.paid)
 }
 
 fn id_of(report: Report, lot: Int) -> LotId { report.club().lots[lot].id }
@@ -34,6 +36,16 @@ fn id_of(report: Report, lot: Int) -> LotId { report.club().lots[lot].id }
 fn expect_same_division(before: Report, after: Report) {
   expect after.outcome.runs == before.outcome.runs and after.settlement == before.settlement
   expect after.pin_costs.map(cost => cost.effect) == before.pin_costs.map(cost => cost.effect)
+}
+
+fn expect_evened_up(report: Report) {
+  var wealth = values_held(report.club(), report.division().owners)
+  for payment in report.ledger.made + report.ledger.due {
+    wealth[payment.from] -= payment.pence
+    wealth[payment.to] += payment.pence
+  }
+
+  expect wealth == report.settlement.fair
 }
 
 fn change_at_random(edit sheet: Worksheet, shown: Report, edit rng: Rng) {
@@ -47,13 +59,13 @@ fn change_at_random(edit sheet: Worksheet, shown: Report, edit rng: Rng) {
   }
 }
 
-test "a handed-out lot never changes hands, and no mark moves anything" (seed: u32) {
+test "a handed-out lot never changes hands, no mark moves one, and the cash evens up" (seed: u32) {
   set_time_limit(5m)
   var rng = random.new(seed), holders = List<Owner?>.filled(lot_count, none)
   var sheet = Worksheet { lists: draw_lists(edit rng), cash_limit: 3 }
-  var shown = reloaded(sheet)
+  var shown = reloaded(sheet), made = List<Payment>()
   for _ in 0..12 {
-    (lot, step) = (rng.below(lot_count), rng.below(5))
+    (lot, step) = (rng.below(lot_count), rng.below(7))
     owner = shown.division().owners[lot]
     lots = if rng.below(3) == 0 { shown.division().pile(owner) } else { List.filled(1, lot) }
     match step {
@@ -67,12 +79,23 @@ test "a handed-out lot never changes hands, and no mark moves anything" (seed: u
         sheet.take_back(lots.map(it => id_of(shown, it)))
         for it in lots { holders[it] = none }
       }
+      2 => if rng.choice(shown.ledger.due) is some(payment) {
+        // The second stands for a double click.
+        for _ in 0..2 { sheet.mark_paid(shown, payment) }
+        made.push(payment)
+      }
+      3 => if not made.is_empty() and rng.below(2) == 0 {
+        sheet.unmark_paid(sheet.paid[made.size - 1])
+        _ = made.pop()
+      }
       else => change_at_random(edit sheet, shown, edit rng)
     }
 
-    next = report_on(sheet.request_for(read_club(sheet.lists)), shown.outcome)
+    next = report_on(sheet.request_for(read_club(sheet.lists)), shown.outcome, paid: sheet.paid)
     expect next == reloaded(sheet) and next.division().hand_outs == sheet.hand_outs
-    if step <= 1 { expect_same_division(shown, next) }
+    if step <= 3 { expect_same_division(shown, next) }
+    expect next.ledger.made == made
+    expect_evened_up(next)
     for it, holder in holders {
       expect next.division().is_handed_out(it) == (holder is not none)
       expect holder is none or holder == next.division().owners[it]

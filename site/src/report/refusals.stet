@@ -4,12 +4,13 @@ import ../reading/holdings { Whereabouts }
 import ../reading/lists { ListKind }
 import ../rules/club { Club }
 import ../rules/hand_outs { HandOuts }
+import ../rules/ledger { Paid }
 import ../rules/lots { LotId }
 import ../rules/money { pounds }
-import ./names { condition_of, full_name }
+import ./names { condition_of, full_name, listed }
 
 // What he'd have to undo first.
-pub type Remedy = take_back(lots: List<LotId>)
+pub type Remedy = take_back(lots: List<LotId>) | unmark(Paid)
 
 pub data Refusal { list: ListKind, message: Text, remedy: Remedy }
 
@@ -41,6 +42,19 @@ pub fn refusals_for_holders(hand_outs: HandOuts, before: Club, after: Club) -> L
     list: :members,
     message: "{holder} can't be removed or renamed until you take back what's been handed out to them: {lots.map(lot => title_of(before, lot)).join("; ")}.",
     remedy: :take_back(lots),
+  })
+}
+
+pub fn refusals_for_payments(paid: [Paid], after: Club) -> List<Refusal> {
+  paid.filter_map(payment => {
+    names: List<Text> = [payment.from, payment.to]
+    gone = names.filter(name => not is_member(after, name))
+    if gone.is_empty() { return none }
+    Refusal {
+      list: :members,
+      message: "{listed(gone)} can't be removed or renamed until you unmark the {pounds(payment.pence)} that {payment.from} paid {payment.to}.",
+      remedy: :unmark(payment),
+    }
   })
 }
 

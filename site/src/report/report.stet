@@ -4,6 +4,7 @@ import ../matcher/runs { Outcome, Request, divide }
 import ../rules/album { are_finished_pages, finished_pages }
 import ../rules/club { AlbumPage, Club }
 import ../rules/division { Division }
+import ../rules/ledger { Ledger, Paid, is_direct, is_record_of, ledger_for, net_paid }
 import ../rules/settlement { Settlement, settle }
 import ./pin_costs { PinCost, are_costs_of, lost_to_pins, pin_costs }
 import ./reasons { Reason, reasons_for }
@@ -11,6 +12,7 @@ import ./reasons { Reason, reasons_for }
 pub type Report {
   pub readonly outcome: Outcome,
   pub readonly settlement: Settlement,
+  pub readonly ledger: Ledger,
   pub readonly reasons: List<Reason>,
   pub readonly finished: List<AlbumPage>,
   pub readonly finished_without_pins: Int,
@@ -20,15 +22,25 @@ pub type Report {
   claim are_finished_pages(@finished, @outcome.division.club, @outcome.division.owners)
   claim are_costs_of(@pin_costs, @outcome)
 
-pub fn report_on(request: Request, earlier: Outcome?) -> Report {
+// What has been paid isn't part of the request, so it has no say in who gets which lot.
+pub fn report_on(request: Request, earlier: Outcome?, paid: [Paid] = []) -> Report {
   claim result.outcome.division.club == request.club
     and result.outcome.division.pins == request.pins
   claim result.outcome.cash_limit == request.cash_limit and result.outcome.draw == request.draw
   claim result.settlement == settle(result.outcome.division)
 
+  // The payments made are shown as they were, and with those still due they even everyone up.
+  claim result.ledger.made.size == paid.size and every i, record in paid { is_record_of(record, request.club, result.ledger.made[i]) }
+  claim every i in 0..request.club.members.size {
+    result.settlement.received[i] - net_paid(result.ledger.made, i) - net_paid(result.ledger.due, i) == result.settlement.fair[i]
+  }
+  claim is_direct(result.ledger.due, request.club.members.size)
+
   outcome = divide(request, earlier)
+  settlement = settle(outcome.division)
   Report {
-    settlement: settle(outcome.division),
+    ledger: ledger_for(request.club, settlement.balances, paid),
+    settlement,
     reasons: reasons_for(outcome),
     finished: finished_pages(request.club, outcome.division.owners),
     finished_without_pins: finished_pages(request.club, outcome.runs[0]).size,

@@ -85,7 +85,9 @@ pub fn Division.pile(self, owner: Owner) -> List<Int> {
 }
 
 // The part of a pile that has been handed out.
-pub fn Division.handed_out_to(self, owner: Owner) -> List<Int> { @pile(owner).filter(lot => @is_handed_out(lot)) }
+pub fn Division.handed_out_to(self, owner: Owner) -> List<Int> {
+  @pile(owner).filter(lot => @is_handed_out(lot))
+}
 
 pub fn Division.value_of(self, owner: Owner) -> Int {
   claim result == @pile(owner).sum(lot => worth(@club.lots[lot].stamps))

@@ -42,7 +42,9 @@ pub fn HandOuts.heeded_by(self, run: Int) -> HandOuts {
   HandOuts { marks: @marks.filter(mark => mark.first_run <= run) }
 }
 
-pub fn HandOuts.has_changed_since(self, run: Int) -> Bool { @marks.any(mark => mark.first_run > run) }
+pub fn HandOuts.has_changed_since(self, run: Int) -> Bool {
+  @marks.any(mark => mark.first_run > run)
+}
 
 // Just the lots that are out now, for a division that's made around them from its first run.
 pub fn HandOuts.from_the_start(self) -> HandOuts {

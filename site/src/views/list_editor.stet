@@ -150,10 +150,11 @@ fn refusals_of(sheet: desk.Worksheet, reading: Reading) -> List<Refusal> {
 // Each can be dealt with from here, since closing the editor would lose what he has typed.
 view Refusals(refusals: List<Refusal>) {
   <ul class="problems refusals" aria-live="polite" tabindex="-1">
-    for refusal in refusals[..min(refusals.size, most_problems_shown)] key refusal.remedy {
+    for i, refusal in refusals[..min(refusals.size, most_problems_shown)] key i {
       <li class="danger">
         <span>{refusal.message}</span>
         match refusal.remedy {
+          :unmark(payment) => <button class="small" on.click={desk.unmark_paid(payment)}>"Unmark"</button>
           :take_back(lots) => <button class="small" on.click={desk.take_back(lots)}>"Take back"</button>
         }
       </li>
