@@ -2,6 +2,7 @@ import json
 import test_tabs { BrowserTab, css, open_blank_tab, role, wait }
 import ./desk { Worksheet }
 import ./reading/lists { Lists }
+import ./sample/sample { sample_lists }
 
 // This club is small enough to divide by hand. The Ships £5 and the poor 1c are left over, which
 // leaves £60.01 to share as £30.01, £18.00 and £12.00.
@@ -98,4 +99,16 @@ pub fn hand_out_slips(tab: BrowserTab, names: [Str]) {
 // The lots under one heading of a member's slip.
 pub fn on_slip(tab: BrowserTab, member: Int, heading: Str) -> List<Text> {
   tab.texts(css(".slip.owner-{member} [aria-label=\"{heading}\"] li"))
+}
+
+// Hands out every slip of the sample, and marks its four payments as paid.
+pub fn open_finished_sample() -> BrowserTab {
+  tab = open_with(sample_lists())
+  hand_out_slips(tab, ["Agnes", "Bertram", "Cressida", "Dev", "Winifred"])
+  for _ in 0..4 {
+    tab.click(css(".due li:first-child input"))
+    wait_for_matcher()
+  }
+
+  tab
 }

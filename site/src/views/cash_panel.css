@@ -1,6 +1,12 @@
+section { outline: none; }
+h3 { margin: 0; font-size: 1rem; }
+h3 small { margin-inline-start: 0.3rem; font: 0.75rem var(--font-sans); }
+
 .payments { display: grid; gap: 0.3rem; margin: 0; padding: 0; list-style: none; }
-.payments:empty { display: none; }
-.payments li { display: flex; justify-content: space-between; gap: 0.5rem; margin: 0; }
+.payments li { margin: 0; }
+.payments label { display: flex; align-items: center; gap: 0.5rem; font: inherit; }
+.payments input { flex: none; }
+.payments label > span { flex: 1; }
 .payments b { font-variant-numeric: tabular-nums; }
 
 .balance {

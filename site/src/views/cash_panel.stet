@@ -2,27 +2,39 @@
 import ../desk
 import ../report/names { listed }
 import ../report/report { Report }
+import ../rules/cash { Payment }
+import ../rules/club { Club }
+import ../rules/ledger { Paid }
 import ../rules/money { pounds }
 import ./owner { OwnerTag }
 
 pub view CashPanel(report: Report) {
-  settlement = report.settlement
+  (club, settlement, ledger) = (report.club(), report.settlement, report.ledger)
 
-  <section class="panel" aria-label="Cash">
+  <section class="panel" aria-label="Cash" tabindex="-1">
     <h2>"Cash to even up"</h2>
-    if settlement.payments.is_empty() { <p class="muted">"Nobody owes anything."</p> }
-    <ul class="payments">
-      for i, payment in settlement.payments key i {
-        <li>
-          <span>
-            <OwnerTag club={report.club()} owner={:member(payment.from)}/>" pays "
-            <OwnerTag club={report.club()} owner={:member(payment.to)}/>" "
-          </span>
-          <b>{pounds(payment.pence)}</b>
-        </li>
-      }
-    </ul>
+    if ledger.due.is_empty() {
+      <p class="muted">
+        if ledger.made.is_empty() { "Nobody owes anything." } else { "Nothing is still to pay." }
+      </p>
+    } else {
+      <h3>"Still to pay "<small class="muted">"Tick each once it's paid."</small></h3>
+      <ul class="payments due" aria-label="Still to pay">
+        for payment in ledger.due key payment {
+          <PaymentRow club={club} payment={payment} is_made={false} on.toggle={desk.mark_paid(payment)}/>
+        }
+      </ul>
+    }
+    if not ledger.made.is_empty() {
+      <h3>"Paid"</h3>
+      <ul class="payments made" aria-label="Paid">
+        for i, payment in ledger.made key i {
+          <PaymentRow club={club} payment={payment} is_made={true} on.toggle={desk.unmark_paid(Paid(club, payment))}/>
+        }
+      </ul>
+    }
     <p class="balance">
+      if not ledger.made.is_empty() { "Overall, " }
       "{pounds(settlement.cash_in())} paid in = {pounds(settlement.cash_out())} paid out"
     </p>
     <CashLimit/>
@@ -34,6 +46,28 @@ pub view CashPanel(report: Report) {
       </p>
     }
   </section>
+}
+
+view PaymentRow(club: Club, payment: Payment, is_made: Bool, on.toggle) {
+  (from, to) = (club.members[payment.from].name, club.members[payment.to].name)
+
+  <li>
+    <label>
+      <input
+        type="checkbox"
+        aria-label="Paid: {pounds(payment.pence)} from {from} to {to}"
+        checked={is_made}
+        disabled={not desk.can_mark}
+        on.change={on.toggle()}
+      />
+      <span>
+        <OwnerTag club={club} owner={:member(payment.from)}/>
+        if is_made { " paid " } else { " pays " }
+        <OwnerTag club={club} owner={:member(payment.to)}/>" "
+      </span>
+      <b>{pounds(payment.pence)}</b>
+    </label>
+  </li>
 }
 
 view CashLimit() {

@@ -109,7 +109,15 @@ view Reckoning(report: Report, member: Int) {
   finished =
     report.finished.filter(page => page.member == member).map(page => club.sets[page.set].name)
 
-  for i, payment in report.settlement.payments key i {
+  for i, payment in report.ledger.made key i {
+    if payment.from == member {
+      <p>"Already paid {pounds(payment.pence)} to {club.members[payment.to].name}."</p>
+    }
+    if payment.to == member {
+      <p>"Already collected {pounds(payment.pence)} from {club.members[payment.from].name}."</p>
+    }
+  }
+  for i, payment in report.ledger.due key i {
     if payment.from == member {
       <p>"Pay {pounds(payment.pence)} to {club.members[payment.to].name}."</p>
     }
