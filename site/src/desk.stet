@@ -118,6 +118,12 @@ pub fn unmark_paid(payment: Paid) { revise(it => it.unmark_paid(payment)) }
 
 pub fn start_over(fresh: Lists) { revise(it => it = Worksheet { lists: copy fresh }) }
 
+// The old report goes at once, so that the copy's isn't announced as a rerun of it.
+pub fn replace_work(sheet: Worksheet) {
+  if sheet != @worksheet { (@report, @reported) = (none, none) }
+  revise(it => it = copy sheet)
+}
+
 pub fn step_back() {
   var sheet = copy @worksheet
   if @history.undo(edit sheet) { @saved.set(sheet) }

@@ -2,6 +2,7 @@
 import icons { Icon }
 import widgets/shortcuts { Command }
 import ../desk
+import ./copy_buttons { CopyButtons }
 import ./list_editor { Editing }
 
 pub type Shortcut = undo | redo
@@ -47,6 +48,7 @@ pub view Controls(on.open_lists: Editing) {
       <Icon name={icons.refresh_cw}/>"Rerun"
     </button>
     <button on.click={on.open_lists(:these_lists)}><Icon name={icons.pencil}/>"Edit lists"</button>
+    <CopyButtons/>
     <button class="gilt" on.click={on.open_lists(:new_collection)}>
       <Icon name={icons.clipboard_paste}/>"Paste a new collection"
     </button>

@@ -13,10 +13,11 @@ import ../report/names { listed }
 import ../report/refusals { Refusal }
 import ../rules/money { pounds }
 import ../sample/sample { sample_lists }
+import ./copy_buttons { may_replace_work }
 
 const most_problems_shown = 20
 
-// A new collection starts with empty lists, and with no pins.
+// A new collection starts with empty lists, and with no pins, hand-outs or payments.
 pub type Editing = these_lists | new_collection
 
 pub view ListEditor(editing: Editing, on.close) {
@@ -65,6 +66,7 @@ pub view ListEditor(editing: Editing, on.close) {
         return
       }
     } else {
+      if not await may_replace_work("Start a new collection?") { return }
       desk.start_over(@draft)
     }
 

@@ -1,0 +1,90 @@
+import test_tabs { BrowserTab, css, open_tab, role, wait }
+import ./copies { write_copy }
+import ./desk { Worksheet }
+import ./fixtures {
+  click_and_wait, divide, hand_out_slips, open_finished_sample, open_with, pin_from_table,
+  small_lists, two_sets, wait_for_matcher,
+}
+
+with test_tabs
+
+fn open_copy(tab: BrowserTab, text: Str) {
+  tab.add_file("copy.json", "application/json", text.bytes)
+  tab.type(css(".controls input[type=file]"), "copy.json")
+  wait(1s)
+}
+
+// The albums, cards, pins, both lists of payments and the slips.
+fn record_on(tab: BrowserTab) -> List<Text> {
+  tab.click(role(:tab, "Albums"))
+  albums = tab.texts(css(".album td, .album .gained, .contests li, .share, .pins li, .payments li"))
+  tab.click(role(:tab, "Hand-out slips"))
+  albums + tab.texts(css(".slip"))
+}
+
+test "a copy of the sample brings back the whole record in another browser" {
+  set_time_limit(5m)
+  here = open_finished_sample()
+  pin_from_table(here, "Aldermark 1887 Crowns £1", "Agnes")
+  here.click("Save a copy")
+
+  there = open_tab("/", browser: "another")
+  open_copy(there, here.downloads()[0].text())
+  expect there.count(css(".made li")) == 4 and there.count(css(".due li")) == 4
+  expect record_on(there) == record_on(here)
+}
+
+fn open_half_done() -> BrowserTab {
+  tab = open_with(two_sets)
+  hand_out_slips(tab, ["Ann"])
+  click_and_wait(tab, "Paid: £2.00 from Ann to Ben")
+  tab
+}
+
+test "half a copy and the download of Every lot are refused, and change nothing" {
+  set_time_limit(2m)
+  tab = open_half_done()
+  saved = tab.stored(:local, "worksheet")
+  tab.click("Save a copy")
+  tab.click(role(:tab, "Every lot"))
+  tab.click("Download all")
+  whole = tab.downloads()[0].text()
+  open_copy(tab, whole.first_bytes(whole.size / 2))
+  expect tab.has_text(css(".toasts"), "That copy is damaged. Nothing has changed.")
+  open_copy(tab, tab.downloads()[1].text())
+  expect tab.has_text(css(".toasts"), "That file isn't a copy that this page saved.")
+  expect tab.stored(:local, "worksheet") == saved and tab.count(css("dialog")) == 0
+}
+
+test "replacing the work asks first, and Undo brings the whole record back" {
+  set_time_limit(2m)
+  (tab, is_copy) = (open_half_done(), each(true, false))
+  (record, saved) = (record_on(tab), tab.stored(:local, "worksheet"))
+  if not is_copy {
+    tab.click("Paste a new collection")
+    tab.click("Fill in the sample")
+  }
+
+  for answer in ["Keep my work", "Replace"] {
+    if is_copy { open_copy(tab, write_copy(Worksheet { lists: small_lists })) } else { divide(tab) }
+    expect tab.has_text(css("dialog.confirm"), "2 lots handed out and 1 payment made")
+    expect tab.stored(:local, "worksheet") == saved
+    click_and_wait(tab, answer)
+  }
+
+  expect tab.count(css(".share")) == (if is_copy { 4 } else { 6 })
+    and tab.count(css(".made li")) == 0
+  click_and_wait(tab, "Undo")
+  expect record_on(tab) == record
+}
+
+test "a payment alone is reason to ask, and a lot that's been taken back isn't" {
+  set_time_limit(2m)
+  (tab, is_paid) = (open_half_done(), each(true, false))
+  click_and_wait(tab, "Rerun")
+  click_and_wait(tab, "Take back all of Ann's slip")
+  if not is_paid { click_and_wait(tab, "Paid: £2.00 from Ann to Ben") }
+  open_copy(tab, write_copy(Worksheet { lists: small_lists }))
+  expect tab.is_visible("Open this copy?") == is_paid
+    and tab.count(css(".share")) == (if is_paid { 3 } else { 4 })
+}
