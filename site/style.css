@@ -49,6 +49,18 @@ h2, h3 { font-family: var(--font-heading); }
 .masthead h1 svg { margin-inline-end: 0.5rem; }
 .masthead p { margin: 0; color: inherit; font: italic 1.05rem var(--font-heading); }
 
+/* These are here since a view's own sheet doesn't reach the buttons of the views that it draws. */
+.controls button { border: 1px solid #f7f1e140; background: #ffffff12; color: inherit; }
+.controls button:hover:enabled { background: #ffffff2b; }
+.controls button:disabled { opacity: 0.4; }
+.controls button:focus-visible { outline-color: var(--gilt); }
+
+.controls button.gilt, .controls button.gilt:hover:enabled {
+  background: var(--gilt);
+  color: var(--binding);
+  font-weight: 600;
+}
+
 main { display: grid; grid-template-columns: minmax(0, 1fr); gap: 1rem; padding-block: 1rem 3rem; }
 
 .workspace {
@@ -106,6 +118,19 @@ main { display: grid; grid-template-columns: minmax(0, 1fr); gap: 1rem; padding-
   /* In one column, the cash and the pins come before the long list of contested lots. */
   .workspace > div, .sheets { display: contents; }
   .contested-panel { order: 1; }
+}
+
+/* On a phone, the top is kept short enough for the first set to show. */
+@media screen and (width < 40rem) {
+  .masthead { padding-block: 0.4rem 0.8rem; }
+  .masthead h1 { font-size: 1.35rem; }
+  .masthead p { display: none; }
+  .controls button:not(.icon) { flex: auto; padding-inline: 0.5rem; font-size: 0.8rem; }
+  .controls button:not(.icon) svg { display: none; }
+  main, .workspace { gap: 0.6rem; }
+  main { padding-top: 0.6rem; }
+  .panel[aria-label="Albums"] { gap: 0; padding-top: 0.5rem; }
+  .album tr { row-gap: 0; padding-block: 0.3rem; }
 }
 
 /* These restyle extra/data_table, whose elements a view's own sheet doesn't reach. */

@@ -85,6 +85,18 @@ test "every section fits a phone" {
   }
 }
 
+test "the sample's first set shows whole on a phone's first screen" {
+  set_time_limit(2m)
+  tab = open_blank_tab()
+  if each(false, true) { tab.add_touch_screen() }
+  tab.resize(390, 800)
+  tab.visit("/")
+  wait_for_matcher()
+  first_set = tab.bounding_box(css(".album tr", showing: "Aldermark 1887 Crowns"))
+  expect first_set.height > 0.0 and first_set.y + first_set.height <= 800.0
+  expect not tab.overflows_horizontally(css("html"))
+}
+
 test "clicking about at random breaks nothing" {
   set_time_limit(2m)
   open_with(small_lists).run_random_steps(80)

@@ -1,16 +1,5 @@
 .controls { display: flex; flex-wrap: wrap; align-items: center; gap: 0.4rem; }
 
-button { border: 1px solid #f7f1e140; background: #ffffff12; color: inherit; }
-button:hover:enabled { background: #ffffff2b; }
-button:disabled { opacity: 0.4; }
-button:focus-visible { outline-color: var(--gilt); }
-
-button.gilt, button.gilt:hover:enabled {
-  background: var(--gilt);
-  color: var(--binding);
-  font-weight: 600;
-}
-
 /* This floats, so that the page doesn't jump each time that it appears. */
 [role="status"] { position: fixed; }
 
@@ -25,5 +14,5 @@ button.gilt, button.gilt:hover:enabled {
 }
 
 @media (width < 40rem) {
-  button:not(.icon) { flex: auto; }
+  .controls { flex: auto; }
 }

@@ -30,6 +30,10 @@ dl { display: grid; grid-template-columns: 1fr auto; gap: 0 0.25rem; margin: 0; 
 dt { color: var(--muted-foreground); font: inherit; }
 dd { margin: 0; text-align: end; font-variant-numeric: tabular-nums; }
 
-@media (width < 40rem) {
-  header { flex-direction: column; }
+/* On a phone the cards are one row, which scrolls sideways. */
+@media screen and (width < 40rem) {
+  .shares { flex-wrap: nowrap; gap: 0.5rem; overflow-x: auto; }
+  .share { flex: 1 0 auto; max-width: 15rem; min-width: 9.5rem; padding: 0.3rem 0.6rem 0.4rem; }
+  .share.owner-none { flex-basis: 10rem; }
+  .headline b { font-size: 1.15rem; }
 }
