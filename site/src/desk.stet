@@ -9,12 +9,14 @@ import ./reading/edits { carry_over, looks_of, spelling_in, with_stamps }
 import ./reading/holdings { follow_hand_outs }
 import ./reading/lists { Lists }
 import ./reading/reader { read_lists }
-import ./report/refusals { Refusal, Refused, refusals_for_holders, refusals_for_lots, refusals_for_payments }
+import ./report/refusals {
+  Refusal, Refused, refusals_for_holders, refusals_for_lots, refusals_for_payments,
+}
 import ./report/report { Report, report_on }
 import ./rules/cash { Payment }
 import ./rules/club { Club }
 import ./rules/division { Division }
-import ./rules/hand_outs { HandOuts, Mark }
+import ./rules/hand_outs { HandOuts, Mark, have_same_holders }
 import ./rules/ledger { Paid, ledger_for }
 import ./rules/lots { LotId }
 import ./rules/pins { Pin, Pins }
@@ -53,7 +55,12 @@ pub live is_save_unreadable = @saved.is_unreadable
 
 // This is none only if the lists were saved by an earlier build, or changed outside this page.
 live listed_club = read_lists(@lists).club
-pub live club = if @listed_club is some(it) and @worksheet.has_record_of(it) { @listed_club } else { none }
+
+pub live club = if @listed_club is some(it) and @worksheet.has_record_of(it) {
+  @listed_club
+} else {
+  none
+}
 
 // The last report stays on show while the next is being worked out.
 pub var report: Report? = none
@@ -80,7 +87,8 @@ task keep_dividing {
   (request, earlier, paid) = (sheet.request_for(valid_club), @report?.outcome, sheet.paid)
 
   // If the browser won't start a worker, the page does the work itself.
-  next = await worker.run(() => report_on(request, earlier, paid: paid)) else report_on(request, earlier, paid: paid)
+  next = await worker.run(() => report_on(request, earlier, paid: paid))
+    else report_on(request, earlier, paid: paid)
   if earlier is some(last) and is_rerun(last, next.outcome) { toasts.show(rerun_news(last, next)) }
   (@report, @reported, @is_dividing) = (next, sheet, false)
 }
@@ -163,13 +171,21 @@ pub fn Worksheet.unmark_paid(edit self, payment: Paid) {
 }
 
 pub fn Worksheet.add_pin(edit self, shown: Pins, pin: Pin) {
+  claim keeps_record(old self, self)
+
   if @hand_outs.holder_of(pin.lot) is not none { return }
 
   // A pin that this tab hasn't shown can't be forgotten if another has marked lots under it.
-  if @hand_outs.has_changed_since(@pins.all.size) { @pins.add(pin) } else { @pins.add_after(shown, pin) }
+  if @hand_outs.has_changed_since(@pins.all.size) {
+    @pins.add(pin)
+  } else {
+    @pins.add_after(shown, pin)
+  }
 }
 
 pub fn Worksheet.remove_pin(edit self, lot: LotId) {
+  claim keeps_record(old self, self)
+
   position = @pins.all.find_where(pin => pin.lot == lot) else return
 
   // Any marks since the pin were made on a division that will no longer come about.
@@ -177,10 +193,22 @@ pub fn Worksheet.remove_pin(edit self, lot: LotId) {
   @pins.remove(lot)
 }
 
-pub fn Worksheet.rerun(edit self) { (@draw, @hand_outs) = (@draw + 1, @hand_outs.from_the_start()) }
+pub fn Worksheet.rerun(edit self) {
+  claim keeps_record(old self, self)
+
+  (@draw, @hand_outs) = (@draw + 1, @hand_outs.from_the_start())
+}
+
+spec fn keeps_record(before: Worksheet, after: Worksheet) -> Bool {
+  have_same_holders(after.hand_outs, before.hand_outs) and after.paid == before.paid
+}
 
 pub fn Worksheet.set_cash_limit(edit self, limit: WholePounds) {
-  if limit != @cash_limit { (@cash_limit, @hand_outs) = (limit, @hand_outs.from_the_start()) }
+  claim keeps_record(old self, self)
+
+  if limit != @cash_limit {
+    (@cash_limit, @hand_outs) = (limit, @hand_outs.from_the_start())
+  }
 }
 
 // `edited` has to be free of errors.
@@ -202,7 +230,8 @@ pub fn Worksheet.set_lists(edit self, edited: Lists) {
     }
   }
 
-  @paid = @paid.map(it => Paid { ..it, from: spelling_in(after, it.from), to: spelling_in(after, it.to) })
+  @paid =
+    @paid.map(it => Paid { ..it, from: spelling_in(after, it.from), to: spelling_in(after, it.to) })
   @lists = edited
 }
 
@@ -212,7 +241,9 @@ pub fn Worksheet.follow_record(self, after: Club) -> Map<LotId, LotId> {
 
   before = with_stamps(after, @lists.stamps) catch _ { after }
   found = follow_hand_outs(@hand_outs, looks_of(before), looks_of(after))
-  refusals = refusals_for_lots(@hand_outs, before, found) + refusals_for_holders(@hand_outs, before, after) + refusals_for_payments(@paid, after)
+  refusals = refusals_for_lots(@hand_outs, before, found)
+    + refusals_for_holders(@hand_outs, before, after)
+    + refusals_for_payments(@paid, after)
   if not refusals.is_empty() { fail Refused { refusals } }
 
   found.new_ids
@@ -229,7 +260,9 @@ fn Worksheet.has_record_of(self, club: Club) -> Bool {
   (lots, names) = (Set.of(club.lots.map(lot => lot.id)), club.members.map(member => member.name))
   @paid.all(payment => payment.among(club) is not none)
     and not @hand_outs.has_changed_since(@pins.all.size + 1)
-    and @hand_outs.marks.all(mark => lots.has(mark.lot) and (mark.holder.map(name => names.has(name)) else true))
+    and @hand_outs.marks.all(
+      mark => lots.has(mark.lot) and (mark.holder.map(name => names.has(name)) else true)
+    )
 }
 
 // Whether the two differ only in payments, and in marks that no run has heeded.

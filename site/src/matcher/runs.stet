@@ -2,7 +2,7 @@
 // the difference between its run and the one before.
 import ../rules/club { Club, Owner }
 import ../rules/division { Division }
-import ../rules/hand_outs { HandOuts, bound_owner }
+import ../rules/hand_outs { HandOuts, bound_owner, have_same_holders }
 import ../rules/pins { Pin, Pins }
 import ./promise { handed_over, loses_no_set, promise_for }
 import ./puzzle { Puzzle }
@@ -31,6 +31,7 @@ pub type Outcome {
     @division.club, @cash_limit, @draw, @division.pins.all, @division.hand_outs, @runs,
   )
   claim @runs[@runs.size - 1] == @division.owners
+  claim obeys(@division.club, @division.pins.all, @division.hand_outs, @division.owners)
 
 spec fn follow_on(
   club: Club,
@@ -52,13 +53,14 @@ pub fn divide(request: Request, earlier: Outcome?) -> Outcome {
   // No rerun drops a pin or a lot.
   claim result.division.pins == request.pins and result.division.club == request.club
   claim result.cash_limit == request.cash_limit and result.draw == request.draw
+  claim have_same_holders(result.division.hand_outs, request.hand_outs)
 
   Request { club, pins, cash_limit, draw, .. } = request
   var hand_outs = copy request.hand_outs, runs = runs_for(request, earlier)
 
   // Marks are made on the division that the runs come to, so the two agree, unless another build
   // made them. Then it's the lots that are still here that have to move.
-  if not obeys(club, pins.all, hand_outs, runs[runs.size - 1]) {
+  if handed_over(club, pins.all, hand_outs, runs[runs.size - 1]) != runs[runs.size - 1] {
     hand_outs = hand_outs.from_the_start()
     runs = runs_for(Request { ..request, hand_outs }, earlier)
   }
@@ -134,6 +136,24 @@ pub proof fn a_pin_adds_one_run(before: Outcome, pin: Pin, after: Outcome) {
   prove every n in 0..before.runs.size { after.runs[n] == before.runs[n] }
 }
 
+// Whether the only difference in what was asked for is in marks that no run heeds.
+pub spec fn differ_only_in_new_marks(before: Outcome, after: Outcome) -> Bool {
+  after.division.club == before.division.club
+    and after.division.pins == before.division.pins
+    and after.cash_limit == before.cash_limit
+    and after.draw == before.draw
+    and every run in 0..=before.division.pins.all.size {
+      after.division.hand_outs.heeded_by(run) == before.division.hand_outs.heeded_by(run)
+    }
+}
+
+pub proof fn new_marks_change_no_run(before: Outcome, after: Outcome) {
+  require differ_only_in_new_marks(before, after)
+  claim after.runs == before.runs
+
+  prove every n in 0..before.runs.size { after.runs[n] == before.runs[n] }
+}
+
 // The puzzle that this division answers. A pin that moved nothing has no search of its own, so the
 // sets to keep and the promise are those of the last pin that did.
 pub fn Outcome.puzzle(self) -> Puzzle {
@@ -194,8 +214,10 @@ fn run(
   }
 }
 
-fn obeys(club: Club, pins: [Pin], hand_outs: HandOuts, owners: [Owner]) -> Bool {
-  owners.size == club.lots.size and handed_over(club, pins, hand_outs, owners) == owners
+spec fn obeys(club: Club, pins: [Pin], hand_outs: HandOuts, owners: [Owner]) -> Bool {
+  owners.size == club.lots.size and every i, lot in club.lots {
+    owners[i] == (bound_owner(pins, hand_outs, club, lot.id) else owners[i])
+  }
 }
 
 // A pin whose member has gone binds nothing, but it does free its lot from an earlier pin.

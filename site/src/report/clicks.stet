@@ -1,8 +1,11 @@
 // The rules on what a pin costs, proved of the reports that are on the page before and after the
 // click. They hold for a lot's first pin and for any later one, and across a reload.
 import ../matcher/promise { handed_over, is_harmless, loses_no_set }
-import ../matcher/runs { a_pin_adds_one_run, is_one_pin_later }
+import ../matcher/runs {
+  a_pin_adds_one_run, differ_only_in_new_marks, is_one_pin_later, new_marks_change_no_run,
+}
 import ../rules/club { AlbumPage, Club, Owner }
+import ../rules/hand_outs { a_new_pin_binds_its_lot, bound_owner }
 import ../rules/pins { Pin }
 import ./report { Report }
 
@@ -43,9 +46,31 @@ pub proof fn a_harmless_pin_costs_no_set(before: Report, pin: Pin, after: Report
   }
 
   a_pin_adds_one_run(before.outcome, pin, after.outcome)
-  prove handed
-    == handed_over(club, after.outcome.division.pins.all, after.outcome.division.hand_outs, owners)
+  spec was = before.outcome.division.pins.all
+  spec now = after.outcome.division.pins.all
+  spec hand_outs = after.outcome.division.hand_outs
+  prove every i, lot in club.lots {
+    handed[i] == (bound_owner(now, hand_outs, club, lot.id) else owners[i])
+  } by {
+    a_new_pin_binds_its_lot(was, pin, now, hand_outs, club, lot.id)
+  }
+
+  prove handed == handed_over(club, now, hand_outs, owners)
   if is_unneeded(club, pin) { an_unneeded_lot_fills_no_gap(club, owners, pin, handed) }
+}
+
+// Handing out or taking back moves no lot, and changes no set that a pin lost or won.
+pub proof fn a_mark_moves_nothing(before: Report, after: Report, page: AlbumPage) {
+  require differ_only_in_new_marks(before.outcome, after.outcome)
+
+  claim after.outcome.division.owners == before.outcome.division.owners
+  claim every i, cost in before.pin_costs {
+    after.pin_costs.get(i) is some(same)
+      and same.effect.lost.has(page) == cost.effect.lost.has(page)
+      and same.effect.won.has(page) == cost.effect.won.has(page)
+  }
+
+  new_marks_change_no_run(before.outcome, after.outcome)
 }
 
 pub spec fn is_handing_over(club: Club, owners: [Owner], pin: Pin, handed: [Owner]) -> Bool {

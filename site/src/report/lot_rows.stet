@@ -40,7 +40,15 @@ pub fn as_spreadsheet(rows: [LotRow]) -> Text {
   var sheet = csv.Writer.for_people(',', columns: [:words, :words])
   sheet.write_row(["Set", "Lot", "Condition", "Value", "Goes to", "Why", "Handed out"])
   for row in rows {
-    sheet.write_row([row.set, row.name, row.condition, "{row.value}", row.owner, row.reason, row.handed_out])
+    sheet.write_row([
+      row.set,
+      row.name,
+      row.condition,
+      "{row.value}",
+      row.owner,
+      row.reason,
+      row.handed_out,
+    ])
   }
 
   // Excel needs this mark to read the file as UTF-8.

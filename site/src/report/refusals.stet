@@ -1,4 +1,5 @@
-// Why an edit of the lists can't be made: it would lose track of something that has really happened.
+// Why an edit of the lists can't be made: it would lose track of something that has really
+// happened.
 import ../reading/cells { is_same_name }
 import ../reading/holdings { Whereabouts }
 import ../reading/lists { ListKind }
@@ -58,7 +59,9 @@ pub fn refusals_for_payments(paid: [Paid], after: Club) -> List<Refusal> {
   })
 }
 
-fn is_member(club: Club, name: Str) -> Bool { club.members.any(member => is_same_name(member.name, name)) }
+fn is_member(club: Club, name: Str) -> Bool {
+  club.members.any(member => is_same_name(member.name, name))
+}
 
 fn title_of(club: Club, id: LotId) -> Text {
   lot = club.lots[club.position_of(id) else return "A lot that isn't in the list"]

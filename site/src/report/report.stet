@@ -4,6 +4,7 @@ import ../matcher/runs { Outcome, Request, divide }
 import ../rules/album { are_finished_pages, finished_pages }
 import ../rules/club { AlbumPage, Club }
 import ../rules/division { Division }
+import ../rules/hand_outs { have_same_holders }
 import ../rules/ledger { Ledger, Paid, is_direct, is_record_of, ledger_for, net_paid }
 import ../rules/settlement { Settlement, settle }
 import ./pin_costs { PinCost, are_costs_of, lost_to_pins, pin_costs }
@@ -27,13 +28,17 @@ pub fn report_on(request: Request, earlier: Outcome?, paid: [Paid] = []) -> Repo
   claim result.outcome.division.club == request.club
     and result.outcome.division.pins == request.pins
   claim result.outcome.cash_limit == request.cash_limit and result.outcome.draw == request.draw
+  claim have_same_holders(result.outcome.division.hand_outs, request.hand_outs)
   claim result.settlement == settle(result.outcome.division)
 
   // The payments made are shown as they were, and with those still due they even everyone up.
-  claim result.ledger.made.size == paid.size and every i, record in paid { is_record_of(record, request.club, result.ledger.made[i]) }
+  claim result.ledger.made.size == paid.size
+    and every i, record in paid { is_record_of(record, request.club, result.ledger.made[i]) }
   claim every i in 0..request.club.members.size {
-    result.settlement.received[i] - net_paid(result.ledger.made, i) - net_paid(result.ledger.due, i) == result.settlement.fair[i]
+    result.settlement.received[i] - net_paid(result.ledger.made, i) - net_paid(result.ledger.due, i)
+      == result.settlement.fair[i]
   }
+
   claim is_direct(result.ledger.due, request.club.members.size)
 
   outcome = divide(request, earlier)

@@ -33,9 +33,39 @@ pub fn HandOuts.owner_of(self, club: Club, lot: LotId) -> Owner? {
 
 // Hands a lot out or takes it back, on the division that has this many pins.
 pub fn HandOuts.mark(edit self, lot: LotId, holder: Text?, pin_count: Size) {
+  claim @holder_of(lot) == holder
+  claim every other: LotId {
+    other == lot or @holder_of(other) == (old self).holder_of(other)
+  }
+
+  claim every run in 0..=pin_count { @heeded_by(run) == (old self).heeded_by(run) }
+
+  proof {
+    prove every run in 0..=pin_count {
+      @marks
+          .filter(mark => mark.lot != lot or mark.first_run <= pin_count)
+          .filter(mark => mark.first_run <= run)
+        == @marks.filter(mark => mark.first_run <= run)
+    } by {
+      rubbing_out_changes_no_run(@marks, lot, pin_count, run)
+    }
+  }
+
   // A mark that no run has heeded can just be rubbed out.
   @marks.retain(mark => mark.lot != lot or mark.first_run <= pin_count)
   if @holder_of(lot) != holder { @marks.push(Mark { lot, holder, first_run: pin_count + 1 }) }
+}
+
+proof fn rubbing_out_changes_no_run(marks: [Mark], lot: LotId, pin_count: Int, run: Int) {
+  require run <= pin_count
+  claim marks
+      .filter(mark => mark.lot != lot or mark.first_run <= pin_count)
+      .filter(mark => mark.first_run <= run)
+    == marks.filter(mark => mark.first_run <= run)
+
+  if marks.size > 0 {
+    rubbing_out_changes_no_run(marks[..marks.size - 1], lot, pin_count, run)
+  }
 }
 
 pub fn HandOuts.heeded_by(self, run: Int) -> HandOuts {
@@ -48,6 +78,9 @@ pub fn HandOuts.has_changed_since(self, run: Int) -> Bool {
 
 // Just the lots that are out now, for a division that's made around them from its first run.
 pub fn HandOuts.from_the_start(self) -> HandOuts {
+  claim have_same_holders(result, self)
+  claim every mark in result.marks { mark.first_run == 0 }
+
   var marks = List<Mark>()
   for mark in @marks {
     marks.retain(earlier => earlier.lot != mark.lot)
@@ -55,6 +88,10 @@ pub fn HandOuts.from_the_start(self) -> HandOuts {
   }
 
   HandOuts { marks }
+}
+
+pub spec fn have_same_holders(a: HandOuts, b: HandOuts) -> Bool {
+  every lot: LotId { a.holder_of(lot) == b.holder_of(lot) }
 }
 
 // Whether the lot's latest pin waits, since its run found the lot handed out to someone else. It
@@ -69,4 +106,19 @@ pub fn HandOuts.makes_pin_wait(self, pins: [Pin], lot: LotId) -> Bool {
 pub fn bound_owner(pins: [Pin], hand_outs: HandOuts, club: Club, lot: LotId) -> Owner? {
   if hand_outs.owner_of(club, lot) is some(holder) { return holder }
   if hand_outs.makes_pin_wait(pins, lot) { none } else { pinned_owner(pins, club, lot) }
+}
+
+// A new pin on a lot that isn't out binds that lot, and makes no difference to any other.
+pub proof fn a_new_pin_binds_its_lot(
+  pins: [Pin],
+  pin: Pin,
+  longer: [Pin],
+  hand_outs: HandOuts,
+  club: Club,
+  lot: LotId,
+) {
+  require longer == pins + [pin]
+  require hand_outs.heeded_by(longer.size) == hand_outs and hand_outs.holder_of(pin.lot) is none
+  claim bound_owner(longer, hand_outs, club, lot)
+    == if lot == pin.lot { pin.owner(club) } else { bound_owner(pins, hand_outs, club, lot) }
 }

@@ -52,8 +52,20 @@ pub fn ledger_for(club: Club, balances: [Int], paid: [Paid]) -> Ledger {
 // A payment that was on the list is just struck off it, so the others stay as they were listed. Any
 // other was made before something changed, and the list is drawn up afresh after it.
 fn still_due(balances: [Int], made: [Payment]) -> List<Payment> {
+  require balances.sum() == 0
+  require made.all(payment => 0 <= payment.from < balances.size and 0 <= payment.to < balances.size)
+  claim every member in 0..balances.size {
+    net_paid(made, member) + net_paid(result, member) == balances[member]
+  }
+
+  claim is_direct(result, balances.size)
+
   var owing: List<Int> = balances, due = payments_for(balances)
-  for payment in made {
+  for at, payment in made {
+    invariant owing.size == balances.size and owing.sum() == 0 and is_direct(due, balances.size)
+    invariant every i in 0..owing.size { net_paid(made[..at], i) + owing[i] == balances[i] }
+    invariant every i in 0..owing.size { net_paid(due, i) == owing[i] }
+
     owing[payment.from] -= payment.pence
     owing[payment.to] += payment.pence
     if due.find(payment) is some(listed) {

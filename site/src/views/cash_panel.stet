@@ -21,7 +21,12 @@ pub view CashPanel(report: Report) {
       <h3>"Still to pay "<small class="muted">"Tick each once it's paid."</small></h3>
       <ul class="payments due" aria-label="Still to pay">
         for payment in ledger.due key payment {
-          <PaymentRow club={club} payment={payment} is_made={false} on.toggle={desk.mark_paid(payment)}/>
+          <PaymentRow
+            club={club}
+            payment={payment}
+            is_made={false}
+            on.toggle={desk.mark_paid(payment)}
+          />
         }
       </ul>
     }
@@ -29,7 +34,12 @@ pub view CashPanel(report: Report) {
       <h3>"Paid"</h3>
       <ul class="payments made" aria-label="Paid">
         for i, payment in ledger.made key i {
-          <PaymentRow club={club} payment={payment} is_made={true} on.toggle={desk.unmark_paid(Paid(club, payment))}/>
+          <PaymentRow
+            club={club}
+            payment={payment}
+            is_made={true}
+            on.toggle={desk.unmark_paid(Paid(club, payment))}
+          />
         }
       </ul>
     }

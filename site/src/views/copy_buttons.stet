@@ -45,4 +45,6 @@ pub fn may_replace_work(question: Str) -> Bool {
   )
 }
 
-fn refuse(problem: BadCopy) { toasts.show("{problem.message} Nothing has changed.", kind: :error) }
+fn refuse(problem: BadCopy) {
+  toasts.show("{problem.message} Nothing has changed.", kind: :error)
+}

@@ -27,7 +27,11 @@ pub view ListEditor(editing: Editing, on.close) {
   var reading = read_lists(@original)
 
   // If another tab has saved, these wait until its lists have been merged with the draft.
-  live refusals = if editing == :these_lists and desk.lists == @original { refusals_of(desk.worksheet, @reading) } else { List<Refusal>() }
+  live refusals = if editing == :these_lists and desk.lists == @original {
+    refusals_of(desk.worksheet, @reading)
+  } else {
+    List<Refusal>()
+  }
 
   task check_after_typing {
     restart on @draft
@@ -156,8 +160,12 @@ view Refusals(refusals: List<Refusal>) {
       <li class="danger">
         <span>{refusal.message}</span>
         match refusal.remedy {
-          :unmark(payment) => <button class="small" on.click={desk.unmark_paid(payment)}>"Unmark"</button>
-          :take_back(lots) => <button class="small" on.click={desk.take_back(lots)}>"Take back"</button>
+          :unmark(payment) => <button class="small" on.click={desk.unmark_paid(payment)}>
+            "Unmark"
+          </button>
+          :take_back(lots) => <button class="small" on.click={desk.take_back(lots)}>
+            "Take back"
+          </button>
         }
       </li>
     }

@@ -97,7 +97,8 @@ view Choice(club: Club, lot: Lot, owner: Owner) {
 
   (pins, hand_outs) = (desk.worksheet.pins.all, desk.worksheet.hand_outs)
   latest = pins.last_where(it => it.lot == pin.lot)
-  is_pinned = latest is some(it) and it.member == pin.member and not hand_outs.makes_pin_wait(pins, pin.lot)
+  is_pinned =
+    latest is some(it) and it.member == pin.member and not hand_outs.makes_pin_wait(pins, pin.lot)
 
   <button
     class="choice {color_class(owner)}"

@@ -26,7 +26,10 @@ fn cash_in_words(report: Report, member: Int) -> Text {
 
 // What the member pays, and what they're paid.
 fn totals_for(payments: [Payment], member: Int) -> (Int, Int) {
-  (payments.filter(it => it.from == member).sum(it => it.pence), payments.filter(it => it.to == member).sum(it => it.pence))
+  (
+    payments.filter(it => it.from == member).sum(it => it.pence),
+    payments.filter(it => it.to == member).sum(it => it.pence),
+  )
 }
 
 view Share(report: Report, member: Int) {
@@ -36,7 +39,8 @@ view Share(report: Report, member: Int) {
   finished = report.finished.count(page => page.member == member)
   (has_paid, has_been_paid) = totals_for(report.ledger.made, member)
   collected = club.pages.count(page => page.member == member)
-  (pile, handed_out) = (report.division().pile(:member(member)), report.division().handed_out_to(:member(member)))
+  (pile, handed_out) =
+    (report.division().pile(:member(member)), report.division().handed_out_to(:member(member)))
 
   <article class="share {color_class(:member(member))}">
     <header>

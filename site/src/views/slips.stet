@@ -10,7 +10,9 @@ import ./owner { color_class }
 
 pub view Slips(report: Report) {
   <header class="screen-only">
-    <p class="muted">"There's a slip for each envelope. Tick each lot that's been handed out, and it stays with that member."</p>
+    <p class="muted">
+      "There's a slip for each envelope. Tick each lot that's been handed out, and it stays with that member."
+    </p>
     <button class="primary" disabled={desk.is_dividing} on.click={Window.print()}>
       <Icon name={icons.printer}/>"Print"
     </button>
@@ -68,6 +70,7 @@ view Slip(report: Report, owner: Owner, children: view()) {
 
 view Checklist(title: Str, report: Report, lots: List<Int>, children: view()) {
   club = report.club()
+
   if lots.is_empty() { return }
 
   <div role="group" aria-label={title}>
