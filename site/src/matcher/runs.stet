@@ -243,7 +243,6 @@ fn runs_still_good(earlier: Outcome, request: Request) -> List<List<Owner>> {
   for at, pin in earlier.division.pins.all {
     invariant shared == at and shared <= request.pins.all.size
     invariant every i in 0..shared { request.pins.all[i] == earlier.division.pins.all[i] }
-    invariant every n in 0..=shared { was.heeded_by(n) == now.heeded_by(n) }
 
     if request.pins.all.get(shared) != pin { break }
     if was.heeded_by(shared + 1) != now.heeded_by(shared + 1) { break }

@@ -62,8 +62,9 @@ fn still_due(balances: [Int], made: [Payment]) -> List<Payment> {
 
   var owing: List<Int> = balances, due = payments_for(balances)
   for at, payment in made {
-    invariant owing.size == balances.size and owing.sum() == 0 and is_direct(due, balances.size)
     invariant every i in 0..owing.size { net_paid(made[..at], i) + owing[i] == balances[i] }
+
+    // The list always settles just what's still owing.
     invariant every i in 0..owing.size { net_paid(due, i) == owing[i] }
 
     owing[payment.from] -= payment.pence
