@@ -128,8 +128,9 @@ pub fn start_over(fresh: Lists) { revise(it => it = Worksheet { lists: copy fres
 
 // The old report goes at once, so that the copy's isn't announced as a rerun of it.
 pub fn replace_work(sheet: Worksheet) {
-  if sheet != @worksheet { (@report, @reported) = (none, none) }
+  before = @worksheet
   revise(it => it = copy sheet)
+  if @worksheet != before { (@report, @reported) = (none, none) }
 }
 
 pub fn step_back() {

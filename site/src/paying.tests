@@ -123,4 +123,5 @@ test "once the sample is handed out and paid for, pinning the rarity only costs 
     "Agnes pays Winifred £64.48",
   ]
   expect tab.has_text(css(".alert"), "The cash is over the limit")
+  expect tab.has_text(css(".alert"), "So can the lots that have been handed out.")
 }
