@@ -95,11 +95,13 @@ test "once the sample is handed out and paid for, a correction of 5p moves no lo
   set_time_limit(3m)
   tab = open_finished_sample()
   (slips, paid) = (tab.texts(css(".slip li")), made(tab))
-  edit_list(
-    tab,
-    "Stamps",
+  tab.click("Edit lists")
+  tab.type("List of stamps", "")
+  tab.paste(
+    "List of stamps",
     sample_lists().stamps.replace("½d, good used, 1.80", "½d, good used, 1.85"),
   )
+  divide(tab)
   expect tab.texts(css(".slip li"))
     == slips.map(line => line.replace("Crowns ½d good used £1.80", "Crowns ½d good used £1.85"))
   expect made(tab) == paid and paid.size == 4
