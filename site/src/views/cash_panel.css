@@ -20,3 +20,7 @@ h3 small { margin-inline-start: 0.3rem; font: 0.75rem var(--font-sans); }
 .limit label { font-weight: 600; }
 .limit input { min-width: 0; }
 .limit small { grid-column: 1 / -1; line-height: 1.35; }
+
+@media (pointer: coarse) {
+  .payments label { min-height: 2.25rem; }
+}

@@ -23,6 +23,10 @@ input { flex: none; print-color-adjust: exact; }
 li span { flex: 1; }
 .total { font-weight: 700; text-align: end; }
 
+@media screen and (pointer: coarse) {
+  label { min-height: 2.25rem; }
+}
+
 @media print {
   .slips { columns: auto; }
   .leftovers li::before { content: ""; width: 0.7em; height: 0.7em; border: 1px solid var(--input); }
