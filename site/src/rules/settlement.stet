@@ -1,5 +1,5 @@
 // What a division comes to in money. The leftover pile still belongs to everyone, so it's in
-// nobody's share, and only what's handed out is evened up.
+// nobody's share, and only what the members get is evened up.
 import ./cash {
   Payment, fair_shares, goes_the_right_way, paid_by, paid_to, payments_for, positive_part,
 }
@@ -19,7 +19,7 @@ pub fn settle(division: Division) -> Settlement {
   claim result.received.size == stakes.size and result.fair.size == stakes.size
   claim every i in 0..stakes.size { result.received[i] == division.value_of(:member(i)) }
 
-  // The fair shares add up to what was handed out, and each follows its stake to the penny.
+  // The fair shares add up to what the members get, and each follows its stake to the penny.
   claim result.fair.sum() == result.received.sum()
   claim every i in 0..stakes.size {
     -stakes.sum() < result.received.sum() * stakes[i] - result.fair[i] * stakes.sum() < stakes.sum()
