@@ -52,7 +52,9 @@ pub view CashPanel(report: Report) {
     if not over_limit.is_empty() {
       <p class="alert warning">
         "The cash is over the limit for {listed(over_limit)}. Pins, or a few dear lots, can force that. "
-        if club.lot_positions().any(lot => report.division().is_handed_out(lot)) { "So can the lots that have been handed out. " }
+        if club.lot_positions().any(lot => report.division().is_handed_out(lot)) {
+          "So can the lots that have been handed out. "
+        }
         "You could raise the limit, or pin a dear lot to the leftover pile."
       </p>
     }
