@@ -18,7 +18,7 @@ test "each share and payment is as worked out by hand" {
   expect tab.texts(css(".share dt:first-child")) == ["Stake, 50.0%", "Stake, 30.0%", "Stake, 20.0%"]
   expect tab.texts(css(".share dd")).join(" ")
     == "£50.00 £30.01 £31.00 £30.00 £18.00 £16.00 £20.00 £12.00 £13.01"
-  expect tab.texts(css(".share .cash")) == ["pays £0.99", "is paid £2.00", "pays £1.01", "£200.10"]
+  expect tab.texts(css(".share .cash")) == ["pays £0.99", "collects £2.00", "pays £1.01", "£200.10"]
   expect tab.texts(css(".share .headline"))
     == ["1 of 2 sets finished", "1 of 1 set finished", "1 of 2 sets finished", "2 of 6 lots"]
   expect tab.texts(css(".payments li")) == ["Cy pays Ben £1.01", "Ann pays Ben £0.99"]

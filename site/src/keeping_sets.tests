@@ -17,7 +17,7 @@ test "in a large collection, pinning a cheap stamp that nobody needs changes no 
   )
   tab = open_with(triple_lists())
   expect tab.texts(css(".share .cash"))[..5]
-    == ["pays £9.05", "is paid £9.48", "is paid £6.79", "pays £3.60", "pays £3.62"]
+    == ["pays £9.05", "collects £9.48", "collects £6.79", "pays £3.60", "pays £3.62"]
 
   pin_from_table(tab, lot, owner)
   expect sets_changed(tab) == ["It cost no finished set."]

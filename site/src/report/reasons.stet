@@ -38,9 +38,9 @@ fn why_placed(division: Division, lot: Int, terms: Terms) -> Text {
     :pinned(:leftover) => "Pinned to the leftover pile."
     :pinned(owner) => "Pinned to {owner_name(division.club, owner)}."
     :held_back | :too_valuable if terms.have_room_for(division.club, lot) =>
-      "{no_room} There's room now, and pinning it to a member will hand it out."
+      "{no_room} There's room now, and pinning it to a member will bring it into their share."
     :too_valuable => "It's worth more than any share has room for."
-    :held_back => "{no_room} There's room now only if other leftovers come in too, and pinning each to a member will hand it out."
+    :held_back => "{no_room} There's room now only if other leftovers come in too, and pinning each to a member will bring it into their share."
     :too_poor => "It's a poor copy that nobody would mount."
     :free => why_given(division, lot)
   }

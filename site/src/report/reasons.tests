@@ -96,7 +96,7 @@ test "a harmless pin that makes room for a rarity doesn't bring it in at the cos
     "It finishes Ann's set.",
     "It finishes Ben's set.",
     "Pinned to Ann.",
-    "No share had room for it before the pin. There's room now, and pinning it to a member will hand it out. Ben goes without.",
+    "No share had room for it before the pin. There's room now, and pinning it to a member will bring it into their share. Ben goes without.",
   ]
 }
 

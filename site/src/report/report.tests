@@ -65,7 +65,7 @@ test "a leftover that a pin has made room for says so, and pinning it hands it o
   first = report_on(request_for(club, pins[..1]), none)
   expect first.division().owners[0] == :leftover and first.settlement.balances == [400, -400]
   expect first.reasons[0].in_full()
-    == "No share had room for it before the pin. There's room now, and pinning it to a member will hand it out."
+    == "No share had room for it before the pin. There's room now, and pinning it to a member will bring it into their share."
 
   second = report_on(request_for(club, pins), none)
   expect second.division().owners == [:member(1), :member(0), :member(0), :member(0)]

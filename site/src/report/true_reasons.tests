@@ -158,11 +158,11 @@ fn true_of_leftover(outcome: Outcome, lot: Int) -> List<Text> {
   when = if is_any_back { "earlier" } else { "before the pin" }
   if had_room.last() == true {
     truths.push(
-      "No share had room for it {when}. There's room now, and pinning it to a member will hand it out."
+      "No share had room for it {when}. There's room now, and pinning it to a member will bring it into their share."
     )
   } else if leftovers_with_room(outcome).has(lot) {
     truths.push(
-      "No share had room for it {when}. There's room now only if other leftovers come in too, and pinning each to a member will hand it out."
+      "No share had room for it {when}. There's room now only if other leftovers come in too, and pinning each to a member will bring it into their share."
     )
   }
 

@@ -13,10 +13,10 @@ pub view Shares(report: Report) {
 
 pub fn balance_in_words(balance: Int) -> Text {
   if balance == 0 { return "all square" }
-  if balance > 0 { "pays {pounds(balance)}" } else { "is paid {pounds(-balance)}" }
+  if balance > 0 { "pays {pounds(balance)}" } else { "collects {pounds(-balance)}" }
 }
 
-// Once money has changed hands, "is paid" could be taken for a payment that's been made.
+// Once money has changed hands, only what is still owing is asked for.
 fn cash_in_words(report: Report, member: Int) -> Text {
   if report.ledger.made.is_empty() { return balance_in_words(report.settlement.balances[member]) }
   (to_pay, to_collect) = totals_for(report.ledger.due, member)
