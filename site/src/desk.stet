@@ -9,6 +9,7 @@ import ./reading/edits { carry_over, looks_of, spelling_in, with_stamps }
 import ./reading/holdings { follow_hand_outs }
 import ./reading/lists { Lists }
 import ./reading/reader { read_lists }
+import ./reading/values { revalue_lists }
 import ./report/refusals {
   Refusal, Refused, refusals_for_holders, refusals_for_lots, refusals_for_payments,
 }
@@ -20,6 +21,7 @@ import ./rules/hand_outs { HandOuts, Mark, have_same_holders }
 import ./rules/ledger { Paid, ledger_for }
 import ./rules/lots { LotId }
 import ./rules/pins { Pin, Pins }
+import ./rules/revaluation { Revaluation }
 import ./sample/sample { sample_lists }
 
 // Stamps can seldom be shared to the penny, so a limit of nothing could hardly ever be met.
@@ -36,6 +38,9 @@ pub data Worksheet {
 }
 
 pub Worksheet is Json
+
+// Another tab has changed the lists since he was shown what the stamps would be worth.
+pub data ListsChanged {}
 
 var history = undo.History<Worksheet>.new(max_steps: 100)
 pub live can_undo = @history.can_undo()
@@ -106,6 +111,10 @@ pub fn set_cash_limit(limit: WholePounds) { revise(it => it.set_cash_limit(limit
 
 // This goes by the newest save, so it also heeds what another tab has only just done.
 pub fn set_lists(edited: Lists) { revise(it => it.set_lists(edited)) }
+
+pub fn revalue(seen: Lists, revaluation: Revaluation) {
+  revise(it => it.revalue(seen, revaluation))
+}
 
 pub fn hand_out(lots: [Int]) {
   (some(shown), some(sheet)) = (@report, @reported) else return
@@ -217,7 +226,23 @@ pub fn Worksheet.set_lists(edit self, edited: Lists) {
   claim if fails { identical(self, old self) }
 
   after = read_lists(edited).club else panic("the editor only accepts lists that can be read")
-  new_ids = @follow_record(after)
+  @move_to(edited, after, @follow_record(after))
+  @paid =
+    @paid.map(it => Paid { ..it, from: spelling_in(after, it.from), to: spelling_in(after, it.to) })
+}
+
+// `seen` has the lists that he was shown the figures for, which have to be free of errors.
+pub fn Worksheet.revalue(edit self, seen: Lists, revaluation: Revaluation) {
+  if @lists != seen { fail ListsChanged {} }
+  if revaluation.percent == 100 { return }
+
+  revalued = revalue_lists(@lists, revaluation)
+  @move_to(revalued.lists, revalued.club, revalued.new_ids)
+}
+
+// Takes the pins and hand-outs over to the edited lists, which read as the club `after`. `new_ids`
+// has to have every handed-out lot.
+fn Worksheet.move_to(edit self, edited: Lists, after: Club, new_ids: Map<LotId, LotId>) {
   @pins = carry_over(@pins, @lists.stamps, after, known: new_ids)
 
   // An edit that leaves the club as it was moves no lot.
@@ -231,8 +256,6 @@ pub fn Worksheet.set_lists(edit self, edited: Lists) {
     }
   }
 
-  @paid =
-    @paid.map(it => Paid { ..it, from: spelling_in(after, it.from), to: spelling_in(after, it.to) })
   @lists = edited
 }
 

@@ -1,0 +1,101 @@
+// Checks that pins, hand-outs and payments are still about the same stamps after a revaluation.
+import json
+import random
+import ./desk { ListsChanged, Worksheet }
+import ./matcher/fixtures { lists_of, pin, read_club }
+import ./reading/lists { Lists }
+import ./report/report { report_on }
+import ./rules/club { Owner }
+import ./rules/ledger { Paid }
+import ./rules/pins { pinned_owner }
+import ./rules/revaluation { Percent, Revaluation, TooLarge }
+
+const members = ["Ann, 1", "Ben, 1"]
+
+fn revalue_all(edit sheet: Worksheet, percent: Percent) {
+  sheet.revalue(copy sheet.lists, Revaluation { set: none, percent })
+}
+
+// The lots keep their order, so this says who holds each, and who it's pinned to.
+fn promises_in(sheet: Worksheet) -> List<(Text?, Owner?)> {
+  club = sheet.club() else panic("the record fits the lists")
+  club.lots.map(
+    lot => (sheet.hand_outs.holder_of(lot.id), pinned_owner(sheet.pins.all, club, lot.id))
+  )
+}
+
+test "a copy that's revalued to what its fellow was worth doesn't take its pin or its holder" {
+  var sheet = Worksheet { lists: lists_of(members, ["A, 1d, fine, 5", "A, 1d, fine, 10"], []) }
+  club = read_club(sheet.lists)
+  sheet.add_pin(sheet.pins, pin(club, 0, "Ann"))
+  sheet.hand_outs.mark(club.lots[1].id, "Ben", 1)
+  revalue_all(edit sheet, each(200, 50))
+  expect promises_in(sheet) == [(none, :member(0)), ("Ben", none)]
+}
+
+test "copies that are rounded to the same value keep their own holders" {
+  var sheet = Worksheet { lists: lists_of(members, ["A, 1d, fine, 2p", "A, 1d, fine, 1p"], []) }
+  club = read_club(sheet.lists)
+  for lot, member in club.members { sheet.hand_outs.mark(club.lots[lot].id, member.name, 0) }
+  revalue_all(edit sheet, 10)
+  expect sheet.lists.stamps == "A, 1d, fine, 0.01\nA, 1d, fine, 0.01"
+  expect promises_in(sheet) == [("Ann", none), ("Ben", none)]
+}
+
+test "a waiting pin doesn't take a copy that's revalued to look like its own" {
+  var sheet = Worksheet { lists: lists_of(members, ["A, 1d, fine, 5", "A, 1d, fine, 10"], []) }
+  sheet.add_pin(sheet.pins, pin(read_club(sheet.lists), 0, "Ann"))
+  sheet.set_lists(lists_of(members, ["A, 1d, fine, 10"], []))
+  waiting = copy sheet.pins
+  revalue_all(edit sheet, 50)
+  expect promises_in(sheet) == [(none, none)] and sheet.pins == waiting
+}
+
+test "100%, a value that's too large, and lists that he hasn't seen all change nothing" {
+  var sheet = Worksheet {
+    lists: lists_of(members, ["A, 1d, fine, 5", "A, 2d, fine, 999999999"], []),
+  }
+
+  sheet.hand_outs.mark(read_club(sheet.lists).lots[0].id, "Ann", 0)
+  before = copy sheet
+  revalue_all(edit sheet, 100)
+  expect revalue_all(edit sheet, 101) fails TooLarge { .. }
+  seen = lists_of(members, ["A, 1d, fine, 6"], [])
+  expect sheet.revalue(seen, Revaluation { set: none, percent: 50 }) fails ListsChanged {}
+  expect sheet == before
+}
+
+// The lots are much alike, and their few values often swap or run together.
+test "through any revaluations, each lot keeps its pin and its holder" (seed: u32) {
+  set_time_limit(3m)
+  var rng = random.new(seed), stamps = "A, 1d, fine, 1\nB, 1d, fine, 1\n"
+  for lot in 0..7 {
+    (size, label) = if rng.below(3) == 0 { (2, "pair {lot}") } else { (1, "") }
+    set = ["A", "B"][rng.below(2)]
+    for _ in 0..size { stamps.add("{set}, 1d, fine, {rng.below(5)}p, {label}\n") }
+  }
+
+  paid = Paid { from: "Ann", to: "Ben", pence: 200 }
+  var sheet = Worksheet { lists: Lists { stamps, members: members.join("\n") }, paid: [paid] }
+  for _ in 0..4 {
+    club = read_club(sheet.lists)
+    sheet.add_pin(sheet.pins, pin(club, rng.below(9), club.members.get(rng.below(3))?.name))
+    sheet.hand_outs.mark(
+      club.lots[rng.below(9)].id,
+      club.members.get(rng.below(3))?.name,
+      sheet.pins.all.size,
+    )
+
+    before = copy sheet
+    set = if rng.below(2) == 0 { none } else { some(rng.below(2)) }
+    sheet.revalue(before.lists, Revaluation { set, percent: [25, 50, 101, 200, 300][rng.below(5)] })
+    sheet = json.decode<Worksheet>(json.encode(sheet))
+    expect promises_in(sheet) == promises_in(before) and sheet.paid == [paid]
+  }
+
+  report = report_on(sheet.request_for(read_club(sheet.lists)), none, paid: sheet.paid)
+  for lot, (holder, _) in promises_in(sheet) {
+    expect holder is none
+      or report.division().owners[lot] == :member(if holder == "Ann" { 0 } else { 1 })
+  }
+}
