@@ -1,7 +1,7 @@
 // Money is counted in whole pence, so nothing is rounded by accident.
 
 // This is a billion pounds. No stamp comes near it, and it keeps every total far inside an Int.
-const most_pence = 100_000_000_000
+pub const most_pence = 100_000_000_000
 
 pub type Pence = Int where 0 <= it <= most_pence
 pub type Stake = Int where 1 <= it <= most_pence

@@ -8,8 +8,10 @@ import ../report/report { Report }
 import ../rules/money { pounds }
 import ./owner { OwnerTag }
 import ./pin_sheet { PinButton }
+import ./revalue_dialog { RevalueDialog }
 
 pub view LotTable(report: Report) {
+  var is_revaluing = false
   live rows = lot_rows(report)
   live columns = [
     column("set", "Set"),
@@ -25,6 +27,7 @@ pub view LotTable(report: Report) {
 
   <section class="panel" aria-label="Every lot">
     <data_table.Toolbar table={@table}>
+      <button on.click={@is_revaluing = true}><Icon name={icons.percent}/>"Revalue"</button>
       <button
         disabled={desk.is_dividing}
         on.click={Files.download(File([as_spreadsheet(@rows)], "division.csv"))}
@@ -44,4 +47,5 @@ pub view LotTable(report: Report) {
     </data_table.Table>
     <data_table.Footer table={@table}/>
   </section>
+  if @is_revaluing { <RevalueDialog on.close={@is_revaluing = false}/> }
 }
