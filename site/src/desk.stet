@@ -9,7 +9,7 @@ import ./reading/edits { carry_over, looks_of, spelling_in, with_stamps }
 import ./reading/holdings { follow_hand_outs }
 import ./reading/lists { Lists }
 import ./reading/reader { read_lists }
-import ./reading/values { revalue_lists }
+import ./reading/values { is_revalued, revalue_lists }
 import ./report/refusals {
   Refusal, Refused, refusals_for_holders, refusals_for_lots, refusals_for_payments,
 }
@@ -233,6 +233,16 @@ pub fn Worksheet.set_lists(edit self, edited: Lists) {
 
 // `seen` has the lists that he was shown the figures for, which have to be free of errors.
 pub fn Worksheet.revalue(edit self, seen: Lists, revaluation: Revaluation) {
+  claim fails == (old @lists != seen or revaluation.overshoots(read_lists(seen).stamps))
+  claim if fails or revaluation.percent == 100 {
+    identical(self, old self)
+  } else {
+    old @lists == seen and is_revalued(seen, @lists, revaluation)
+  }
+
+  claim (@cash_limit, @draw, @paid) == old (@cash_limit, @draw, @paid)
+  claim @pins.all.size == old @pins.all.size
+
   if @lists != seen { fail ListsChanged {} }
   if revaluation.percent == 100 { return }
 

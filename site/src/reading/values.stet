@@ -2,7 +2,7 @@
 import ../rules/club { Club }
 import ../rules/lots { LotId, Stamp }
 import ../rules/money { Pence }
-import ../rules/revaluation { Revaluation, is_chosen }
+import ../rules/revaluation { Revaluation, exact_worth, is_chosen }
 import ./entries { entries_of }
 import ./lists { Lists }
 import ./reader { read_lists }
@@ -15,6 +15,9 @@ pub data Revalued { lists: Lists, club: Club, new_ids: Map<LotId, LotId> }
 
 // `lists` has to be free of errors.
 pub fn revalue_lists(lists: Lists, revaluation: Revaluation) -> Revalued {
+  claim fails == revaluation.overshoots(read_lists(lists).stamps)
+  claim if succeeds { is_revalued(lists, result.lists, revaluation) }
+
   planned = revaluation.applied_to(read_lists(lists).stamps)
   edited = Lists { ..lists, stamps: with_values(lists.stamps, planned, revaluation.set) }
 
@@ -24,6 +27,8 @@ pub fn revalue_lists(lists: Lists, revaluation: Revaluation) -> Revalued {
   club = reading.club else panic("new values make no error")
   if not differ_only_in_ids(planned, reading.stamps) { panic("the values read back as written") }
 
+  proof ids_change_no_worth(planned, reading.stamps, revaluation.set)
+
   // No line has moved, so even copies that differ only in value can be followed for certain.
   var new_ids = Map<LotId, LotId>()
   for i, stamp in planned { new_ids[stamp.lot] = reading.stamps[i].lot }
@@ -31,13 +36,33 @@ pub fn revalue_lists(lists: Lists, revaluation: Revaluation) -> Revalued {
   Revalued { lists: edited, club, new_ids }
 }
 
+// Whether only the chosen stamps' values have changed, and they're worth what he'd have been shown.
+pub spec fn is_revalued(before: Lists, after: Lists, revaluation: Revaluation) -> Bool {
+  (was, now) = (read_lists(before).stamps, read_lists(after).stamps)
+  after == Lists { ..before, stamps: after.stamps }
+    and read_lists(after).club is not none
+    and revaluation.turns(was, now)
+    and revaluation.applied_to(was) returns shown
+    and exact_worth(now, revaluation.set) == exact_worth(shown, revaluation.set)
+}
+
 fn differ_only_in_ids(planned: [Stamp], found: [Stamp]) -> Bool {
+  claim if result {
+    planned.size == found.size
+      and every i, stamp in planned { found[i] == Stamp { ..stamp, lot: found[i].lot } }
+  }
+
   if planned.size != found.size { return false }
   for i, stamp in planned {
     if found[i] != (Stamp { ..stamp, lot: found[i].lot }) { return false }
   }
 
   true
+}
+
+proof fn ids_change_no_worth(planned: [Stamp], found: [Stamp], set: Int?) {
+  require differ_only_in_ids(planned, found)
+  claim exact_worth(found, set) == exact_worth(planned, set)
 }
 
 // `stamps` has a stamp for each entry of the list.
