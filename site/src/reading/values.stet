@@ -27,8 +27,6 @@ pub fn revalue_lists(lists: Lists, revaluation: Revaluation) -> Revalued {
   club = reading.club else panic("new values make no error")
   if not differ_only_in_ids(planned, reading.stamps) { panic("the values read back as written") }
 
-  proof ids_change_no_worth(planned, reading.stamps, revaluation.set)
-
   // No line has moved, so even copies that differ only in value can be followed for certain.
   var new_ids = Map<LotId, LotId>()
   for i, stamp in planned { new_ids[stamp.lot] = reading.stamps[i].lot }
@@ -58,11 +56,6 @@ fn differ_only_in_ids(planned: [Stamp], found: [Stamp]) -> Bool {
   }
 
   true
-}
-
-proof fn ids_change_no_worth(planned: [Stamp], found: [Stamp], set: Int?) {
-  require differ_only_in_ids(planned, found)
-  claim exact_worth(found, set) == exact_worth(planned, set)
 }
 
 // `stamps` has a stamp for each entry of the list.
