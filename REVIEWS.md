@@ -80,3 +80,76 @@ README.md allows each of these, or leaves it open, but they could hurt. I saw th
    everything is left over, even stamps that would finish sets.
 9. **A waiting pin isn't revalued.** Pin an £8 stamp, change its condition, revalue at 50, and change the
    condition back. The pin goes on waiting for a stamp of £8, and the stamp went to someone else.
+
+## 2027-01-08, a second review, of commit 449e6f9
+
+I drove the built page in Chromium, and looked where the review above didn't: edits of conditions and
+names, the reasons, data that looks like headings, odd files and text, the spreadsheet, the keyboard,
+the Back button, printing 100 sets, very large sets, and clubs built around a known best division.
+About 50 random evenings of 30 steps each gave no error, and the same slips, cash and pins after a reload.
+I found no fault in the cash or any proved rule. The code hasn't changed, so the four bugs above are still open.
+
+The lists are written as above. Members is `Ann, 50; Ben, 50`, with no gaps, unless it says otherwise.
+
+### Bugs, worst first
+
+**5. Changing a handed-out stamp's condition can be accepted, and its holder is then given another copy.**
+
+README.md says that an edit is refused if it would "remove a handed-out lot, change its stamps or their
+conditions, or leave no telling which copy it is". So the right answer to both edits is to refuse them.
+Unlike in bug 1, no value has to change.
+
+- Input: Stamps is `A, 1d, very fine, 8; A, 1d, fine, 4; B, 1d, fine, 4`. Hand out Ben's slip, which has
+  lines 2 and 3. Nobody owes anything. Mark both As down a grade, to `A, 1d, fine, 8; A, 1d, good, 4`.
+- What it did: it accepted the edit. The £8 copy, which is still in the box, is "handed out to Ben". The
+  one that he took home goes to Ann, and **Ben is asked to pay Ann £4.00** that he doesn't owe.
+  Changing line 2 alone is refused.
+- A pin goes the same way. With line 2 pinned to Ben and nothing handed out, that edit pins line 1 to him,
+  though a pin should wait "if a single's condition changes".
+- Input: Stamps is `A, 1d, fine, 4; A, 1d, fine, 4`. Hand out Ann's slip, which has line 1. Change just
+  that line, to `A, 1d, superb, 9`.
+- What it did: it accepted the edit, and moved the hand-out to line 2. Ben is given the stamp that Ann
+  took home, and **is asked to pay her £2.50, when she owes him that.** The hand-out also moves with
+  `A, 1d, superb, 4` or `A, 2d, fine, 9`, but `A, 1d, fine, 9` is refused.
+
+**6. A first line of Gaps can be skipped as headings without a word, which costs its member a set.**
+
+- Input: Stamps is `Christmas issue, Robin stamp, fine, 4; B, 1d, fine, 4`. Gaps is
+  `Ben, Christmas issue, Robin stamp; Ann, Christmas issue, Robin stamp, Wren stamp`.
+- Right answer: the Robin finishes Ben's set, as it does with a line of headings on top. Or else there's
+  an error, since README.md says that "a line that could be misread stops the division". This line names
+  a member, a set and a stamp that are all in the lists.
+- What it did: it dropped Ben's line, with no error or warning. Ann gets the Robin, no set is finished,
+  and the page says "0 contested lots".
+
+**7. A reason can blame the cash limit for a lot that's well within it.** This one is slight.
+
+- Input: Stamps is `A, 1d, fine, 1; A, 2d, fine, 20; B, 1d, fine, 1; C, 1d, fine, 1; D, 1d, fine, 23`. Gaps
+  is `Ann, A, 1d, 2d; Ben, A, 1d, 2d; Ann, B, 1d; Ann, C, 1d`. Pin the D to Ben. Both are all square.
+- Right answer: a reason for the A 1d that doesn't blame the limit, or that says that it counts the 2d
+  too. README.md allows that blame "only if handing the lot to the rival, with nothing in return, would
+  take the shares beyond it", and the 1d would cost Ben £1 of the £10.
+- What it did: the A 1d says "Ben could finish the set, but that would break the cash limit".
+
+### For the owner to decide
+
+README.md allows each of these, or leaves it open, but they could hurt. I saw them all.
+
+10. **A small edit can move many lots, and nothing says so.** In the sample, I ticked Agnes's first lot,
+    and then retyped `Dev` as `DEV` in Members. That moved 24 of the 94 lots, so printed slips would be
+    wrong. Rerun says how many lots it moved, but an edit doesn't.
+11. **With 100 gaps in a set, the search can finish nothing.** Take five equal members, and five sets of
+    100 stamps at £5. Everyone lacks them all, and in all but one set each also lacks a stamp that isn't
+    in the collection. A set each would finish five, with no cash. Four searches each finished none.
+    With 80 stamps to a set, they finished all five.
+12. **Rerun keeps a worse answer.** On a club like that, with 500 more stamps that nobody needed, it went
+    from five finished sets to two.
+13. **A member whose condition is just `used` turns down a `good used` copy,** since that word alone
+    means fine. The note says that they take "nothing below fine", which nobody typed.
+14. **A note in the fifth column joins stamps.** With no headings, two singles of one set that both
+    say `thin` there are accepted as a pair.
+15. **Some large clubs are slow.** With 3,000 different stamps under one set's name, typing a character
+    in Members froze the page for 6 s. With one lot handed out, changing a stake took 70 s, against
+    10 s with 300 sets. With 1,000 stamps and 100 pins, opening the page took 84 s.
+16. **Larger clubs do miss a cash limit that could be met,** with a warning. That was 1 of 12 clubs with
+    six members and 18 lots of £50 to £1,000, and none of 12 with five members and 20 lots.
