@@ -40,7 +40,7 @@ test "through any edits, a lot is pinned just if it was promised, and to that me
     match rng.below(5) {
       0 => items.push(draw_item(fresh_value, edit rng))
       1..=2 => items[chosen].is_listed = not items[chosen].is_listed
-      3 => if items[chosen].is_listed { items[chosen].pence = fresh_value }
+      3 => if items[chosen].is_listed { revalue(edit sheet, edit items[chosen], fresh_value) }
       else => promise(edit sheet, edit items[chosen], rng.below(2))
     }
 
@@ -54,6 +54,13 @@ test "through any edits, a lot is pinned just if it was promised, and to that me
       expect pinned_owner(sheet.pins.all, club, lot.id) == item.promised.map(it => Owner.member(it))
     }
   }
+}
+
+// This is an edit of its own, since a pin waits if its copies are sorted and retyped at once.
+fn revalue(edit sheet: Worksheet, edit item: Item, pence: Int) {
+  stamps = sheet.lists.stamps.replace(" {item.pence}p,", " {pence}p,")
+  sheet.set_lists(Lists { ..sheet.lists, stamps })
+  item.pence = pence
 }
 
 fn promise(edit sheet: Worksheet, edit item: Item, member: Int) {

@@ -51,13 +51,15 @@ fn promises(tab: BrowserTab) -> List<Text> {
   })
 }
 
-fn expect_no_telling(tab: BrowserTab, stamps: Str, copies: [Str]) {
+fn expect_refused(tab: BrowserTab, stamps: Str, messages: [Text]) {
   saved = tab.stored(:local, "worksheet")
   edit_list(tab, "Stamps", lines(stamps))
-  expect tab.texts(css(".refusals span")) == copies.map(
-    it => "{it}, and this edit would leave no telling which copy it is. Take it back first."
-  )
-  expect tab.stored(:local, "worksheet") == saved
+  expect tab.texts(css(".refusals span")) == messages and tab.stored(:local, "worksheet") == saved
+}
+
+fn expect_no_telling(tab: BrowserTab, stamps: Str, copies: [Str]) {
+  harm = "this edit would leave no telling which copy it is. Take it back first."
+  expect_refused(tab, stamps, copies.map(it => "{it}, and {harm}"))
 }
 
 const three = "A, 1d, fine, 4; A, 1d, fine, 8; B, 1d, fine, 4"
@@ -128,8 +130,8 @@ test "marking two copies down a grade makes a pin wait" {
 test "regrading the handed-out one of two identical copies is refused" {
   set_time_limit(2m)
   tab = open_handed_out(lists_for("A, 1d, fine, 4; A, 1d, fine, 4"), ["Ann", "-"])
-  expect_no_telling(tab, "A, 1d, superb, 9; A, 1d, fine, 4", [
-    "A 1d (fine, £4.00) has been handed out to Ann",
+  expect_refused(tab, "A, 1d, superb, 9; A, 1d, fine, 4", [
+    "A 1d (fine, £4.00) has been handed out to Ann, and this edit would remove it, or change its stamps or their conditions. Take it back first.",
   ])
 }
 

@@ -1,3 +1,4 @@
+import json
 import ../matcher/fixtures { club_of, pin, request_for }
 
 // Pins one lot of the first list, and gives its position once the list has become each of the rest.
@@ -31,4 +32,30 @@ test "a pin doesn't pass to other stamps that take over its pair's label" {
 
 test "a pin waits if there's no telling which copy it was on" {
   expect follow(0, ["A, 1d, fine, 5", "A, 1d, fine, 4 / A, 1d, fine, 6"]) is none
+}
+
+fn singles(values: [Int]) -> Text { values.map(value => "A, 1d, fine, {value}").join(" / ") }
+
+test "a pin waits if its copy is moved while any of them is retyped, and not if that's two edits" {
+  expect follow(each(0, 1), [singles([4, 8]), singles([8, 5])]) is none
+  expect follow(0, [singles([4, 8]), singles([8, 4]), singles([8, 5])]) == 1
+
+  // These pairs have been sorted and doubled, so the second has the first's label.
+  (cheap, dear) = (pair.replace("1,", "2,"), pair.replace("1, P", "4, Q"))
+  doubled = "{dear.replace("4", "8")} / {cheap.replace("2,", "4,")}"
+  expect follow(1, ["{cheap} / {dear}", doubled]) is none
+}
+
+test "a waiting pin takes its own copy when that's retyped back, and no other" {
+  (start, regraded) = (singles([8, 4]), "A, 1d, good, 8 / {singles([4])}")
+  expect follow(0, [start, regraded, start]) == 0
+  expect follow(0, [start, regraded, regraded.replace("4", "8")]) is none
+  expect follow(0, [start, regraded, regraded.replace("4", "8"), singles([8, 8])]) == 0
+}
+
+test "a pin that an earlier build left waiting still holds when its copy comes back" {
+  saved = `{"all":[{"lot":{"gone":["a\n1d\nfine\n800",1]},"title":"A 1d","member":"Ann"}]}`
+  club = club_of(["Ann, 1"], ["A, 1d, fine, 4", "A, 1d, fine, 8"], [])
+  pins = carry_over(json.decode<Pins>(saved), "A, 1d, fine, 4\nA, 1d, good, 8", club)
+  expect club.position_of(pins.all[0].lot) == 1
 }

@@ -3,11 +3,13 @@
 import ../rules/hand_outs { HandOuts }
 import ../rules/lots { LotId }
 import ./edits { Look, Pairing }
+import ./retyping { Retyping }
 
 // A handed-out lot that's in neither of these has been removed or changed.
 pub data Whereabouts { new_ids: Map<LotId, LotId> = Map(), in_doubt: Set<LotId> = Set() }
 
 pub fn follow_hand_outs(hand_outs: HandOuts, before: [Look], after: [Look]) -> Whereabouts {
+  retyping = Retyping(before, after)
   var found = Whereabouts {}
 
   // Stamps and conditions mustn't change, so a lot is only looked for among its own kind.
@@ -15,6 +17,7 @@ pub fn follow_hand_outs(hand_outs: HandOuts, before: [Look], after: [Look]) -> W
     copies = Pairing {
       before: before.filter(look => look.kind == kind),
       after: after.filter(look => look.kind == kind),
+      retyping,
     }
 
     found.follow_copies(hand_outs, copies)
@@ -33,6 +36,11 @@ fn Whereabouts.follow_copies(edit self, hand_outs: HandOuts, copies: Pairing) {
     was => 0 < count_like(was, pairing.after) < count_like(was, pairing.before)
   )
   pairing.pair(
+    (was, now) => was.id is :single(_, _)
+      and was.description == now.description
+      and copies.retyping.is_in_place(was, now)
+  )
+  pairing.pair(
     (was, now) => was.description == now.description
       and (is_out(hand_outs, was) or not thinned.has(was))
   )
@@ -48,7 +56,7 @@ fn Whereabouts.follow_copies(edit self, hand_outs: HandOuts, copies: Pairing) {
 
   for was in copies.before.filter(look => is_out(hand_outs, look)) {
     new_id = pairing.new_ids.get(was.id) else {
-      if not pairing.after.is_empty() { @in_doubt.add(was.id) }
+      if pairing.astray.has(was) or not pairing.after.is_empty() { @in_doubt.add(was.id) }
       continue
     }
 

@@ -28,7 +28,8 @@ fn pairs(p: Int, q: Int) -> Text { "{pair("P", p)} / {pair("Q", q)}" }
 test "a single is followed as it's revalued or moved, and as other copies come and go" {
   expect follow("a", singles([5]), singles([6])) == ["lot 0"]
   expect follow("a", singles([5]), singles([4, 5])) == ["lot 1"]
-  expect follow("ab", singles([5, 8]), singles([8, 6])) == ["lot 1", "lot 0"]
+  expect follow("ab", singles([5, 8]), singles([6, 8])) == ["lot 0", "lot 1"]
+  expect follow("ab", singles([5, 8]), singles([8, 5])) == ["lot 1", "lot 0"]
   expect follow("-a", singles([5, 8]), singles([8])) == ["lot 0"]
   expect follow("a", singles([5]), "a,  1D, Fine, 5") == ["lot 0"]
 }
@@ -51,6 +52,13 @@ test "there's no telling a copy that's revalued while another is revalued, added
   expect follow("a-", singles([5, 8]), singles([6])) == ["doubt"]
 }
 
+test "there's no telling a copy that changes its place while any of them is retyped" {
+  expect follow("ab", singles([5, 8]), singles([8, 6])) == ["doubt", "doubt"]
+  expect follow("a-", singles([5, 8]), singles([4, 5, 9])) == ["doubt"]
+  expect follow("a", singles([5]), "A, 1d, good, 5 / {singles([6])}") == ["doubt"]
+  expect follow("-a", singles([5, 8]), "B, 1d, fine, 1 / {singles([6, 8])}") == ["lot 2"]
+}
+
 test "of copies that are just alike, the one that's out is the one that remains" {
   expect follow(each("a-", "-a"), singles([5, 5]), singles([5])) == ["lot 0"]
   expect follow("ab", singles([5, 5]), singles([5])) == ["lot 0", "gone"]
@@ -61,7 +69,7 @@ test "of copies that are just alike, the one that's out is the one that remains"
 test "there's no telling which of two such copies was revalued, unless one member has both" {
   expect follow(each("a-", "-a"), singles([5, 5]), singles([5, 6])) == ["doubt"]
   expect follow("ab", singles([5, 5]), singles([6, 5])) == ["doubt", "doubt"]
-  expect follow("aa", singles([5, 5]), singles([5, 6])) == ["lot 0", "lot 1"]
+  expect follow("aa", singles([5, 5]), singles(each([5, 6], [6, 5]))) == ["lot 0", "lot 1"]
 }
 
 test "a pair is known by its label or its values, so long as they agree" {
@@ -70,4 +78,11 @@ test "a pair is known by its label or its values, so long as they agree" {
   expect follow("ab", pairs(5, 5), pairs(6, 5)) == ["lot 0", "lot 1"]
   expect follow("ab", pairs(5, 8), "{pair("R", 8)} / {pair("S", 5)}") == ["lot 1", "lot 0"]
   expect follow("a-", pairs(5, 8), pairs(8, 5)) == ["doubt"]
+}
+
+test "a retyped pair has to keep its label, or its place if the label is new" {
+  expect follow("ab", pairs(5, 8), "{pair("Q", 8)} / {pair("P", 6)}") == ["lot 1", "lot 0"]
+  expect follow("ab", pairs(5, 8), "{pair("R", 6)} / {pair("Q", 8)}") == ["lot 0", "lot 1"]
+  expect follow("a-", pairs(5, 8), "{pair("Q", 9)} / {pair("R", 5)}") == ["doubt"]
+  expect follow("a-", pairs(5, 8), "{pair("Q", 5)} / {pair("R", 9)}") == ["doubt"]
 }

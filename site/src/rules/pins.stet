@@ -4,8 +4,9 @@ import ./club { Club, Owner }
 import ./lots { LotId }
 
 // `member` is a name, or none for the leftover pile. `title` is what the lot was called when it was
-// pinned, so that the pin can still be shown if the lot leaves the list.
-pub data Pin { lot: LotId, title: Text, member: Text? }
+// pinned, so that the pin can still be shown if the lot leaves the list. While it's gone, `place`
+// is where it stood among its fellow copies, unless it went under an earlier build.
+pub data Pin { lot: LotId, title: Text, member: Text?, place: Int? = none }
 pub Pin is Json
 
 // If a lot has several pins, the latest is the one that binds. The earlier ones are kept, since the
