@@ -1,6 +1,7 @@
 // Draws a collection, writes it out as untidily as a paste might, and reads it back.
 import random { Rng }
 import ../rules/grade { Grade }
+import ./cells { name_key }
 import ./lists { Lists }
 import ./reader { Reading, read_lists }
 
@@ -138,4 +139,52 @@ test "a member's line is refused just if a whole word of its name is one for a t
   } else {
     expect errors.is_empty()
   }
+}
+
+// These have no figures, and most have a word that may be a heading.
+const wordy_members: List<Text> = ["Ben", "Dr Who", "New member"]
+const wordy_sets: List<Text> = ["Owls", "Christmas issue", "Bird series", "Red set"]
+const wordy_stamps: List<Text> = ["Wren", "Robin stamp", "Missing perf", "Queen's face"]
+
+// All the wordy members and sets are listed, though not on their lists' first lines.
+fn wordy_lists(edit rng: Rng) -> Lists {
+  var lists = Lists { members: "Ann, 1\n", stamps: "A, 1d, fine, 1\n" }
+  for name in wordy_members { lists.members.add(untidy_line([name, "1"], edit rng)) }
+  for set in wordy_sets {
+    lists.stamps.add(untidy_line([set, "Wren", "fine", "1"], edit rng))
+  }
+
+  lists
+}
+
+test "however it's worded, a line of gaps about a listed member or set is read" (seed: u32) {
+  var rng = random.new(seed)
+  var lists = wordy_lists(edit rng)
+  (member, set) = (one_of(wordy_members, edit rng), one_of(wordy_sets, edit rng))
+  (misspelling, missing) = (rng.below(3), one_of(wordy_stamps, edit rng))
+  cells: List<Text> = [
+    if misspelling == 1 { "X {member}" } else { member },
+    if misspelling == 2 { "X {set}" } else { set },
+    missing,
+  ]
+
+  above = one_of(["", "", "\n", "Member, Set, Missing\n"], edit rng)
+  lists.gaps = above + untidy_line(cells, edit rng)
+  reading = read_lists(lists)
+  line = if above.is_empty() { 1 } else { 2 }
+  expect reading.problems.map(it => (it.list, it.line))
+    == if misspelling == 0 { [] } else { [(:gaps, line)] }
+  expect reading.club?.pages.size == if misspelling == 1 { none } else { 1 }
+}
+
+test "however it's worded, a line of sets about a listed set is read" (seed: u32) {
+  var rng = random.new(seed)
+  var lists = wordy_lists(edit rng), spaces = copy wordy_stamps
+  rng.shuffle(edit spaces)
+  spaces = spaces[..1 + rng.below(2)].filter(it => it != "Wren") + ["Wren"]
+  above = one_of(["", "", "\n", "Set, Stamps\n"], edit rng)
+  lists.sets = above + untidy_line([one_of(wordy_sets, edit rng)] + spaces, edit rng)
+
+  club = read_lists(lists).club else panic("the lists are valid")
+  expect club.sets.size == 5 and club.sets[0].spaces.map(name_key) == spaces.map(name_key)
 }
