@@ -2,7 +2,7 @@
 import ../rules/club { Club }
 import ../rules/lots { Stamp, bundle }
 import ./draft { ClubDraft, is_read_from }
-import ./entries { Entry, entries_of }
+import ./entries { Entry, Listed, entries_of, listed_in }
 import ./headings { may_be_heading, wrong_column }
 import ./lists { ListKind, Lists, Problem }
 import ./rows { Row, Unreadable, read_row }
@@ -28,13 +28,14 @@ pub fn read_lists(lists: Lists) -> Reading {
     has_partner(result.stamps, i) == (stamp.lot is :joined(_))
   }
 
+  listed = listed_in(lists)
   var draft = ClubDraft(), problems = List<Problem>()
 
   // Each list may refer to those before it.
-  problems += read_list(edit draft, :sets, lists.sets)
+  problems += read_list(edit draft, :sets, lists.sets, listed: listed)
   problems += read_list(edit draft, :members, lists.members)
   problems += read_list(edit draft, :stamps, lists.stamps)
-  problems += read_list(edit draft, :gaps, lists.gaps)
+  problems += read_list(edit draft, :gaps, lists.gaps, listed: listed)
 
   if draft.stamps.is_empty() { report_empty(edit problems, :stamps) }
   if draft.members.is_empty() { report_empty(edit problems, :members) }
@@ -66,19 +67,25 @@ proof fn partners_stay(before: [Stamp], after: [Stamp]) {
   claim every i, stamp in after { has_partner(after, i) or stamp.lot is :single(_, _) }
 }
 
-fn read_list(edit draft: ClubDraft, list: ListKind, text: Str) -> List<Problem> {
+fn read_list(
+  edit draft: ClubDraft,
+  list: ListKind,
+  text: Str,
+  listed: Listed = Listed {},
+) -> List<Problem> {
   claim if list != :stamps { draft.stamps == old draft.stamps }
   claim if list == :stamps {
     every problem in result { problem.severity == :error }
   }
 
   claim if list == :stamps and (old draft.stamps).is_empty() and result.is_empty() {
-    are_read_from(draft.stamps, entries_of(text, list)) and every i, stamp in draft.stamps {
-      has_partner(draft.stamps, i) or stamp.lot is :single(_, _)
-    }
+    are_read_from(draft.stamps, entries_of(text, list, listed: listed))
+      and every i, stamp in draft.stamps {
+        has_partner(draft.stamps, i) or stamp.lot is :single(_, _)
+      }
   }
 
-  entries = entries_of(text, list)
+  entries = entries_of(text, list, listed: listed)
   var problems = List<Problem>()
   for at, entry in entries {
     invariant if list == :stamps and (old draft.stamps).is_empty() and problems.is_empty() {
