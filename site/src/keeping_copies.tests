@@ -2,9 +2,10 @@ import test_tabs { BrowserTab, css, open_tab, role, wait }
 import ./copies { write_copy }
 import ./desk { Worksheet }
 import ./fixtures {
-  click_and_wait, divide, hand_out_slips, open_finished_sample, open_with, pin_from_table,
+  click_and_wait, divide, fill, hand_out_slips, open_finished_sample, open_with, pin_from_table,
   small_lists, two_sets, wait_for_matcher,
 }
+import ./sample/sample { sample_lists }
 
 with test_tabs
 
@@ -87,4 +88,32 @@ test "a payment alone is reason to ask, and a lot that's been taken back isn't" 
   open_copy(tab, write_copy(Worksheet { lists: small_lists }))
   expect tab.is_visible("Open this copy?") == is_paid
     and tab.count(css(".share")) == (if is_paid { 3 } else { 4 })
+}
+
+test "a copy that's saved first brings the work back, after another tab has ended Undo" {
+  set_time_limit(5m)
+  (first, second) = (open_with(sample_lists()), open_tab("/"))
+  hand_out_slips(first, ["Agnes"])
+  first.click(css(".due li:first-child input"))
+  wait_for_matcher()
+  (record, saved) = (record_on(first), first.stored(:local, "worksheet"))
+  first.click("Paste a new collection")
+  fill(first, "Stamps", "A, 1d, fine, 4\nA, 1d, fine, 8\nB, 1d, fine, 4")
+  fill(first, "Members", "Ann, 50\nBen, 50")
+  divide(first)
+  expect first.texts(css("dialog.confirm p")) == [
+    "It will replace all the work here, with the record of 33 lots handed out and 1 payment made. Undo can't always bring that back, but a copy can.",
+  ]
+
+  click_and_wait(first, "Save a copy first")
+  expect first.downloads().size == 1 and first.is_visible("Start a new collection?")
+  expect first.stored(:local, "worksheet") == saved
+  click_and_wait(first, "Replace")
+  expect first.texts(css(".share h2"))[..2] == ["Ann", "Ben"] and first.count(css("dialog")) == 0
+
+  click_and_wait(second, "Rerun")
+  expect first.is_disabled("Undo")
+  open_copy(first, first.downloads()[0].text())
+  expect record_on(first) == record and first.count(css(".made li")) == 1
+  expect first.texts(css(".share .handed-out"))[0] == "33 of 33 lots handed out"
 }
