@@ -2,9 +2,11 @@ import test_tabs { BrowserTab, css, open_tab, role, wait }
 import ./copies { write_copy }
 import ./desk { Worksheet }
 import ./fixtures {
-  click_and_wait, divide, fill, hand_out_slips, open_finished_sample, open_with, pin_from_table,
-  small_lists, two_sets, wait_for_matcher,
+  click_and_wait, divide, fill, hand_out_slips, open_finished_sample, open_saved, open_with,
+  pin_from_table, small_lists, two_sets, wait_for_matcher,
 }
+import ./reading/lists { Lists }
+import ./rules/ledger { Paid }
 import ./sample/sample { sample_lists }
 
 with test_tabs
@@ -116,4 +118,48 @@ test "a copy that's saved first brings the work back, after another tab has ende
   open_copy(first, first.downloads()[0].text())
   expect record_on(first) == record and first.count(css(".made li")) == 1
   expect first.texts(css(".share .handed-out"))[0] == "33 of 33 lots handed out"
+}
+
+// Returns once the page has asked whether to replace the work with another club's.
+fn start_to_replace(tab: BrowserTab, is_copy: Bool) {
+  if is_copy {
+    return open_copy(tab, write_copy(Worksheet { lists: small_lists }))
+  }
+
+  tab.click("Paste a new collection")
+  tab.click("Fill in the sample")
+  divide(tab)
+}
+
+test "however the work is replaced, it can first be saved as it stands just then" {
+  set_time_limit(3m)
+  (tab, other) = (open_half_done(), open_tab("/"))
+  start_to_replace(tab, each(true, false))
+  if each(false, true) { hand_out_slips(other, ["Ben"]) }
+  other.click("Save a copy")
+  saved = tab.stored(:local, "worksheet")
+  click_and_wait(tab, "Save a copy first")
+  expect tab.downloads().map(it => it.text()) == [other.downloads()[0].text()]
+  expect tab.stored(:local, "worksheet") == saved
+
+  click_and_wait(tab, "Replace")
+  expect tab.stored(:local, "worksheet") != saved
+  tab.reload()
+  open_copy(tab, tab.downloads()[0].text())
+  expect tab.stored(:local, "worksheet") == saved
+}
+
+test "work that has a mistake in its lists can't be saved first, and Escape keeps it" {
+  set_time_limit(2m)
+  (is_copy, paid) = (each(true, false), Paid { from: "Ann", to: "Ben", pence: 200 })
+  tab = open_saved(Worksheet { lists: Lists { ..two_sets, gaps: "Bem, A, 1d" }, paid: [paid] })
+  saved = tab.stored(:local, "worksheet")
+  expect tab.is_disabled("Save a copy")
+  start_to_replace(tab, is_copy)
+  expect tab.is_disabled("Save a copy first") and tab.is_focused("Keep my work")
+
+  tab.press("escape")
+  wait_for_matcher()
+  expect tab.count(css("dialog")) == (if is_copy { 0 } else { 1 })
+  expect tab.stored(:local, "worksheet") == saved
 }
