@@ -11,6 +11,7 @@ import ./views/album_table { AlbumTable }
 import ./views/cash_panel { CashPanel }
 import ./views/contested { Contested }
 import ./views/controls { Controls, commands, run_shortcut }
+import ./views/copy_buttons { ReplaceQuestion }
 import ./views/list_editor { Editing, ListEditor }
 import ./views/lot_table { LotTable }
 import ./views/method { Method }
@@ -59,6 +60,7 @@ view Page() {
     if @editing is some(editing) {
       <ListEditor editing={editing} on.close={@editing = none}/>
     }
+    <ReplaceQuestion/>
     <dialog.ConfirmDialog/>
     <toasts.ToastList/>
     <tooltips.Tooltips/>

@@ -139,13 +139,14 @@ test "however the work is replaced, it can first be saved as it stands just then
   other.click("Save a copy")
   saved = tab.stored(:local, "worksheet")
   click_and_wait(tab, "Save a copy first")
-  expect tab.downloads().map(it => it.text()) == [other.downloads()[0].text()]
+  files = tab.downloads().map(it => it.text())
+  expect files.size == 2 and files[1] == files[0]
   expect tab.stored(:local, "worksheet") == saved
 
   click_and_wait(tab, "Replace")
   expect tab.stored(:local, "worksheet") != saved
   tab.reload()
-  open_copy(tab, tab.downloads()[0].text())
+  open_copy(tab, files[1])
   expect tab.stored(:local, "worksheet") == saved
 }
 
