@@ -11,7 +11,10 @@ pub data Entry { line: Int, text: Text }
 pub data Listed { members: Set<Text> = Set(), sets: Set<Text> = Set() }
 
 pub fn listed_in(lists: Lists) -> Listed {
-  Listed { members: first_column(lists.members, :members), sets: first_column(lists.stamps, :stamps) }
+  Listed {
+    members: first_column(lists.members, :members),
+    sets: first_column(lists.stamps, :stamps),
+  }
 }
 
 // Only Gaps and Sets need `listed`, since a line of the other two has a figure in it.
