@@ -1,5 +1,8 @@
 # Reviews
 
+Bugs 1, 2, 3, 5 and 6 below have since been dealt with, and README.md has the rules that now hold.
+Bugs 4 and 7 are still open.
+
 ## 2027-01-08, of commit 9bf11cb
 
 I drove the built page in Chromium: editing pinned and handed-out lots, revaluing, double clicks, Undo,
