@@ -4,9 +4,12 @@ import storage
 import worker
 import extra/undo
 import widgets/toasts
+import ./following/handed_out_lots { follow_hand_outs }
+import ./following/looks { looks_of }
+import ./following/members { spelling_in }
+import ./following/old_stamps { with_stamps }
+import ./following/pinned_lots { carry_over }
 import ./matcher/runs { Outcome, Request }
-import ./reading/edits { carry_over, looks_of, spelling_in, with_stamps }
-import ./reading/holdings { follow_hand_outs }
 import ./reading/lists { Lists }
 import ./reading/reader { read_lists }
 import ./reading/values { is_revalued, revalue_lists }

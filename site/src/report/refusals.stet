@@ -1,7 +1,7 @@
 // Why an edit of the lists can't be made: it would lose track of something that has really
 // happened.
+import ../following/handed_out_lots { Whereabouts }
 import ../reading/cells { is_same_name }
-import ../reading/holdings { Whereabouts }
 import ../reading/lists { ListKind }
 import ../rules/club { Club }
 import ../rules/hand_outs { HandOuts }

@@ -1,5 +1,5 @@
 import ../matcher/fixtures { club_of }
-import ./edits { looks_of }
+import ./looks { looks_of }
 
 // Says what becomes of each handed-out lot. `holders` has a letter for each lot, or a dash.
 fn follow(holders: Str, before: Str, after: Str) -> List<Text> {

@@ -2,7 +2,8 @@
 // but these are in someone's album, so each has to be found for certain.
 import ../rules/hand_outs { HandOuts }
 import ../rules/lots { LotId }
-import ./edits { Look, Pairing }
+import ./looks { Look }
+import ./pairing { Pairing }
 import ./retyping { Retyping }
 
 // A handed-out lot that's in neither of these has been removed or changed.
@@ -13,10 +14,12 @@ pub fn follow_hand_outs(hand_outs: HandOuts, before: [Look], after: [Look]) -> W
   var found = Whereabouts {}
 
   // Stamps and conditions mustn't change, so a lot is only looked for among its own kind.
-  for kind in Set.of(before.filter(look => is_out(hand_outs, look)).map(look => look.kind)) {
+  for kind in Set.of(
+    before.filter(look => is_out(hand_outs, look)).map(look => look.conditions_key)
+  ) {
     copies = Pairing {
-      before: before.filter(look => look.kind == kind),
-      after: after.filter(look => look.kind == kind),
+      before: before.filter(look => look.conditions_key == kind),
+      after: after.filter(look => look.conditions_key == kind),
       retyping,
     }
 
@@ -28,7 +31,7 @@ pub fn follow_hand_outs(hand_outs: HandOuts, before: [Look], after: [Look]) -> W
 
 fn Whereabouts.follow_copies(edit self, hand_outs: HandOuts, copies: Pairing) {
   var pairing = copy copies
-  pairing.pair((was, now) => have_same_label(was, now) and was.description == now.description)
+  pairing.pair((was, now) => have_same_label(was, now) and was.values_key == now.values_key)
 
   // If there are now fewer of some copies that are just alike, those that are out must be the ones
   // that remain. But if one was revalued, it could be any of them.
@@ -37,14 +40,14 @@ fn Whereabouts.follow_copies(edit self, hand_outs: HandOuts, copies: Pairing) {
   )
   pairing.pair(
     (was, now) => was.id is :single(_, _)
-      and was.description == now.description
+      and was.values_key == now.values_key
       and copies.retyping.is_in_place(was, now)
   )
   pairing.pair(
-    (was, now) => was.description == now.description
+    (was, now) => was.values_key == now.values_key
       and (is_out(hand_outs, was) or not thinned.has(was))
   )
-  pairing.pair((was, now) => was.description == now.description)
+  pairing.pair((was, now) => was.values_key == now.values_key)
   is_any_revalued = not pairing.after.is_empty()
 
   pairing.pair((was, now) => have_same_label(was, now))
@@ -61,7 +64,7 @@ fn Whereabouts.follow_copies(edit self, hand_outs: HandOuts, copies: Pairing) {
     }
 
     could_be_twin = is_any_revalued and thinned.has(was) and thinned.any(twin => {
-      twin.description == was.description
+      twin.values_key == was.values_key
         and hand_outs.holder_of(twin.id) != hand_outs.holder_of(was.id)
     })
 
@@ -79,7 +82,7 @@ fn is_out(hand_outs: HandOuts, look: Look) -> Bool { hand_outs.holder_of(look.id
 fn have_same_label(was: Look, now: Look) -> Bool { was.id is :joined(_) and was.id == now.id }
 
 fn count_like(look: Look, looks: [Look]) -> Int {
-  looks.count(it => it.description == look.description)
+  looks.count(it => it.values_key == look.values_key)
 }
 
-fn are_all_alike(looks: [Look]) -> Bool { looks.all(it => it.description == looks[0].description) }
+fn are_all_alike(looks: [Look]) -> Bool { looks.all(it => it.values_key == looks[0].values_key) }

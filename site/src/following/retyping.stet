@@ -2,16 +2,21 @@
 // retyped, a condition and value may have passed from one to another, so those alone no longer say
 // which is which.
 import ../rules/lots { LotId }
-import ./edits { Look }
+import ./looks { Look }
 
-// `names` has the name of each group of copies in which one condition and value has gone and
+// `stamps_keys` has the key of each group of copies in which one condition and value has gone and
 // another has come. `kept_labels` has the labels that are in both lists.
-pub type Retyping { names: Set<Text>, kept_labels: Set<LotId> }
+pub type Retyping { stamps_keys: Set<Text>, kept_labels: Set<LotId> }
 
 pub fn Retyping.new(before: [Look], after: [Look]) -> Retyping {
   var gains = Map<(Text, Text), Int>()
-  for look in before { gains.get_or_insert((look.name, look.description), 0) -= 1 }
-  for look in after { gains.get_or_insert((look.name, look.description), 0) += 1 }
+  for look in before {
+    gains.get_or_insert((look.stamps_key, look.values_key), 0) -= 1
+  }
+
+  for look in after {
+    gains.get_or_insert((look.stamps_key, look.values_key), 0) += 1
+  }
 
   var gone = Set<Text>(), come = Set<Text>()
   for key, gain in gains {
@@ -22,17 +27,19 @@ pub fn Retyping.new(before: [Look], after: [Look]) -> Retyping {
   several = before.filter(look => look.place > 0) + after.filter(look => look.place > 0)
   old_ids = Set.of(before.map(look => look.id))
   Retyping {
-    names: Set.of(several.map(look => look.name).filter(name => gone.has(name) and come.has(name))),
+    stamps_keys: Set.of(
+      several.map(look => look.stamps_key).filter(key => gone.has(key) and come.has(key))
+    ),
     kept_labels: Set.of(
       after.map(look => look.id).filter(id => id is :joined(_) and old_ids.has(id))
     ),
   }
 }
 
-pub fn Retyping.is_empty(self) -> Bool { @names.is_empty() }
+pub fn Retyping.is_empty(self) -> Bool { @stamps_keys.is_empty() }
 
 // Whether the lot is one of several copies, any of which has been retyped.
-pub fn Retyping.touches(self, look: Look) -> Bool { @names.has(look.name) }
+pub fn Retyping.touches(self, look: Look) -> Bool { @stamps_keys.has(look.stamps_key) }
 
 // Whether these are retyped copies that stand in the same place. A pair or block goes by its label,
 // unless it has been given a new one.
