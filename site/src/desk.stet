@@ -7,7 +7,7 @@ import widgets/toasts
 import ./following/handed_out_lots { follow_hand_outs }
 import ./following/looks { looks_of }
 import ./following/members { spelling_in }
-import ./following/old_stamps { with_stamps }
+import ./following/old_stamps { with_old_stamps }
 import ./following/pinned_lots { carry_over }
 import ./matcher/runs { Outcome, Request }
 import ./reading/lists { Lists }
@@ -276,7 +276,7 @@ fn Worksheet.move_to(edit self, edited: Lists, after: Club, new_ids: Map<LotId, 
 pub fn Worksheet.follow_record(self, after: Club) -> Map<LotId, LotId> {
   if @hand_outs.marks.is_empty() and @paid.is_empty() { return Map() }
 
-  before = with_stamps(after, @lists.stamps) catch _ { after }
+  before = with_old_stamps(after, @lists.stamps) catch _ { after }
   found = follow_hand_outs(@hand_outs, looks_of(before), looks_of(after))
   refusals = refusals_for_lots(@hand_outs, before, found)
     + refusals_for_holders(@hand_outs, before, after)

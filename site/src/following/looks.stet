@@ -1,14 +1,18 @@
 // What a lot can be known by across an edit. Its id depends on its label or on its fellow copies,
 // so afterwards the same id may name other stamps, or none.
-import ../reading/cells { name_key, says_both_kinds }
+import ../reading/cells { name_key }
 import ../rules/club { Club, StampSet }
+import ../rules/grade { Grade }
 import ../rules/lots { Lot, LotId }
+
+// Its text is in the form that ignores case and spacing.
+pub data StampLook { name: Text, condition: Text, grade: Grade, value: Int }
 
 // Each key has all that's in the one above it.
 pub data Look {
   id: LotId,
   set: Text,
-  stamps: List<Text>,
+  stamps: List<StampLook>,
   // The set and its stamps' names. Lots that share this are copies.
   stamps_key: Text,
   // That, and their conditions.
@@ -17,8 +21,6 @@ pub data Look {
   values_key: Text,
   // How many of its copies come before it in the list.
   place: Int,
-  outline: Text,
-  says_mint_and_used: Bool,
 }
 
 pub fn looks_of(club: Club) -> List<Look> {
@@ -34,24 +36,18 @@ pub fn looks_of(club: Club) -> List<Look> {
 
 fn look_of(sets: [StampSet], lot: Lot) -> Look {
   (set, spaces) = (name_key(sets[lot.set()].name), sets[lot.set()].spaces)
-  stamps = lot.stamps
-    .map(it => (name_key(spaces[it.space]), name_key(it.condition), Int(it.value)))
-    .sorted()
+  var stamps = lot.stamps.map(it => StampLook {
+    name: name_key(spaces[it.space]),
+    condition: name_key(it.condition),
+    grade: it.grade,
+    value: it.value,
+  })
+
+  stamps.sort_by(it => (it.name[..], it.condition[..], it.value))
 
   // No cell holds a line break, so different lots can't share a key.
-  conditions_key = ([set] + stamps.map(((name, condition, _)) => "{name}\n{condition}")).join("\n")
-  values_key = ([conditions_key] + stamps.map(((_, _, value)) => "{value}")).join("\n")
-  names = stamps.map(((name, _, _)) => name)
-  graded = lot.stamps.map(it => "{name_key(spaces[it.space])}\n{it.grade.label}\n{it.value}")
-  Look {
-    id: lot.id,
-    set,
-    stamps: names,
-    stamps_key: ([set] + names).join("\n"),
-    place: 0,
-    conditions_key,
-    values_key,
-    outline: ([set] + graded.sorted()).join("\n"),
-    says_mint_and_used: lot.stamps.any(it => says_both_kinds(it.condition)),
-  }
+  stamps_key = ([set] + stamps.map(it => it.name)).join("\n")
+  conditions_key = ([set] + stamps.map(it => "{it.name}\n{it.condition}")).join("\n")
+  values_key = ([conditions_key] + stamps.map(it => "{it.value}")).join("\n")
+  Look { id: lot.id, set, stamps, stamps_key, conditions_key, values_key, place: 0 }
 }

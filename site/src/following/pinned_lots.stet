@@ -4,7 +4,7 @@ import ../rules/lots { LotId }
 import ../rules/pins { Pin, Pins }
 import ./looks { Look, looks_of }
 import ./members { spelling_in }
-import ./old_stamps { with_stamps }
+import ./old_stamps { pair_mended_conditions, with_old_stamps }
 import ./pairing { Pairing }
 import ./retyping { Retyping }
 
@@ -20,7 +20,7 @@ pub fn carry_over(
   claim result.all.size == pins.all.size
   claim every i, pin in pins.all { (result.all[i].member is none) == (pin.member is none) }
 
-  old_club = with_stamps(after, old_stamps) catch _ { return pins }
+  old_club = with_old_stamps(after, old_stamps) catch _ { return pins }
   before = looks_of(old_club)
   new_ids = new_ids_for(pins, before, looks_of(after), known)
   var carried = Pins()
@@ -48,7 +48,7 @@ fn new_ids_for(
   pairing.pair((was, now) => was.values_key == now.values_key and was.id == now.id)
   pairing.pair((was, now) => was.values_key == now.values_key)
   bring_back(edit pairing, pins, (pin, now) => pin.place is none or not retyping.touches(now))
-  pairing.pair((was, now) => was.says_mint_and_used and was.outline == now.outline)
+  pair_mended_conditions(edit pairing)
   revalued = lone_kinds(pairing)
   pairing.pair(
     (was, now) => was.conditions_key == now.conditions_key and revalued.has(was.conditions_key)
@@ -101,5 +101,5 @@ fn lone_kinds(pairing: Pairing) -> Set<Text> {
 fn place_of(lot: LotId, looks: [Look]) -> Int? { looks.first_where(look => look.id == lot)?.place }
 
 fn share_a_stamp(was: Look, now: Look) -> Bool {
-  was.set == now.set and was.stamps.any(stamp => now.stamps.has(stamp))
+  was.set == now.set and was.stamps.any(stamp => now.stamps.any(it => it.name == stamp.name))
 }

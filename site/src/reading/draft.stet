@@ -1,7 +1,7 @@
 // A club that's being put together a row at a time.
 import unicode
 import ../rules/club { AlbumPage, Member, StampSet }
-import ../rules/grade { Grade, Kind }
+import ../rules/grade { Grade }
 import ../rules/lots { LotId, Stamp }
 import ../rules/money { Stake, read_pence }
 import ./cells {
@@ -59,12 +59,7 @@ pub fn ClubDraft.add_member(edit self, row: Row) {
 pub fn ClubDraft.add_stamp(edit self, row: Row) {
   claim if succeeds { gains_stamp(old @stamps, @stamps, row) }
 
-  @add_stamp_of_kind(row, read_kind(row.cell(2)))
-}
-
-pub fn ClubDraft.add_stamp_of_kind(edit self, row: Row, kind: Kind?) {
-  claim if succeeds { gains_stamp(old @stamps, @stamps, row) }
-
+  kind = read_kind(row.cell(2))
   (set_name, name) = (read_name(row.cell(0), "set"), read_name(row.cell(1), "stamp"))
   if name.has(',') or name.has(';') {
     fail Unreadable { reason: "In a list of gaps, “{name}” would read as two stamps. Reword it." }
