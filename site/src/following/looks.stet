@@ -34,6 +34,9 @@ pub fn looks_of(club: Club) -> List<Look> {
   looks
 }
 
+// Whether they have the same stamps, conditions and values, whatever their labels.
+pub fn are_identical(a: Look, b: Look) -> Bool { a.values_key == b.values_key }
+
 fn look_of(sets: [StampSet], lot: Lot) -> Look {
   (set, spaces) = (name_key(sets[lot.set()].name), sets[lot.set()].spaces)
   var stamps = lot.stamps.map(it => StampLook {
