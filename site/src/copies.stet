@@ -1,7 +1,7 @@
 // A copy is a file with all the work in it. The division follows from that, as it does on a reload.
 import crc
 import json { Json }
-import ./desk { Worksheet }
+import ./worksheet { Worksheet }
 
 const file_kind = "Share Alike copy"
 

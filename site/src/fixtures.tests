@@ -1,8 +1,8 @@
 import json
 import test_tabs { BrowserTab, css, open_blank_tab, role, wait }
-import ./desk { Worksheet }
 import ./reading/lists { Lists }
 import ./sample/sample { sample_lists }
+import ./worksheet { Worksheet }
 
 // This club is small enough to divide by hand. The Ships £5 and the poor 1c are left over, which
 // leaves £60.01 to share as £30.01, £18.00 and £12.00.

@@ -1,6 +1,5 @@
 import test_tabs { BrowserTab, css, open_tab, role, wait }
 import ./copies { write_copy }
-import ./desk { Worksheet }
 import ./fixtures {
   click_and_wait, divide, fill, hand_out_slips, open_finished_sample, open_saved, open_with,
   pin_from_table, small_lists, two_sets, wait_for_matcher,
@@ -8,6 +7,7 @@ import ./fixtures {
 import ./reading/lists { Lists }
 import ./rules/ledger { Paid }
 import ./sample/sample { sample_lists }
+import ./worksheet { Worksheet }
 
 with test_tabs
 

@@ -2,9 +2,9 @@
 // There are so few conditions and values that copies often match, or take over each other's.
 import json
 import random { Rng }
-import ./desk { Worksheet }
 import ./matcher/fixtures { pin, read_club }
 import ./reading/lists { Lists }
+import ./worksheet { Worksheet }
 
 // Items of the same size are copies. A label says nothing of where its pair stands.
 data Item { size: Int, condition: Text, pounds: Int }

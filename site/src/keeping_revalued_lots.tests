@@ -1,7 +1,6 @@
 // Checks that pins, hand-outs and payments are still about the same stamps after a revaluation.
 import json
 import random
-import ./desk { ListsChanged, Worksheet }
 import ./matcher/fixtures { lists_of, pin, read_club }
 import ./reading/lists { Lists }
 import ./report/report { report_on }
@@ -9,6 +8,7 @@ import ./rules/club { Owner }
 import ./rules/ledger { Paid }
 import ./rules/pins { pinned_owner }
 import ./rules/revaluation { Percent, Revaluation, TooLarge }
+import ./worksheet { ListsChanged, Worksheet }
 
 const members = ["Ann, 1", "Ben, 1"]
 

@@ -1,10 +1,10 @@
 // Retypes some of several copies on the page, and reads back who has which.
 import test_tabs { BrowserTab, css, role, wait }
-import ./desk { Worksheet }
 import ./fixtures { click_and_wait, divide, edit_list, fill, open_saved }
 import ./matcher/fixtures as clubs { pin, read_club }
 import ./reading/lists { Lists }
 import ./sample/sample { sample_lists }
+import ./worksheet { Worksheet }
 
 with test_tabs
 

@@ -1,11 +1,11 @@
 import json
 import test_tabs { BrowserTab, css, open_tab, role }
-import ./desk { Worksheet }
 import ./fixtures {
   click_and_wait, edit_list, hand_out_slips, on_slip, open_with, two_sets, wait_for_matcher,
 }
 import ./reading/lists { Lists }
 import ./sample/sample { sample_lists }
+import ./worksheet { Worksheet }
 
 with test_tabs
 

@@ -1,7 +1,6 @@
 // Works through drawn evenings, and checks the page against what's really in the members' hands.
 import json
 import random { Rng }
-import ./desk { Worksheet }
 import ./matcher/fixtures { pin, read_club }
 import ./reading/lists { Lists }
 import ./report/by_hand { values_held }
@@ -9,6 +8,7 @@ import ./report/report { Report, report_on }
 import ./rules/cash { Payment }
 import ./rules/club { Owner }
 import ./rules/lots { LotId }
+import ./worksheet { Worksheet }
 
 const lot_count = 8
 

@@ -13,6 +13,7 @@ import ../report/names { listed }
 import ../report/refusals { Refusal }
 import ../rules/money { pounds }
 import ../sample/sample { sample_lists }
+import ../worksheet { Worksheet }
 import ./copy_buttons { may_replace_work }
 
 const most_problems_shown = 20
@@ -148,7 +149,7 @@ pub view ListEditor(editing: Editing, on.close) {
   </dialog.AlertDialog>
 }
 
-fn refusals_of(sheet: desk.Worksheet, reading: Reading) -> List<Refusal> {
+fn refusals_of(sheet: Worksheet, reading: Reading) -> List<Refusal> {
   _ = sheet.follow_record(reading.club else return []) catch refused { return refused.refusals }
   []
 }
