@@ -44,12 +44,13 @@ pub data ListsChanged {}
 pub fn Worksheet.hand_out(edit self, division: Division, lots: [Int]) {
   for lot in lots {
     :member(member) = division.owners[lot] else continue
-    @hand_outs.mark(division.club.lots[lot].id, division.club.members[member].name, @pins.all.size)
+    holder = division.club.members[member].name
+    @hand_outs.mark(division.club.lots[lot].id, holder, @pins.latest_run())
   }
 }
 
 pub fn Worksheet.take_back(edit self, lots: [LotId]) {
-  for lot in lots { @hand_outs.mark(lot, none, @pins.all.size) }
+  for lot in lots { @hand_outs.mark(lot, none, @pins.latest_run()) }
 }
 
 // `shown` may be behind with the payments, so one that has just been marked isn't marked again.
@@ -68,11 +69,7 @@ pub fn Worksheet.add_pin(edit self, shown: Pins, pin: Pin) {
   if @hand_outs.holder_of(pin.lot) is not none { return }
 
   // A pin that this tab hasn't shown can't be forgotten if another has marked lots under it.
-  if @hand_outs.has_changed_since(@pins.all.size) {
-    @pins.add(pin)
-  } else {
-    @pins.add_after(shown, pin)
-  }
+  if @hand_outs.has_unheeded_marks(@pins) { @pins.add(pin) } else { @pins.add_after(shown, pin) }
 }
 
 pub fn Worksheet.remove_pin(edit self, lot: LotId) {
@@ -81,7 +78,7 @@ pub fn Worksheet.remove_pin(edit self, lot: LotId) {
   position = @pins.all.find_where(pin => pin.lot == lot) else return
 
   // Any marks since the pin were made on a division that will no longer come about.
-  if @hand_outs.has_changed_since(position + 1) { @hand_outs = @hand_outs.from_the_start() }
+  if @hand_outs.has_marks_since_pin(position) { @hand_outs = @hand_outs.from_the_start() }
   @pins.remove(lot)
 }
 
@@ -177,7 +174,7 @@ pub fn Worksheet.club_given(self, take listed: Club?) -> Club? {
 fn Worksheet.has_record_of(self, club: Club) -> Bool {
   (lots, names) = (Set.of(club.lots.map(lot => lot.id)), club.members.map(member => member.name))
   @paid.all(payment => payment.among(club) is not none)
-    and not @hand_outs.has_changed_since(@pins.all.size + 1)
+    and not @hand_outs.has_marks_beyond_next_run(@pins)
     and @hand_outs.marks.all(
       mark => lots.has(mark.lot) and (mark.holder.map(name => names.has(name)) else true)
     )
@@ -186,7 +183,7 @@ fn Worksheet.has_record_of(self, club: Club) -> Bool {
 // Whether the two differ only in payments, and in marks that no run has heeded.
 pub fn Worksheet.divides_like(self, other: Worksheet) -> Bool {
   (@lists, @pins, @cash_limit, @draw) == (other.lists, other.pins, other.cash_limit, other.draw)
-    and @hand_outs.heeded_by(@pins.all.size) == other.hand_outs.heeded_by(@pins.all.size)
+    and @hand_outs.heeded_by(@pins.latest_run()) == other.hand_outs.heeded_by(@pins.latest_run())
 }
 
 pub fn Worksheet.request_for(self, club: Club) -> Request {

@@ -85,7 +85,7 @@ fn rivals_for(division: Division, edit board: Board, lot: Int) -> List<Rival> {
 
 // What he last did, if it wasn't followed by a search.
 fn last_step(division: Division) -> Text {
-  if division.hand_outs.has_changed_since(division.pins.all.size) {
+  if division.hand_outs.has_unheeded_marks(division.pins) {
     "handing out or taking back"
   } else {
     "a pin that moves no lot"

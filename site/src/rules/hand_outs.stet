@@ -6,7 +6,7 @@
 import json { Json }
 import ./club { Club, Owner }
 import ./lots { LotId }
-import ./pins { Pin, pinned_owner }
+import ./pins { Pin, Pins, pinned_owner }
 
 // `holder` is a member's name, or none if this takes the lot back.
 pub data Mark { lot: LotId, holder: Text?, first_run: Size }
@@ -31,40 +31,40 @@ pub fn HandOuts.owner_of(self, club: Club, lot: LotId) -> Owner? {
   :member(try club.members.find_where(member => member.name == name))
 }
 
-// Hands a lot out or takes it back, on the division that has this many pins.
-pub fn HandOuts.mark(edit self, lot: LotId, holder: Text?, pin_count: Size) {
+// Hands a lot out or takes it back, on the division that the latest run gave.
+pub fn HandOuts.mark(edit self, lot: LotId, holder: Text?, latest_run: Size) {
   claim @holder_of(lot) == holder
   claim every other: LotId {
     other == lot or @holder_of(other) == (old self).holder_of(other)
   }
 
-  claim every run in 0..=pin_count { @heeded_by(run) == (old self).heeded_by(run) }
+  claim every run in 0..=latest_run { @heeded_by(run) == (old self).heeded_by(run) }
 
   proof {
-    prove every run in 0..=pin_count {
+    prove every run in 0..=latest_run {
       @marks
-          .filter(mark => mark.lot != lot or mark.first_run <= pin_count)
+          .filter(mark => mark.lot != lot or mark.first_run <= latest_run)
           .filter(mark => mark.first_run <= run)
         == @marks.filter(mark => mark.first_run <= run)
     } by {
-      rubbing_out_changes_no_run(@marks, lot, pin_count, run)
+      rubbing_out_changes_no_run(@marks, lot, latest_run, run)
     }
   }
 
   // A mark that no run has heeded can just be rubbed out.
-  @marks.retain(mark => mark.lot != lot or mark.first_run <= pin_count)
-  if @holder_of(lot) != holder { @marks.push(Mark { lot, holder, first_run: pin_count + 1 }) }
+  @marks.retain(mark => mark.lot != lot or mark.first_run <= latest_run)
+  if @holder_of(lot) != holder { @marks.push(Mark { lot, holder, first_run: latest_run + 1 }) }
 }
 
-proof fn rubbing_out_changes_no_run(marks: [Mark], lot: LotId, pin_count: Int, run: Int) {
-  require run <= pin_count
+proof fn rubbing_out_changes_no_run(marks: [Mark], lot: LotId, latest_run: Int, run: Int) {
+  require run <= latest_run
   claim marks
-      .filter(mark => mark.lot != lot or mark.first_run <= pin_count)
+      .filter(mark => mark.lot != lot or mark.first_run <= latest_run)
       .filter(mark => mark.first_run <= run)
     == marks.filter(mark => mark.first_run <= run)
 
   if marks.size > 0 {
-    rubbing_out_changes_no_run(marks[..marks.size - 1], lot, pin_count, run)
+    rubbing_out_changes_no_run(marks[..marks.size - 1], lot, latest_run, run)
   }
 }
 
@@ -72,9 +72,18 @@ pub fn HandOuts.heeded_by(self, run: Int) -> HandOuts {
   HandOuts { marks: @marks.filter(mark => mark.first_run <= run) }
 }
 
-pub fn HandOuts.has_changed_since(self, run: Int) -> Bool {
-  @marks.any(mark => mark.first_run > run)
+// Whether a lot has been handed out or taken back since the latest run.
+pub fn HandOuts.has_unheeded_marks(self, pins: Pins) -> Bool { @has_marks_after(pins.latest_run()) }
+
+// Whether one has since the pin at this position in the list was made.
+pub fn HandOuts.has_marks_since_pin(self, position: Int) -> Bool { @has_marks_after(position + 1) }
+
+// The page only makes marks for the next run, so one for any later run is from elsewhere.
+pub fn HandOuts.has_marks_beyond_next_run(self, pins: Pins) -> Bool {
+  @has_marks_after(pins.latest_run() + 1)
 }
+
+fn HandOuts.has_marks_after(self, run: Int) -> Bool { @marks.any(mark => mark.first_run > run) }
 
 // Just the lots that are out now, for a division that's made around them from its first run.
 pub fn HandOuts.from_the_start(self) -> HandOuts {

@@ -27,3 +27,15 @@ test "a pin that disagrees with a hand-out waits until the division is made afre
   expect bound_owner(pins, hand_outs.from_the_start(), club, lot) == :member(1)
   expect bound_owner(pins[..] + pins, hand_outs, club, lot) == :member(1)
 }
+
+test "a mark is unheeded until the next pin, and counts as made since each pin before it" {
+  var pins = Pins(), hand_outs = HandOuts {}
+  pins.add(Pin { lot, title: "", member: none })
+  hand_outs.mark(lot, "Ann", pins.latest_run())
+  expect hand_outs.has_unheeded_marks(pins) and not hand_outs.has_marks_beyond_next_run(pins)
+  expect hand_outs.has_marks_beyond_next_run(Pins())
+
+  pins.add(Pin { lot: :joined("1"), title: "", member: none })
+  expect not hand_outs.has_unheeded_marks(pins)
+  expect hand_outs.has_marks_since_pin(0) and not hand_outs.has_marks_since_pin(1)
+}

@@ -16,6 +16,9 @@ pub Pins is Json
 
 pub fn Pins.new() -> Pins { Pins { all: [] } }
 
+// The matcher's run 0 has no pins, and each pin adds a run. The latest gives the division on show.
+pub fn Pins.latest_run(self) -> Size { @all.size }
+
 pub fn Pins.add(edit self, pin: Pin) {
   claim @all == old @all + [pin]
 
