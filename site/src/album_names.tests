@@ -1,7 +1,7 @@
 // Whoever can see a row of the Albums can also see whose column is whose.
 import test_tabs { BrowserTab, css, wait }
-import ./fixtures { open_with, small_lists }
-import ./matcher/fixtures as clubs { triple_lists }
+import ./fixtures/clubs { small_lists, triple_lists }
+import ./fixtures/page { open_with }
 import ./reading/lists { Lists }
 
 with test_tabs

@@ -1,5 +1,6 @@
 import test_tabs { BrowserTab, css, open_blank_tab, open_tab, role }
-import ./fixtures { open_with, small_lists, tip, wait_for_matcher }
+import ./fixtures/clubs { small_lists }
+import ./fixtures/page { open_with, tip, wait_for_matcher }
 import ./reading/lists { Lists }
 
 with test_tabs

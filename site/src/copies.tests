@@ -1,12 +1,12 @@
-import ./fixtures { two_sets }
-import ./matcher/fixtures as clubs { pin, read_club }
+import ./fixtures/clubs { read_club, two_sets }
+import ./fixtures/requests { pin_on }
 import ./rules/ledger { Paid }
 
 fn some_work() -> Worksheet {
   var sheet = Worksheet { lists: two_sets, cash_limit: 7, draw: 3 }
   club = read_club(two_sets)
   sheet.lists.sets = "“C”\t½d\t\"1d\"\r\n"
-  sheet.add_pin(sheet.pins, pin(club, 2, none))
+  sheet.add_pin(sheet.pins, pin_on(club, 2, none))
   sheet.hand_outs.mark(club.lots[0].id, "Ann", 1)
   sheet.paid.push(Paid { from: "Ann", to: "Ben", pence: 200 })
   sheet

@@ -1,12 +1,13 @@
 import test_tabs { BrowserTab, css, open_tab, role, wait }
-import ./fixtures { divide, edit_list, fill, open_with, pin, small_lists, wait_for_matcher }
+import ./fixtures/clubs { small_lists }
+import ./fixtures/page { divide, edit_list, fill, open_with, pin_from_album, wait_for_matcher }
 import ./reading/lists { ListKind }
 
 with test_tabs
 
 test "a new collection is pasted in and divided, and Undo brings the old one back" {
   tab = open_with(small_lists)
-  pin(tab, "Ann's Birds", "6d", "Ann")
+  pin_from_album(tab, "Ann's Birds", "6d", "Ann")
   tab.click("Paste a new collection")
   tab.paste(
     "List of stamps",
@@ -51,7 +52,7 @@ test "half-finished edits aren't thrown away without asking" {
 test "a pin follows its stamp when the list is reordered and revalued" {
   set_time_limit(2m)
   tab = open_with(small_lists)
-  pin(tab, "Ann's Birds", "6d", "Ann")
+  pin_from_album(tab, "Ann's Birds", "6d", "Ann")
   edit_list(tab, "Stamps", small_lists.stamps.replace("16", "15").lines().reversed().join("\n"))
   edit_list(tab, "Members", small_lists.members.lines().reversed().join("\n"))
   expect tab.texts(css(".contests .facts")) == ["good · £15.00 → Ann"]
@@ -60,7 +61,7 @@ test "a pin follows its stamp when the list is reordered and revalued" {
 test "a pin waits while its stamp is out of the list" {
   set_time_limit(2m)
   tab = open_with(small_lists)
-  pin(tab, "Ann's Birds", "6d", "Ann")
+  pin_from_album(tab, "Ann's Birds", "6d", "Ann")
   edit_list(tab, "Stamps", small_lists.stamps.replace("Birds, 6d, good, 16", ""))
   expect tab.has_text(css(".pins"), "This lot has changed or left the list.")
   edit_list(tab, "Stamps", small_lists.stamps)
@@ -70,7 +71,7 @@ test "a pin waits while its stamp is out of the list" {
 test "a pin on a pair holds when the pair turns out to be a block" {
   set_time_limit(2m)
   tab = open_with(small_lists)
-  pin(tab, "Ann's Ships", "2c", "Ben")
+  pin_from_album(tab, "Ann's Ships", "2c", "Ben")
   edit_list(tab, "Stamps", small_lists.stamps + ", pair")
   expect tab.texts(css(".pins h3")) == ["Ships 2c + 5c + 1c block of 3 → Ben"]
 }
@@ -101,7 +102,7 @@ test "a mistake after a line break that the field doesn't show is still reported
 
 test "a pin holds when another copy of its stamp is added" {
   tab = open_with(small_lists)
-  pin(tab, "Ann's Birds", "6d", "Cy")
+  pin_from_album(tab, "Ann's Birds", "6d", "Cy")
   edit_list(tab, "Stamps", small_lists.stamps + "\nBirds, 6d, good, 2")
   expect tab.texts(css(".contests .reason")).first() == "Pinned to Cy. Ann goes without."
   expect tab.texts(css(".contests .facts")).first() == "good · £16.00 → Cy"
@@ -110,7 +111,7 @@ test "a pin holds when another copy of its stamp is added" {
 test "a pin stays with its pair when the label is given to another" {
   set_time_limit(2m)
   tab = open_with(small_lists)
-  pin(tab, "Ann's Ships", "2c", "Ben")
+  pin_from_album(tab, "Ann's Ships", "2c", "Ben")
   new_pair = "\nBirds, 9d, good, 2, pair".repeat(2)
   edit_list(tab, "Stamps", small_lists.stamps.replace("pair", "pair 2") + new_pair)
   expect tab.texts(css(".pins h3")) == ["Ships 2c + 5c pair → Ben"]
@@ -119,7 +120,7 @@ test "a pin stays with its pair when the label is given to another" {
 
 test "a pin holds when its member's name is put in capitals" {
   tab = open_with(small_lists)
-  pin(tab, "Ann's Birds", "6d", "Ann")
+  pin_from_album(tab, "Ann's Birds", "6d", "Ann")
   edit_list(tab, "Members", small_lists.members.replace("Ann", "ANN"))
   expect tab.texts(css(".contests .facts")) == ["good · £16.00 → ANN"]
 }
@@ -228,7 +229,7 @@ test "the mistake that stops the division is shown, however many doubts come bef
 test "lots of the old lists can't be pinned or unpinned while the new ones are divided" {
   set_time_limit(2m)
   tab = open_with(small_lists)
-  pin(tab, "Ann's Birds", "6d", "Ann")
+  pin_from_album(tab, "Ann's Birds", "6d", "Ann")
   tab.click("Edit lists")
   fill(tab, "Stamps", small_lists.stamps + "\nBirds, 1s, good, 2")
   tab.click("Divide")

@@ -1,6 +1,6 @@
 // "Issue" and "stamp" are words for headings, but these lines are data.
 import test_tabs { css }
-import ./fixtures { edit_list, open_with }
+import ./fixtures/page { edit_list, open_with }
 import ./reading/lists { Lists }
 
 with test_tabs

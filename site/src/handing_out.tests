@@ -1,5 +1,6 @@
 import test_tabs { css, role }
-import ./fixtures { open_with, small_lists, wait_for_matcher }
+import ./fixtures/clubs { small_lists }
+import ./fixtures/page { open_with, wait_for_matcher }
 
 with test_tabs
 

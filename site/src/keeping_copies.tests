@@ -1,8 +1,9 @@
 import test_tabs { BrowserTab, css, open_tab, role, wait }
 import ./copies { write_copy }
-import ./fixtures {
+import ./fixtures/clubs { small_lists, two_sets }
+import ./fixtures/page {
   click_and_wait, divide, fill, hand_out_slips, open_finished_sample, open_saved, open_with,
-  pin_from_table, small_lists, two_sets, wait_for_matcher,
+  pin_from_table, wait_for_matcher,
 }
 import ./reading/lists { Lists }
 import ./rules/ledger { Paid }

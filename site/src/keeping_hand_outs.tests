@@ -1,6 +1,7 @@
 // Edits drawn collections, and checks the hand-outs against where the stamps really are.
 import random { Rng }
-import ./matcher/fixtures { lists_of, pin, read_club }
+import ./fixtures/clubs { lists_of, read_club }
+import ./fixtures/requests { pin_on }
 import ./reading/lists { Lists }
 import ./report/refusals { Refused }
 import ./rules/pins { pinned_owner }
@@ -89,7 +90,7 @@ const members = ["Ann, 1", "Ben, 1"]
 test "a waiting pin doesn't take a handed-out lot that's revalued to look like its own" {
   var sheet = Worksheet { lists: lists_of(members, ["A, 1d, fine, 5", "A, 1d, fine, 8"], []) }
   club = read_club(sheet.lists)
-  sheet.add_pin(sheet.pins, pin(club, 1, "Ben"))
+  sheet.add_pin(sheet.pins, pin_on(club, 1, "Ben"))
   sheet.hand_outs.mark(club.lots[0].id, "Ann", 1)
   for value in [5, 8] {
     sheet.set_lists(lists_of(members, ["A, 1d, fine, {value}"], []))
@@ -102,7 +103,7 @@ test "a waiting pin doesn't take a handed-out lot that's revalued to look like i
 test "a pin stays with the handed-out copy when its twin is deleted" {
   var sheet = Worksheet { lists: lists_of(members, ["A, 1d, fine, 5", "A, 1d, fine, 5"], []) }
   twins = read_club(sheet.lists)
-  for lot, member in twins.members { sheet.add_pin(sheet.pins, pin(twins, lot, member.name)) }
+  for lot, member in twins.members { sheet.add_pin(sheet.pins, pin_on(twins, lot, member.name)) }
   sheet.hand_outs.mark(twins.lots[1].id, "Ben", 2)
   sheet.set_lists(lists_of(members, ["A, 1d, fine, 5"], []))
 

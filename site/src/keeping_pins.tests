@@ -1,7 +1,7 @@
 // Edits drawn collections, and checks the pins against the promises that the secretary made.
 import json
 import random { Rng }
-import ./matcher/fixtures { read_club }
+import ./fixtures/clubs { read_club }
 import ./reading/lists { Lists }
 import ./rules/club { Owner }
 import ./rules/pins { Pin, pinned_owner }

@@ -2,7 +2,8 @@
 // There are so few conditions and values that copies often match, or take over each other's.
 import json
 import random { Rng }
-import ./matcher/fixtures { pin, read_club }
+import ./fixtures/clubs { read_club }
+import ./fixtures/requests { pin_on }
 import ./reading/lists { Lists }
 import ./worksheet { Worksheet }
 
@@ -66,7 +67,7 @@ test "through any retyping, a pin is on its own line or waits" (seed: u32) {
   var sheet = Worksheet { lists: write_out(items) }
   for _ in 0..10 {
     lot = rng.below(items.size)
-    sheet.pins.add(pin(read_club(sheet.lists), lot, "Ann"))
+    sheet.pins.add(pin_on(read_club(sheet.lists), lot, "Ann"))
     promised.push(lot)
 
     (held, edited) = (pinned_lots(sheet), retyped(items, 1 + rng.below(4), edit rng))
@@ -99,7 +100,7 @@ test "retyping is refused, or leaves each hand-out and its pin on its own line" 
     club = read_club(sheet.lists)
     for _ in 0..=rng.below(4) {
       (lot, holder) = (rng.below(items.size), club.members[rng.below(2)].name)
-      sheet.pins.add(pin(club, lot, holder))
+      sheet.pins.add(pin_on(club, lot, holder))
       sheet.hand_outs.mark(club.lots[lot].id, holder, 0)
     }
 

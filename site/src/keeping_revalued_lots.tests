@@ -1,7 +1,8 @@
 // Checks that pins, hand-outs and payments are still about the same stamps after a revaluation.
 import json
 import random
-import ./matcher/fixtures { lists_of, pin, read_club }
+import ./fixtures/clubs { lists_of, read_club }
+import ./fixtures/requests { pin_on }
 import ./reading/lists { Lists }
 import ./report/report { report_on }
 import ./rules/club { Owner }
@@ -27,7 +28,7 @@ fn promises_in(sheet: Worksheet) -> List<(Text?, Owner?)> {
 test "a copy that's revalued to what its fellow was worth doesn't take its pin or its holder" {
   var sheet = Worksheet { lists: lists_of(members, ["A, 1d, fine, 5", "A, 1d, fine, 10"], []) }
   club = read_club(sheet.lists)
-  sheet.add_pin(sheet.pins, pin(club, 0, "Ann"))
+  sheet.add_pin(sheet.pins, pin_on(club, 0, "Ann"))
   sheet.hand_outs.mark(club.lots[1].id, "Ben", 1)
   revalue_all(edit sheet, each(200, 50))
   expect promises_in(sheet) == [(none, :member(0)), ("Ben", none)]
@@ -44,7 +45,7 @@ test "copies that are rounded to the same value keep their own holders" {
 
 test "a waiting pin doesn't take a copy that's revalued to look like its own" {
   var sheet = Worksheet { lists: lists_of(members, ["A, 1d, fine, 5", "A, 1d, fine, 10"], []) }
-  sheet.add_pin(sheet.pins, pin(read_club(sheet.lists), 0, "Ann"))
+  sheet.add_pin(sheet.pins, pin_on(read_club(sheet.lists), 0, "Ann"))
   sheet.set_lists(lists_of(members, ["A, 1d, fine, 10"], []))
   waiting = copy sheet.pins
   revalue_all(edit sheet, 50)
@@ -79,7 +80,7 @@ test "through any revaluations, each lot keeps its pin and its holder" (seed: u3
   var sheet = Worksheet { lists: Lists { stamps, members: members.join("\n") }, paid: [paid] }
   for _ in 0..4 {
     club = read_club(sheet.lists)
-    sheet.add_pin(sheet.pins, pin(club, rng.below(9), club.members.get(rng.below(3))?.name))
+    sheet.add_pin(sheet.pins, pin_on(club, rng.below(9), club.members.get(rng.below(3))?.name))
     sheet.hand_outs.mark(
       club.lots[rng.below(9)].id,
       club.members.get(rng.below(3))?.name,

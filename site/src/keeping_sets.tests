@@ -1,7 +1,7 @@
 // A pin is blamed only for the sets that it had to cost.
 import test_tabs { BrowserTab, css, role }
-import ./fixtures { open_with, pin, pin_from_table, small_lists, wait_for_matcher }
-import ./matcher/fixtures as clubs { lists_of, triple_lists }
+import ./fixtures/clubs { lists_of, small_lists, triple_lists }
+import ./fixtures/page { open_with, pin_from_album, pin_from_table, wait_for_matcher }
 import ./sample/sample { sample_lists }
 
 with test_tabs
@@ -36,7 +36,7 @@ test "a pin that costs one set doesn't cost another, just to spread them evenly"
       ["Ben, Owls, 1d", "Ben, Ships, 1d", "Ann, Ships, 1d", "Ann, Kings, 1d"],
     )
   )
-  pin(tab, "Ben's Owls", "1d", "Cy")
+  pin_from_album(tab, "Ben's Owls", "1d", "Cy")
   expect sets_changed(tab) == ["It cost 1 finished set.", "Lost: Ben's Owls"]
   expect tab.is_visible("Nobody owes anything.")
   expect tab.texts(css(".contests .reason")) == [
@@ -54,7 +54,7 @@ test "finishing the most sets comes before keeping one that was finished" {
   ]
   gaps = ["Ann, Owls, 1d, 2d, 3d", "Ben, Owls, 4d, 5d", "Cy, Owls, 2d, 4d", "Di, Owls, 3d, 5d"]
   tab = open_with(lists_of(["Ann, 30", "Ben, 20", "Cy, 10", "Di, 10"], stamps, gaps))
-  pin(tab, "Ann's Owls", "1d", "Leftover pile")
+  pin_from_album(tab, "Ann's Owls", "1d", "Leftover pile")
   expect sets_changed(tab) == [
     "It cost 2 finished sets, and won 2.",
     "Lost: Ann's Owls",

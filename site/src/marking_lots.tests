@@ -1,7 +1,8 @@
 import test_tabs { BrowserTab, css, open_tab, role }
-import ./fixtures {
-  click_and_wait, click_space, divide, edit_list, fill, hand_out_slips, on_slip, open_with, pin,
-  small_lists, tip, two_sets, wait_for_matcher,
+import ./fixtures/clubs { small_lists, two_sets }
+import ./fixtures/page {
+  click_and_wait, click_space, divide, edit_list, fill, hand_out_slips, on_slip, open_with,
+  pin_from_album, tip, wait_for_matcher,
 }
 
 with test_tabs
@@ -100,7 +101,7 @@ test "handed-out lots can be moved and their holder respelled, and deleted once 
 test "a handed-out lot outlasts its pin, and can only be pinned once it's taken back" {
   set_time_limit(2m)
   tab = open_with(two_sets)
-  pin(tab, "Ann's A", "1d", "Ann")
+  pin_from_album(tab, "Ann's A", "1d", "Ann")
   hand_out_slips(tab, ["Ann"])
   click_and_wait(tab, "Unpin A 1d")
   expect on_slip(tab, 0, "Handed out") == both_as
@@ -125,7 +126,7 @@ test "a pin whose member comes back too late waits, and can be made again" {
   with_cy = two_sets.members + "\nCy, 1"
   tab = open_with(two_sets)
   edit_list(tab, "Members", with_cy)
-  pin(tab, "Ann's A", "1d", "Cy")
+  pin_from_album(tab, "Ann's A", "1d", "Cy")
   edit_list(tab, "Members", two_sets.members)
   hand_out_slips(tab, ["Ann"])
   edit_list(tab, "Members", with_cy)
@@ -136,7 +137,7 @@ test "a pin whose member comes back too late waits, and can be made again" {
   expect on_slip(tab, 0, "Still to go") == ["A 1d fine £12.00"]
   expect tab.has_text(css(".pins"), "It will hold again after a rerun.")
   tab.click(role(:tab, "Albums"))
-  pin(tab, "Ann's A", "1d", "Cy")
+  pin_from_album(tab, "Ann's A", "1d", "Cy")
   expect tab.texts(css(".contests .facts")).first() == "fine · £12.00 → Cy"
 }
 

@@ -1,7 +1,7 @@
 // An earlier build saved lists that are now in error. Their pins have to outlast the mending.
 import test_tabs { css, role }
-import ./fixtures { open_saved, wait_for_matcher }
-import ./matcher/fixtures as clubs { lists_of, read_club }
+import ./fixtures/clubs { lists_of, read_club }
+import ./fixtures/page { open_saved, wait_for_matcher }
 import ./reading/lists { Lists }
 import ./rules/club { Owner }
 import ./rules/lots { LotId }

@@ -1,7 +1,8 @@
 import test_tabs { BrowserTab, css, open_tab, role }
-import ./fixtures {
+import ./fixtures/clubs { small_lists, two_sets }
+import ./fixtures/page {
   click_and_wait, divide, edit_list, fill, hand_out_slips, on_slip, open_finished_sample, open_with,
-  pin_from_table, small_lists, two_sets, wait_for_matcher,
+  pin_from_table, wait_for_matcher,
 }
 import ./sample/sample { sample_lists }
 

@@ -1,5 +1,6 @@
 import test_tabs { css }
-import ./fixtures { click_space, open_with, pin, small_lists, wait_for_matcher }
+import ./fixtures/clubs { small_lists }
+import ./fixtures/page { click_space, open_with, pin_from_album, wait_for_matcher }
 import ./reading/lists { Lists }
 
 with test_tabs
@@ -35,7 +36,7 @@ test "a pin reruns the rest, and shows the sets and the cash that it cost" {
 
 test "pinning half of a pair takes the other half along" {
   tab = open_with(small_lists)
-  pin(tab, "Ann's Ships", "2c", "Leftover pile")
+  pin_from_album(tab, "Ann's Ships", "2c", "Leftover pile")
   expect tab.texts(css(".pins h3")) == ["Ships 2c + 5c pair → Leftover pile"]
   expect tab.texts(css("[aria-label^=\"Ann's Ships\"] .missing")) == ["2c", "5c"]
   expect tab.texts(css(".share.owner-none .cash")) == ["£210.10"]
@@ -54,8 +55,8 @@ test "changing his mind before the rerun ends leaves just the last pin" {
 
 test "a pin and its cost survive later pins and a reload" {
   tab = open_with(small_lists)
-  pin(tab, "Ann's Birds", "6d", "Ann")
-  pin(tab, "Cy's Birds", "1d", "Cy")
+  pin_from_album(tab, "Ann's Birds", "6d", "Ann")
+  pin_from_album(tab, "Cy's Birds", "1d", "Cy")
   tab.reload()
   wait_for_matcher()
   expect tab.texts(css(".pins li:first-child .effect p")) == cost_of_6d
@@ -72,14 +73,14 @@ test "a stamp that isn't in the collection can't be pinned" {
 test "pins still work when the browser can't save them" {
   tab = open_with(small_lists)
   tab.set_storage_full(true)
-  pin(tab, "Ann's Birds", "6d", "Ann")
-  pin(tab, "Cy's Birds", "1d", "Cy")
+  pin_from_album(tab, "Ann's Birds", "6d", "Ann")
+  pin_from_album(tab, "Cy's Birds", "1d", "Cy")
   expect tab.count(css(".pins li")) == 2
 }
 
 test "a pin that finishes someone else's set shows both sides" {
   tab = open_with(Lists { ..small_lists, gaps: small_lists.gaps.replace("6d, 9d", "6d") })
-  pin(tab, "Ann's Birds", "6d", "Ann")
+  pin_from_album(tab, "Ann's Birds", "6d", "Ann")
   expect tab.texts(css(".pins .effect p"))[..3]
     == ["It cost 1 finished set, and won 1.", "Lost: Ben's Birds", "Won: Ann's Birds"]
 }

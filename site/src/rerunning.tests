@@ -1,11 +1,12 @@
 import test_tabs { css, open_blank_tab, open_tab }
-import ./fixtures { open_with, pin, small_lists, wait_for_matcher }
+import ./fixtures/clubs { small_lists }
+import ./fixtures/page { open_with, pin_from_album, wait_for_matcher }
 
 with test_tabs
 
 test "a pin survives every rerun" {
   tab = open_with(small_lists)
-  pin(tab, "Ann's Birds", "6d", "Ann")
+  pin_from_album(tab, "Ann's Birds", "6d", "Ann")
   for _ in 0..3 {
     tab.click("Rerun")
     wait_for_matcher()
@@ -53,7 +54,7 @@ test "the page says when the cash limit can't be met" {
 test "a pin can be undone and redone" {
   tab = open_with(small_lists)
   expect tab.is_disabled("Undo")
-  pin(tab, "Ann's Birds", "6d", "Ann")
+  pin_from_album(tab, "Ann's Birds", "6d", "Ann")
   tab.press("ctrl+z")
   wait_for_matcher()
   expect tab.is_visible("3 of 5 sets finished") and tab.is_disabled("Undo")
@@ -78,9 +79,9 @@ test "two tabs that pin at the same time keep both pins" {
 
 test "a lot's latest pin survives a rerun, a new cash limit and the unpinning of another lot" {
   tab = open_with(small_lists)
-  pin(tab, "Cy's Birds", "1d", "Cy")
-  pin(tab, "Ann's Birds", "6d", "Cy")
-  pin(tab, "Ann's Birds", "6d", "Ann")
+  pin_from_album(tab, "Cy's Birds", "1d", "Cy")
+  pin_from_album(tab, "Ann's Birds", "6d", "Cy")
+  pin_from_album(tab, "Ann's Birds", "6d", "Ann")
   tab.click("Rerun")
   tab.type("Cash limit", "20")
   tab.press("enter")

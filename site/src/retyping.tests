@@ -1,7 +1,8 @@
 // Retypes some of several copies on the page, and reads back who has which.
 import test_tabs { BrowserTab, css, role, wait }
-import ./fixtures { click_and_wait, divide, edit_list, fill, open_saved }
-import ./matcher/fixtures as clubs { pin, read_club }
+import ./fixtures/clubs { read_club }
+import ./fixtures/page { click_and_wait, divide, edit_list, fill, open_saved }
+import ./fixtures/requests { pin_on }
 import ./reading/lists { Lists }
 import ./sample/sample { sample_lists }
 import ./worksheet { Worksheet }
@@ -26,7 +27,7 @@ fn open_handed_out(lists: Lists, holders: [Str]) -> BrowserTab {
 
 fn open_pinned(lists: Lists, lot: Int, member: Str) -> BrowserTab {
   var sheet = Worksheet { lists }
-  sheet.pins.add(pin(read_club(lists), lot, member))
+  sheet.pins.add(pin_on(read_club(lists), lot, member))
   open_lots(sheet)
 }
 

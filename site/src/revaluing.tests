@@ -1,7 +1,8 @@
 import json
 import test_tabs { BrowserTab, css, open_tab, role }
-import ./fixtures {
-  click_and_wait, edit_list, hand_out_slips, on_slip, open_with, two_sets, wait_for_matcher,
+import ./fixtures/clubs { two_sets }
+import ./fixtures/page {
+  click_and_wait, edit_list, hand_out_slips, on_slip, open_with, wait_for_matcher,
 }
 import ./reading/lists { Lists }
 import ./sample/sample { sample_lists }

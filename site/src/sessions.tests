@@ -1,7 +1,8 @@
 // Works through drawn evenings, and checks the page against what's really in the members' hands.
 import json
 import random { Rng }
-import ./matcher/fixtures { pin, read_club }
+import ./fixtures/clubs { read_club }
+import ./fixtures/requests { pin_on }
 import ./reading/lists { Lists }
 import ./report/by_hand { values_held }
 import ./report/report { Report, report_on }
@@ -51,7 +52,7 @@ fn expect_evened_up(report: Report) {
 fn change_at_random(edit sheet: Worksheet, shown: Report, edit rng: Rng) {
   (club, lot) = (shown.club(), rng.below(lot_count))
   match rng.below(8) {
-    0..=2 => sheet.add_pin(sheet.pins, pin(club, lot, club.members.get(rng.below(4))?.name))
+    0..=2 => sheet.add_pin(sheet.pins, pin_on(club, lot, club.members.get(rng.below(4))?.name))
     3..=4 => if rng.choice(sheet.pins.all) is some(chosen) { sheet.remove_pin(chosen.lot) }
     5 => sheet.rerun()
     6 => sheet.set_lists(draw_lists(edit rng))
@@ -111,7 +112,7 @@ test "unpinning goes back to the division before the pin, whatever is out" (seed
   var sheet = Worksheet { lists: draw_lists(edit rng), cash_limit: 3 }
   before = reloaded(sheet)
   sheet.hand_out(before.division(), [1, 2, 3])
-  sheet.add_pin(sheet.pins, pin(before.club(), 4, before.club().members[rng.below(3)].name))
+  sheet.add_pin(sheet.pins, pin_on(before.club(), 4, before.club().members[rng.below(3)].name))
   sheet.remove_pin(id_of(before, 4))
   expect_same_division(before, reloaded(sheet))
 }
@@ -120,8 +121,8 @@ test "a pin that another tab has handed out lots under isn't forgotten" {
   var rng = random.new(1)
   var sheet = Worksheet { lists: draw_lists(edit rng) }
   (club, shown) = (read_club(sheet.lists), sheet.pins)
-  sheet.add_pin(shown, pin(club, 2, "Ann"))
+  sheet.add_pin(shown, pin_on(club, 2, "Ann"))
   sheet.hand_out(reloaded(sheet).division(), [3, 4, 5])
-  sheet.add_pin(shown, pin(club, 2, "Ben"))
+  sheet.add_pin(shown, pin_on(club, 2, "Ben"))
   expect sheet.pins.all.size == 2
 }

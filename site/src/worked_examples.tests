@@ -1,7 +1,8 @@
 // Examples that the owner worked through on the page, each from start to end.
 import test_tabs { BrowserTab, css, open_tab, role, wait }
-import ./fixtures {
-  click_and_wait, divide, edit_list, fill, hand_out_slips, open_with, pin, tip, wait_for_matcher,
+import ./fixtures/page {
+  click_and_wait, divide, edit_list, fill, hand_out_slips, open_with, pin_from_album, tip,
+  wait_for_matcher,
 }
 import ./reading/lists { Lists }
 
@@ -51,7 +52,7 @@ test "the README's example runs as it's shown" {
   expect owners(tab) == ["Ann", "Ann", "Ben", "Ann"]
 
   tab.click(role(:tab, "Albums"))
-  pin(tab, "Ben's Birds", "2d", "Ben")
+  pin_from_album(tab, "Ben's Birds", "2d", "Ben")
   expect tab.texts(css(".pins .effect p")) == [
     "It cost 1 finished set.",
     "Lost: Ann's Birds",

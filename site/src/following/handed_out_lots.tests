@@ -1,4 +1,4 @@
-import ../matcher/fixtures { club_of }
+import ../fixtures/clubs { club_of }
 import ./looks { looks_of }
 
 // Says what becomes of each handed-out lot. `holders` has a letter for each lot, or a dash.

@@ -1,11 +1,12 @@
 import json
-import ../matcher/fixtures { club_of, pin, request_for }
+import ../fixtures/clubs { club_of }
+import ../fixtures/requests { pin_on, request_for }
 
 // Pins one lot of the first list, and gives its position once the list has become each of the rest.
 fn follow(lot: Int, lists: [Str]) -> Int? {
   texts = lists.map(stamps => stamps.replace(" / ", "\n"))
   clubs = texts.map(stamps => club_of(["Ann, 1"], [stamps], []))
-  var pins = request_for(clubs[0], [pin(clubs[0], lot, none), pin(clubs[0], lot, "Ann")]).pins
+  var pins = request_for(clubs[0], [pin_on(clubs[0], lot, none), pin_on(clubs[0], lot, "Ann")]).pins
   for i in 1..clubs.size { pins = carry_over(pins, texts[i - 1], clubs[i]) }
 
   expect pins.all[0].lot == pins.all[1].lot

@@ -1,7 +1,7 @@
+import ../fixtures/clubs { small_club }
 import ../rules/album { finished_pages, is_finished }
 import ../rules/club { Club }
 import ../rules/hand_outs { HandOuts }
-import ./fixtures { small_club }
 import ./promise { Promise }
 import ./terms { Terms, terms_for }
 

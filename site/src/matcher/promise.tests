@@ -1,4 +1,5 @@
-import ./fixtures { club_of, pin }
+import ../fixtures/clubs { club_of }
+import ../fixtures/requests { pin_on }
 
 // Ann holds the first three lots, which are worth £9, and Ben holds the other £9.
 fn promise_after(pins: [(Int, Text?)], cash_limit: Int) -> Promise {
@@ -7,7 +8,7 @@ fn promise_after(pins: [(Int, Text?)], cash_limit: Int) -> Promise {
   previous: List<Owner> = [:member(0), :member(0), :member(0), :member(1)]
   promise_for(
     club,
-    pins.map(((lot, member)) => pin(club, lot, member)),
+    pins.map(((lot, member)) => pin_on(club, lot, member)),
     HandOuts {},
     cash_limit,
     previous,
@@ -32,7 +33,7 @@ test "a pin to the leftover pile is judged by the smaller shares that it leaves"
 test "once a pin has overfilled a share, later pins are judged by the limit from there" {
   stamps = ["A, 1d, fine, 90", "B, 1d, fine, 2", "C, 1d, fine, 2"]
   club = club_of(["Ann, 1", "Ben, 1", "Cy, 1"], stamps, [])
-  pins = [pin(club, 0, "Ann"), pin(club, 1, "Cy")]
+  pins = [pin_on(club, 0, "Ann"), pin_on(club, 1, "Cy")]
   previous: List<Owner> = [:member(0), :member(1), :member(2)]
   expect promise_for(club, pins, HandOuts {}, 200, previous) == :changes_no_set
   expect promise_for(club, pins, HandOuts {}, 199, previous) == :nothing

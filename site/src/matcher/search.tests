@@ -1,8 +1,9 @@
+import ../fixtures/clubs { club_of, read_club, small_club }
+import ../fixtures/requests { pin_on }
 import ../reading/lists { Lists }
 import ../rules/club { Club }
-import ../sample/sample { sample_lists }
 import ../rules/hand_outs { HandOuts }
-import ./fixtures { club_of, pin, read_club, small_club }
+import ../sample/sample { sample_lists }
 import ./terms { terms_for }
 
 fn score_of(puzzle: Puzzle, owners: [Owner]) -> Score {
@@ -40,8 +41,10 @@ test "weighing a small club finds the best division within the limit, if there's
   set_time_limit(3m)
   var rng = random.new(seed)
   club = small_club(seed)
-  pins =
-    List.filled_by(rng.below(4), _ => pin(club, rng.below(7), club.members.get(rng.below(4))?.name))
+  pins = List.filled_by(
+    rng.below(4),
+    _ => pin_on(club, rng.below(7), club.members.get(rng.below(4))?.name),
+  )
   choices: List<Owner> = [:member(0), :member(1), :member(2), :leftover]
   previous = List.filled_by(if pins.is_empty() { 0 } else { 7 }, _ => choices[rng.below(4)])
   puzzle = Puzzle(club, terms_for(club, pins, HandOuts {}, rng.between(0, 400)), previous)
@@ -96,8 +99,12 @@ test "a member with many finished sets is still given more" {
 
 test "it leaves pinned lots alone, so that a run has nothing to overrule" {
   club = small_club(each(0..12))
-  terms =
-    terms_for(club, [pin(club, 0, "Ben"), pin(club, 1, none), pin(club, 2, "Cy")], HandOuts {}, 300)
+  terms = terms_for(
+    club,
+    [pin_on(club, 0, "Ben"), pin_on(club, 1, none), pin_on(club, 2, "Cy")],
+    HandOuts {},
+    300,
+  )
   previous = each(List<Owner>(), owners_for(club, 300))
   expect search(Puzzle(club, terms, previous), 1)[..3] == [:member(1), :leftover, :member(2)]
 }

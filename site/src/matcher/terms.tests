@@ -1,6 +1,7 @@
 import random
+import ../fixtures/clubs { club_of, small_club }
+import ../fixtures/requests { pin_on }
 import ../report/by_hand { values_held }
-import ./fixtures { club_of, pin, small_club }
 
 fn rarities() -> Club {
   stamps = ["A, 1d, fine, 100", "A, 2d, fine, 30", "A, 3d, fine, 10", "A, 4d, fine, 10"]
@@ -27,7 +28,7 @@ test "a poor copy is left over unless somebody would take it" {
 test "when a pin overfills one share, the others split the rest by their stakes" {
   stamps = ["A, 1d, fine, 100", "A, 2d, fine, 6", "A, 3d, fine, 6"]
   club = club_of(["Ann, 1", "Ben, 1", "Cy, 3"], stamps, [])
-  terms = terms_for(club, [pin(club, 0, "Ben")], HandOuts {}, 100)
+  terms = terms_for(club, [pin_on(club, 0, "Ben")], HandOuts {}, 100)
   expect terms.standings == [:pinned(:member(1)), :free, :free]
   expect terms.targets == [300, 10_000, 900]
 }
@@ -35,8 +36,10 @@ test "when a pin overfills one share, the others split the rest by their stakes"
 test "a lot is shared out just if someone could take it on top of their pins" (seed: u32) {
   var rng = random.new(seed)
   (club, limit) = (small_club(seed), rng.between(100, 600))
-  pins =
-    List.filled_by(rng.below(6), _ => pin(club, rng.below(7), club.members.get(rng.below(4))?.name))
+  pins = List.filled_by(
+    rng.below(6),
+    _ => pin_on(club, rng.below(7), club.members.get(rng.below(4))?.name),
+  )
   standings = terms_for(club, pins, HandOuts {}, limit).standings
   pinned = values_held(club, standings.map(it => fixed_owner(it) else Owner.leftover))
   for lot, standing in standings {
@@ -51,7 +54,7 @@ test "a lot is shared out just if someone could take it on top of their pins" (s
 test "a handed-out lot takes up a share and its room just as a pinned one does" (seed: u32) {
   var rng = random.new(seed), hand_outs = HandOuts {}
   (club, limit) = (small_club(seed), rng.below(600))
-  pins = List.filled_by(rng.below(6), lot => pin(club, lot, club.members[rng.below(3)].name))
+  pins = List.filled_by(rng.below(6), lot => pin_on(club, lot, club.members[rng.below(3)].name))
   for each_pin in pins { hand_outs.mark(each_pin.lot, each_pin.member, 0) }
 
   (pinned, handed) =

@@ -1,6 +1,7 @@
 // A small club meets the cash limit whenever it can be met.
 import random { Rng }
-import ../matcher/fixtures { lists_worth, pin, read_club, request_for }
+import ../fixtures/clubs { lists_worth, read_club }
+import ../fixtures/requests { pin_on, request_for }
 import ../matcher/runs { divide }
 import ../reading/lists { Lists }
 import ../rules/club { Club }
@@ -46,7 +47,7 @@ test "up to five members and fifteen free lots meet the limit if some division d
   var rng = random.new(seed)
   (members, free, pinned) = (min(5, 2 + rng.below(6)), min(15, 8 + rng.below(12)), rng.below(3))
   (club, holders) = dealt_club(members, free + pinned, edit rng)
-  pins = List.filled_by(pinned, lot => pin(club, lot, "Mr {holders[lot]}"))
+  pins = List.filled_by(pinned, lot => pin_on(club, lot, "Mr {holders[lot]}"))
   var request = request_for(club, pins, cash_limit: 400)
   request.draw = 1 + rng.below(5)
   outcome = divide(request, none)

@@ -1,5 +1,6 @@
 import random
-import ../matcher/fixtures { crowded_club, pin, request_for }
+import ../fixtures/clubs { crowded_club }
+import ../fixtures/requests { pin_on, request_for }
 import ./by_hand { full_pages, is_within_limit, nobody_needs }
 import ./report { report_on }
 
@@ -13,7 +14,10 @@ test "each click costs what it says, and a harmless one nothing, however often a
   var before = report_on(request, none)
   for _ in 0..5 {
     (lot, member) = (rng.below(4), rng.below(4))
-    request.pins.add_after(before.division().pins, pin(club, lot, club.members.get(member)?.name))
+    request.pins.add_after(
+      before.division().pins,
+      pin_on(club, lot, club.members.get(member)?.name),
+    )
     after = report_on(request, before.outcome)
 
     (was, now) =

@@ -1,6 +1,7 @@
 // Draws clubs with conditions of every sort, and checks the albums against what was written.
 import random { Rng }
-import ../matcher/fixtures { pin, read_club, request_for }
+import ../fixtures/clubs { read_club }
+import ../fixtures/requests { pin_on, request_for }
 import ../reading/lists { Lists }
 import ../rules/album { space_on }
 import ./report { Report, report_on }
@@ -48,7 +49,7 @@ fn draw_session(seed: Int) -> Session {
   }
 
   club = read_club(lists)
-  pins = List.filled_by(rng.below(3), _ => pin(club, rng.below(5), "Mr {rng.below(3)}"))
+  pins = List.filled_by(rng.below(3), _ => pin_on(club, rng.below(5), "Mr {rng.below(3)}"))
   Session { wishes, stamps, report: report_on(request_for(club, pins), none) }
 }
 

@@ -1,4 +1,4 @@
-import ../matcher/fixtures { club_of }
+import ../fixtures/clubs { club_of }
 
 test "singles, pairs and blocks are named for what they are" {
   block = "A, 2d, fine, 1, b"

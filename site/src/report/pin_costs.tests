@@ -1,11 +1,12 @@
 import random
-import ../matcher/fixtures { club_of, crowded_club, pin, read_club, request_for, triple_lists }
+import ../fixtures/clubs { club_of, crowded_club, read_club, triple_lists }
+import ../fixtures/requests { pin_on, request_for }
 import ../matcher/runs { Request, divide }
 
 test "each pin is charged only for what it changed" {
   stamps = ["A, 1d, fine, 6", "B, 1d, fine, 4", "C, 1d, fine, 1"]
   club = club_of(["Ann, 1", "Ben, 1"], stamps, ["Ann, A, 1d", "Ben, B, 1d", "Ben, C, 1d"])
-  pins = [pin(club, 0, "Ben"), pin(club, 2, "Ann"), pin(club, 1, "Zoe")]
+  pins = [pin_on(club, 0, "Ben"), pin_on(club, 2, "Ann"), pin_on(club, 1, "Zoe")]
   outcome = divide(request_for(club, pins, cash_limit: 200), none)
 
   // With Ann's stamp, Ben has no room for his own from set B.
@@ -36,14 +37,18 @@ test "a pin can win one set as it loses another" {
     ["A, 1d, fine, 5", "B, 1d, fine, 5"],
     ["Ann, A, 1d", "Ben, A, 1d", "Ben, B, 1d"],
   )
-  outcome = divide(request_for(club, [pin(club, 0, "Ben")]), none)
+  outcome = divide(request_for(club, [pin_on(club, 0, "Ben")]), none)
   effect = pin_costs(outcome)[0].effect
   expect effect.lost == [club.pages[0]] and effect.won == [club.pages[1]]
 }
 
 fn random_pins(club: Club, count: Int, edit rng: random.Rng) -> Request {
   pins = List.filled_by(count, _ => {
-    pin(club, rng.below(club.lots.size), club.members.get(rng.below(club.members.size + 1))?.name)
+    pin_on(
+      club,
+      rng.below(club.lots.size),
+      club.members.get(rng.below(club.members.size + 1))?.name,
+    )
   })
 
   request = request_for(club, pins, cash_limit: rng.between(100, 600))
@@ -94,7 +99,7 @@ test "nor does it in a large collection, after other pins and a rerun" {
   cheap = club.lot_positions()
     .filter(lot => club.lots[lot].value() < 150 and not club.is_needed(club.lots[lot]))
   for i, lot in cheap[..8] {
-    request.pins.add(pin(club, lot, club.members.get(i % 6)?.name))
+    request.pins.add(pin_on(club, lot, club.members.get(i % 6)?.name))
   }
 
   outcome = divide(request, none)
@@ -129,21 +134,21 @@ fn harm(club: Club, before: [Owner], after: [Owner]) -> (Int, Int) {
 test "after a harmless pin, other lots still move to keep the payments small" {
   stamps = ["A, 1d, fine, 1", "B, 1d, fine, 4", "C, 1d, fine, 5"]
   club = club_of(["Ann, 1", "Ben, 1"], stamps, ["Ann, A, 1d"])
-  outcome = divide(request_for(club, [pin(club, 1, "Ben")]), none)
+  outcome = divide(request_for(club, [pin_on(club, 1, "Ben")]), none)
   expect pin_costs(outcome)[0].effect
     == Effect { lost: [], won: [], other_lots_moved: 1, cash_before: 0, cash_after: 100 }
 }
 
 test "a harmless pin of a lot that somebody needs can win a set" {
   club = club_of(["Ann, 3", "Ben, 1"], ["A, 1d, fine, 14", "B, 1d, poor, 4"], ["Ben, A, 1d"])
-  outcome = divide(request_for(club, [pin(club, 1, "Ann"), pin(club, 0, "Ben")]), none)
+  outcome = divide(request_for(club, [pin_on(club, 1, "Ann"), pin_on(club, 0, "Ben")]), none)
   expect is_harmless(outcome, 1)
   expect pin_costs(outcome)[1].effect.won == club.pages
 }
 
 test "a replaced pin keeps its cost, and doesn't bind again when the later pin's member has gone" {
   club = club_of(["Ann, 1", "Ben, 1"], ["A, 1d, fine, 5", "B, 1d, fine, 5"], ["Ann, A, 1d"])
-  pins = [pin(club, 0, each(some("Ben"), none)), pin(club, 0, "Zoe")]
+  pins = [pin_on(club, 0, each(some("Ben"), none)), pin_on(club, 0, "Zoe")]
   outcome = divide(request_for(club, pins), none)
   expect pin_costs(outcome).map(cost => (cost.state, cost.effect.lost.size, cost.effect.won.size))
     == [(:replaced, 1, 0), (:member_is_gone, 0, 1)]

@@ -1,4 +1,5 @@
-import ../matcher/fixtures { club_of, pin, request_for }
+import ../fixtures/clubs { club_of }
+import ../fixtures/requests { pin_on, request_for }
 import ../matcher/runs { divide }
 import ../rules/club { Club }
 import ../rules/pins { Pin }
@@ -63,7 +64,7 @@ test "a member who gets another copy isn't a rival" {
 test "pins and leftovers say so" {
   stamps = ["A, 1d, fine, 5", "A, 2d, fine, 500", "A, 3d, poor, 1", "A, 4d, fine, 1"]
   club = club_of(equals, stamps, ["Ann, A, 1d, 2d"])
-  expect reasons(club, pins: [pin(club, 0, "Ben"), pin(club, 3, none)]) == [
+  expect reasons(club, pins: [pin_on(club, 0, "Ben"), pin_on(club, 3, none)]) == [
     "Pinned to Ben. Ann goes without.",
     "It's worth more than any share has room for. Ann goes without.",
     "It's a poor copy that nobody would mount.",
@@ -77,21 +78,21 @@ test "a set that's kept through a pin is the reason, even after more pins that m
     ["A, 1d, fine, 3", "B, 1d, fine, 1", "C, 1d, fine, 2", "D, 1d, fine, 3"],
     ["Ben, A, 1d", "Ben, B, 1d", "Ann, B, 1d", "Ann, C, 1d"],
   )
-  pins = [pin(club, 0, "Cy"), pin(club, 2, "Ann"), pin(club, 3, "Zoe")]
+  pins = [pin_on(club, 0, "Cy"), pin_on(club, 2, "Ann"), pin_on(club, 3, "Zoe")]
   expect reasons(club, pins: pins[..each(1..=3)])[1]
     == "It finishes Ann's set. Ben could finish it instead, but Ann's set was already finished before the pin."
 }
 
 test "a pin that moves nothing isn't given as the reason for another lot" {
   club = club_of(equals, two_stamps, ["Ann, A, 1d", "Ben, A, 1d", "Ann, B, 1d"])
-  expect reasons(club, pins: [pin(club, 1, each("Ann", "Zoe"))])[0] == reasons(club)[0]
+  expect reasons(club, pins: [pin_on(club, 1, each("Ann", "Zoe"))])[0] == reasons(club)[0]
 }
 
 test "a harmless pin that makes room for a rarity doesn't bring it in at the cost of a set" {
   // With the poor copy handed out, each share would be £20, and just have room for the rarity.
   stamps = ["A, 1d, fine, 4", "B, 1d, fine, 4", "C, 1d, poor, 2", "D, 1d, fine, 30"]
   club = club_of(equals, stamps, ["Ann, A, 1d", "Ben, B, 1d", "Ben, D, 1d"])
-  pins = [pin(club, 2, "Ann"), pin(club, 0, "Zoe")]
+  pins = [pin_on(club, 2, "Ann"), pin_on(club, 0, "Zoe")]
   expect reasons(club, pins: pins[..each(1, 2)]) == [
     "It finishes Ann's set.",
     "It finishes Ben's set.",
@@ -105,7 +106,7 @@ test "the cash limit isn't blamed once a pin that may win no set has made room" 
   club = club_of(["Ann, 3", "Ben, 1"], stamps, ["Ben, A, 1d"])
   expect reasons(club)[0]
     .ends_with("Ben could finish the set, but that would break the cash limit.")
-  expect reasons(club, pins: [pin(club, 1, "Ann")])[0]
+  expect reasons(club, pins: [pin_on(club, 1, "Ann")])[0]
     == "It makes up Ann's share. Ben could finish the set, but pinning a lot that nobody needs leaves the finished sets as they were."
 }
 
@@ -124,7 +125,7 @@ test "a kept set is the reason when the rival's other stamp is there for the ask
   // Cy has the pair, which fills two gaps in a set that can't be finished.
   gaps = ["Ben, A, 1d", bens_gaps, "Ann, B, 1d", "Ann, C, 1d", "Cy, B, 2d, 3d, 9d"]
   club = club_of(["Ann, 1", "Ben, 1", "Cy, 1"], stamps, gaps)
-  expect reasons(club, pins: [pin(club, 0, "Cy")])[1] == "It finishes Ann's set. {why_not}"
+  expect reasons(club, pins: [pin_on(club, 0, "Cy")])[1] == "It finishes Ann's set. {why_not}"
 }
 
 test "the cash limit isn't blamed once a pin that moves nothing has made room" {
@@ -134,6 +135,6 @@ test "the cash limit isn't blamed once a pin that moves nothing has made room" {
   // Cy's share is £10.86, so he can't give up his only stamp. Of what Ben's pin leaves, it's £8.20.
   expect reasons(club)[2]
     == "It makes up Cy's share. Ann could finish the set, but that would break the cash limit."
-  expect reasons(club, pins: [pin(club, 1, "Ben")])[2]
+  expect reasons(club, pins: [pin_on(club, 1, "Ben")])[2]
     == "It makes up Cy's share. Ann could finish the set, but a pin that moves no lot leaves the rest as it was."
 }

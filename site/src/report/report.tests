@@ -1,5 +1,6 @@
 import random
-import ../matcher/fixtures { club_of, crowded_club, pin, read_club, request_for, small_club }
+import ../fixtures/clubs { club_of, crowded_club, read_club, small_club }
+import ../fixtures/requests { pin_on, request_for }
 import ../reading/lists { Lists }
 import ./space_notes { note_on }
 
@@ -25,8 +26,10 @@ test "whatever is pinned, the report adds up and explains every gap" {
   seed = each(0..30)
   var rng = random.new(seed)
   club = each(small_club(seed), crowded_club(seed, 3))
-  pins =
-    List.filled_by(rng.below(5), _ => pin(club, rng.below(7), club.members.get(rng.below(4))?.name))
+  pins = List.filled_by(
+    rng.below(5),
+    _ => pin_on(club, rng.below(7), club.members.get(rng.below(4))?.name),
+  )
   check(report_on(request_for(club, pins, cash_limit: rng.between(100, 900)), none))
 }
 
@@ -53,7 +56,7 @@ test "a thousand stamps are divided within the cash limit" {
 test "a lot is left over when a pin has taken the only room for it" {
   stamps = ["A, 2d, fine, 300", "A, 3d, fine, 100", "A, 4d, poor, 300"]
   club = club_of(["Ann, 3", "Ben, 1"], stamps, [])
-  report = report_on(request_for(club, [pin(club, 2, "Ann")]), none)
+  report = report_on(request_for(club, [pin_on(club, 2, "Ann")]), none)
   expect report.division().owners == [:leftover, :member(1), :member(0)]
   expect report.settlement.payments.is_empty()
 }
@@ -61,7 +64,7 @@ test "a lot is left over when a pin has taken the only room for it" {
 test "a leftover that a pin has made room for says so, and pinning it hands it out" {
   stamps = ["A, 1d, fine, 65", "A, 2d, fine, 20", "A, 3d, fine, 20", "A, 4d, poor, 8"]
   club = club_of(["Ann, 50", "Ben, 50"], stamps, [])
-  pins = [pin(club, 3, "Ann"), pin(club, 0, "Ben")]
+  pins = [pin_on(club, 3, "Ann"), pin_on(club, 0, "Ben")]
   first = report_on(request_for(club, pins[..1]), none)
   expect first.division().owners[0] == :leftover and first.settlement.balances == [400, -400]
   expect first.reasons[0].in_full()
@@ -75,7 +78,7 @@ test "a leftover that a pin has made room for says so, and pinning it hands it o
 test "two leftovers that only have room together aren't said to have it alone" {
   stamps = ["A, 1d, fine, 100", "A, 2d, fine, 70", "A, 3d, fine, 5", "A, 4d, poor, 8"]
   club = club_of(["Ann, 1", "Ben, 1"], stamps, [])
-  pins = [pin(club, 3, "Ann"), pin(club, 0, "Ben"), pin(club, 1, "Ann")]
+  pins = [pin_on(club, 3, "Ann"), pin_on(club, 0, "Ben"), pin_on(club, 1, "Ann")]
   reports = [1, 2, 3].map(count => report_on(request_for(club, pins[..count]), none))
   expect reports[0].reasons[..2].all(it => it.why.contains("only if other leftovers come in too"))
   expect reports[1].settlement.balances == [-4350, 4350]
@@ -85,7 +88,7 @@ test "two leftovers that only have room together aren't said to have it alone" {
 test "the note on a missing space tells of every copy that has been handed out" {
   stamps = ["A, 1d, fine, 5", "A, 1d, good, 4"]
   club = club_of(["Ann, 1", "Ben, 1", "Cy, 1"], stamps, ["Cy, A, 1d"])
-  var request = request_for(club, [pin(club, 0, "Ann"), pin(club, 1, "Ben")])
+  var request = request_for(club, [pin_on(club, 0, "Ann"), pin_on(club, 1, "Ben")])
   request.hand_outs.mark(club.lots[1].id, "Ben", 2)
   expect note_on(report_on(request, none), club.pages[0], 0)
     == "Pinned to Ann. Cy goes without. Another copy has been handed out to Ben."
@@ -97,7 +100,7 @@ test "the note on a missing space tells of every copy that has been handed out" 
 
 test "a pin that disagrees with a hand-out waits, and holds once the lot is back and rerun" {
   club = club_of(["Ann, 1", "Ben, 1"], ["A, 1d, fine, 5"], [])
-  var request = request_for(club, [pin(club, 0, "Ben")])
+  var request = request_for(club, [pin_on(club, 0, "Ben")])
   request.hand_outs.mark(club.lots[0].id, "Ann", 1)
   request.hand_outs = request.hand_outs.from_the_start()
   out = report_on(request, none)

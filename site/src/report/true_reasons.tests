@@ -1,6 +1,7 @@
 // Reads each reason on drawn clubs, and checks by hand that what it says is so.
 import random
-import ../matcher/fixtures { club_of, crowded_club, pin, request_for, small_club }
+import ../fixtures/clubs { club_of, crowded_club, small_club }
+import ../fixtures/requests { pin_on, request_for }
 import ../matcher/runs { Outcome, divide }
 import ../rules/cash { fair_shares }
 import ../rules/club { AlbumPage, Club, Owner }
@@ -35,7 +36,7 @@ test "every reason is true when pins of poor copies make room for dear lots" (se
   poor = List.filled_by(2, _ => "A, 1d, poor, {1 + rng.below(30)}")
   dear = [8, 80, 160].map(most => "A, 2d, fine, {rng.between(most / 4, most)}")
   club = club_of(["Ann, 1", "Ben, 1"], [poor.join("\n"), dear.join("\n")], [])
-  pins = List.filled_by(1 + rng.below(2), lot => pin(club, lot, club.members[rng.below(2)].name))
+  pins = List.filled_by(1 + rng.below(2), lot => pin_on(club, lot, club.members[rng.below(2)].name))
   _ = check_reasons(divide(request_for(club, pins), none))
 }
 
@@ -70,7 +71,7 @@ fn check_handing_out(seed: Int) -> List<Text> {
     } else if rng.below(3) > 0 and outcome.division.owners[lot] is :member(member) {
       request.hand_outs.mark(club.lots[lot].id, club.members[member].name, count)
     } else {
-      request.pins.add(pin(club, lot, club.members.get(rng.below(4))?.name))
+      request.pins.add(pin_on(club, lot, club.members.get(rng.below(4))?.name))
     }
 
     outcome = divide(request, outcome)
@@ -92,7 +93,7 @@ fn check_session(seed: Int) -> List<Text> {
     lot = rng.below(club.lots.size)
     stays = rng.below(3) == 0
     member = if stays and outcome.division.owners[lot] is :member(it) { it } else { rng.below(5) }
-    request.pins.add(pin(club, lot, names.get(member)))
+    request.pins.add(pin_on(club, lot, names.get(member)))
     outcome = divide(request, outcome)
     said += check_reasons(outcome)
   }

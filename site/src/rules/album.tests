@@ -1,4 +1,4 @@
-import ../matcher/fixtures { club_of }
+import ../fixtures/clubs { club_of }
 
 test "a space is owned, gained or missing, and a copy below the member's standard doesn't count" {
   stamps = [
