@@ -1,7 +1,7 @@
 // A member who asks for mint, or for used, fills their gaps with nothing else.
 import test_tabs { css, role }
-import ./fixtures/clubs { lists_of }
-import ./fixtures/page { click_space, open_with, tip, wait_for_matcher }
+import ../fixtures/clubs { lists_of }
+import ../fixtures/page { click_space, open_with, tip, wait_for_matcher }
 
 with test_tabs
 

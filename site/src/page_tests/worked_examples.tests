@@ -1,10 +1,10 @@
 // Examples that the owner worked through on the page, each from start to end.
 import test_tabs { BrowserTab, css, open_tab, role, wait }
-import ./fixtures/page {
+import ../fixtures/page {
   click_and_wait, divide, edit_list, fill, hand_out_slips, open_with, pin_from_album, tip,
   wait_for_matcher,
 }
-import ./reading/lists { Lists }
+import ../reading/lists { Lists }
 
 with test_tabs
 

@@ -1,11 +1,11 @@
 // Retypes some of several copies on the page, and reads back who has which.
 import test_tabs { BrowserTab, css, role, wait }
-import ./fixtures/clubs { read_club }
-import ./fixtures/page { click_and_wait, divide, edit_list, fill, open_saved }
-import ./fixtures/requests { pin_on }
-import ./reading/lists { Lists }
-import ./sample/sample { sample_lists }
-import ./worksheet { Worksheet }
+import ../fixtures/clubs { read_club }
+import ../fixtures/page { click_and_wait, divide, edit_list, fill, open_saved }
+import ../fixtures/requests { pin_on }
+import ../reading/lists { Lists }
+import ../sample/sample { sample_lists }
+import ../worksheet { Worksheet }
 
 with test_tabs
 

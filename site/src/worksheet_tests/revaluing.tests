@@ -1,15 +1,15 @@
 // Checks that pins, hand-outs and payments are still about the same stamps after a revaluation.
 import json
 import random
-import ./fixtures/clubs { lists_of, read_club }
-import ./fixtures/requests { pin_on }
-import ./reading/lists { Lists }
-import ./report/report { report_on }
-import ./rules/club { Owner }
-import ./rules/ledger { Paid }
-import ./rules/pins { pinned_owner }
-import ./rules/revaluation { Percent, Revaluation, TooLarge }
-import ./worksheet { ListsChanged, Worksheet }
+import ../fixtures/clubs { lists_of, read_club }
+import ../fixtures/requests { pin_on }
+import ../reading/lists { Lists }
+import ../report/report { report_on }
+import ../rules/club { Owner }
+import ../rules/ledger { Paid }
+import ../rules/pins { pinned_owner }
+import ../rules/revaluation { Percent, Revaluation, TooLarge }
+import ../worksheet { ListsChanged, Worksheet }
 
 const members = ["Ann, 1", "Ben, 1"]
 

@@ -1,8 +1,8 @@
 // A pin is blamed only for the sets that it had to cost.
 import test_tabs { BrowserTab, css, role }
-import ./fixtures/clubs { lists_of, small_lists, triple_lists }
-import ./fixtures/page { open_with, pin_from_album, pin_from_table, wait_for_matcher }
-import ./sample/sample { sample_lists }
+import ../fixtures/clubs { lists_of, small_lists, triple_lists }
+import ../fixtures/page { open_with, pin_from_album, pin_from_table, wait_for_matcher }
+import ../sample/sample { sample_lists }
 
 with test_tabs
 

@@ -2,10 +2,10 @@
 // There are so few conditions and values that copies often match, or take over each other's.
 import json
 import random { Rng }
-import ./fixtures/clubs { read_club }
-import ./fixtures/requests { pin_on }
-import ./reading/lists { Lists }
-import ./worksheet { Worksheet }
+import ../fixtures/clubs { read_club }
+import ../fixtures/requests { pin_on }
+import ../reading/lists { Lists }
+import ../worksheet { Worksheet }
 
 // Items of the same size are copies. A label says nothing of where its pair stands.
 data Item { size: Int, condition: Text, pounds: Int }

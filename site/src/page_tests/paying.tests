@@ -1,10 +1,11 @@
+// Ticking payments, and what is still to pay after a change.
 import test_tabs { BrowserTab, css, open_tab, role }
-import ./fixtures/clubs { small_lists, two_sets }
-import ./fixtures/page {
+import ../fixtures/clubs { small_lists, two_sets }
+import ../fixtures/page {
   click_and_wait, divide, edit_list, fill, hand_out_slips, on_slip, open_finished_sample, open_with,
   pin_from_table, wait_for_matcher,
 }
-import ./sample/sample { sample_lists }
+import ../sample/sample { sample_lists }
 
 with test_tabs
 

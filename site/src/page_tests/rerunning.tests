@@ -1,6 +1,7 @@
+// Rerun, the cash limit and Undo, and that the pins outlast them.
 import test_tabs { css, open_blank_tab, open_tab }
-import ./fixtures/clubs { small_lists }
-import ./fixtures/page { open_with, pin_from_album, wait_for_matcher }
+import ../fixtures/clubs { small_lists }
+import ../fixtures/page { open_with, pin_from_album, wait_for_matcher }
 
 with test_tabs
 

@@ -1,7 +1,8 @@
+// Pasting and editing the lists, in one tab or two, and what an edit does to a pin.
 import test_tabs { BrowserTab, css, open_tab, role, wait }
-import ./fixtures/clubs { small_lists }
-import ./fixtures/page { divide, edit_list, fill, open_with, pin_from_album, wait_for_matcher }
-import ./reading/lists { ListKind }
+import ../fixtures/clubs { small_lists }
+import ../fixtures/page { divide, edit_list, fill, open_with, pin_from_album, wait_for_matcher }
+import ../reading/lists { ListKind }
 
 with test_tabs
 

@@ -1,7 +1,7 @@
 // What the page shows when dear lots make the cash limit hard to meet.
 import test_tabs { css }
-import ./fixtures/clubs { lists_worth }
-import ./fixtures/page { open_with, pin_from_table, wait_for_matcher }
+import ../fixtures/clubs { lists_worth }
+import ../fixtures/page { open_with, pin_from_table, wait_for_matcher }
 
 with test_tabs
 

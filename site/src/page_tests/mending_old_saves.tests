@@ -1,12 +1,12 @@
 // An earlier build saved lists that are now in error. Their pins have to outlast the mending.
 import test_tabs { css, role }
-import ./fixtures/clubs { lists_of, read_club }
-import ./fixtures/page { open_saved, wait_for_matcher }
-import ./reading/lists { Lists }
-import ./rules/club { Owner }
-import ./rules/lots { LotId }
-import ./rules/pins { Pin, pinned_owner }
-import ./worksheet { Worksheet }
+import ../fixtures/clubs { lists_of, read_club }
+import ../fixtures/page { open_saved, wait_for_matcher }
+import ../reading/lists { Lists }
+import ../rules/club { Owner }
+import ../rules/lots { LotId }
+import ../rules/pins { Pin, pinned_owner }
+import ../worksheet { Worksheet }
 
 const members = ["Ann, 50", "Ben, 50"]
 const with_total = ["Name, Stake", "Ann, 50", "Ben, 50", "Total, 100"]

@@ -1,6 +1,7 @@
+// The table of every lot, its download, and the printed slips.
 import test_tabs { css, role }
-import ./fixtures/clubs { small_lists }
-import ./fixtures/page { open_with, wait_for_matcher }
+import ../fixtures/clubs { small_lists }
+import ../fixtures/page { open_with, wait_for_matcher }
 
 with test_tabs
 

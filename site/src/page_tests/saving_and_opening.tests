@@ -1,14 +1,15 @@
+// Saving the work as a file, opening one, and the question before the work is replaced.
 import test_tabs { BrowserTab, css, open_tab, role, wait }
-import ./copies { write_copy }
-import ./fixtures/clubs { small_lists, two_sets }
-import ./fixtures/page {
+import ../copies { write_copy }
+import ../fixtures/clubs { small_lists, two_sets }
+import ../fixtures/page {
   click_and_wait, divide, fill, hand_out_slips, open_finished_sample, open_saved, open_with,
   pin_from_table, wait_for_matcher,
 }
-import ./reading/lists { Lists }
-import ./rules/ledger { Paid }
-import ./sample/sample { sample_lists }
-import ./worksheet { Worksheet }
+import ../reading/lists { Lists }
+import ../rules/ledger { Paid }
+import ../sample/sample { sample_lists }
+import ../worksheet { Worksheet }
 
 with test_tabs
 

@@ -1,8 +1,8 @@
 // Whoever can see a row of the Albums can also see whose column is whose.
 import test_tabs { BrowserTab, css, wait }
-import ./fixtures/clubs { small_lists, triple_lists }
-import ./fixtures/page { open_with }
-import ./reading/lists { Lists }
+import ../fixtures/clubs { small_lists, triple_lists }
+import ../fixtures/page { open_with }
+import ../reading/lists { Lists }
 
 with test_tabs
 

@@ -1,12 +1,13 @@
+// The Revalue dialog, and what the page shows afterwards.
 import json
 import test_tabs { BrowserTab, css, open_tab, role }
-import ./fixtures/clubs { two_sets }
-import ./fixtures/page {
+import ../fixtures/clubs { two_sets }
+import ../fixtures/page {
   click_and_wait, edit_list, hand_out_slips, on_slip, open_with, wait_for_matcher,
 }
-import ./reading/lists { Lists }
-import ./sample/sample { sample_lists }
-import ./worksheet { Worksheet }
+import ../reading/lists { Lists }
+import ../sample/sample { sample_lists }
+import ../worksheet { Worksheet }
 
 with test_tabs
 

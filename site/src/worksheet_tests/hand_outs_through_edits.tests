@@ -1,11 +1,11 @@
 // Edits drawn collections, and checks the hand-outs against where the stamps really are.
 import random { Rng }
-import ./fixtures/clubs { lists_of, read_club }
-import ./fixtures/requests { pin_on }
-import ./reading/lists { Lists }
-import ./report/refusals { Refused }
-import ./rules/pins { pinned_owner }
-import ./worksheet { Worksheet }
+import ../fixtures/clubs { lists_of, read_club }
+import ../fixtures/requests { pin_on }
+import ../reading/lists { Lists }
+import ../report/refusals { Refused }
+import ../rules/pins { pinned_owner }
+import ../worksheet { Worksheet }
 
 // A lot as it lies on the table. No two have the same value, so a value says which one was read.
 data Item { stamps: List<Int>, condition: Text = "fine", pence: Int, holder: Int? = none }

@@ -1,11 +1,11 @@
 // Edits drawn collections, and checks the pins against the promises that the secretary made.
 import json
 import random { Rng }
-import ./fixtures/clubs { read_club }
-import ./reading/lists { Lists }
-import ./rules/club { Owner }
-import ./rules/pins { Pin, pinned_owner }
-import ./worksheet { Worksheet }
+import ../fixtures/clubs { read_club }
+import ../reading/lists { Lists }
+import ../rules/club { Owner }
+import ../rules/pins { Pin, pinned_owner }
+import ../worksheet { Worksheet }
 
 // A lot as it lies on the table. No two have the same value, so a value says which one was read.
 data Item { set: Int, stamps: List<Int>, pence: Int, is_listed: Bool = true, promised: Int? = none }

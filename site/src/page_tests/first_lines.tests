@@ -1,7 +1,7 @@
 // "Issue" and "stamp" are words for headings, but these lines are data.
 import test_tabs { css }
-import ./fixtures/page { edit_list, open_with }
-import ./reading/lists { Lists }
+import ../fixtures/page { edit_list, open_with }
+import ../reading/lists { Lists }
 
 with test_tabs
 

@@ -1,15 +1,15 @@
 // Works through drawn evenings, and checks the page against what's really in the members' hands.
 import json
 import random { Rng }
-import ./fixtures/clubs { read_club }
-import ./fixtures/requests { pin_on }
-import ./reading/lists { Lists }
-import ./report/by_hand { values_held }
-import ./report/report { Report, report_on }
-import ./rules/cash { Payment }
-import ./rules/club { Owner }
-import ./rules/lots { LotId }
-import ./worksheet { Worksheet }
+import ../fixtures/clubs { read_club }
+import ../fixtures/requests { pin_on }
+import ../reading/lists { Lists }
+import ../report/by_hand { values_held }
+import ../report/report { Report, report_on }
+import ../rules/cash { Payment }
+import ../rules/club { Owner }
+import ../rules/lots { LotId }
+import ../worksheet { Worksheet }
 
 const lot_count = 8
 

@@ -1,6 +1,7 @@
+// Marking lots as handed out, taking them back, and the edits that are refused meanwhile.
 import test_tabs { BrowserTab, css, open_tab, role }
-import ./fixtures/clubs { small_lists, two_sets }
-import ./fixtures/page {
+import ../fixtures/clubs { small_lists, two_sets }
+import ../fixtures/page {
   click_and_wait, click_space, divide, edit_list, fill, hand_out_slips, on_slip, open_with,
   pin_from_album, tip, wait_for_matcher,
 }

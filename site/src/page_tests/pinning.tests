@@ -1,7 +1,8 @@
+// Making and removing pins, and what the page shows of them.
 import test_tabs { css }
-import ./fixtures/clubs { small_lists }
-import ./fixtures/page { click_space, open_with, pin_from_album, wait_for_matcher }
-import ./reading/lists { Lists }
+import ../fixtures/clubs { small_lists }
+import ../fixtures/page { click_space, open_with, pin_from_album, wait_for_matcher }
+import ../reading/lists { Lists }
 
 with test_tabs
 
