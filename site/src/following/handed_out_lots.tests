@@ -1,9 +1,9 @@
-import ../fixtures/clubs { club_of }
+import ./fixtures { club_with, singles }
 import ./looks { looks_of }
 
 // Says what becomes of each handed-out lot. `holders` has a letter for each lot, or a dash.
 fn follow(holders: Str, before: Str, after: Str) -> List<Text> {
-  clubs = [before, after].map(stamps => club_of(["Ann, 1"], [stamps.replace(" / ", "\n")], []))
+  clubs = [before, after].map(club_with)
   var hand_outs = HandOuts {}
   for i, lot in clubs[0].lots {
     if holders[i] != '-' { hand_outs.mark(lot.id, "{holders[i]}", 0) }
@@ -16,8 +16,6 @@ fn follow(holders: Str, before: Str, after: Str) -> List<Text> {
     "lot {clubs[1].position_of(id) else panic("it was found in the new list")}"
   })
 }
-
-fn singles(values: [Int]) -> Text { values.map(value => "A, 1d, fine, {value}").join(" / ") }
 
 fn pair(label: Str, value: Int) -> Text {
   "A, 1d, fine, {value}, {label} / A, 2d, fine, 1, {label}"

@@ -1,13 +1,12 @@
 import json
-import ../fixtures/clubs { club_of }
 import ../fixtures/requests { pin_on, request_for }
+import ./fixtures { as_lines, club_with, singles }
 
 // Pins one lot of the first list, and gives its position once the list has become each of the rest.
 fn follow(lot: Int, lists: [Str]) -> Int? {
-  texts = lists.map(stamps => stamps.replace(" / ", "\n"))
-  clubs = texts.map(stamps => club_of(["Ann, 1"], [stamps], []))
+  clubs = lists.map(club_with)
   var pins = request_for(clubs[0], [pin_on(clubs[0], lot, none), pin_on(clubs[0], lot, "Ann")]).pins
-  for i in 1..clubs.size { pins = carry_over(pins, texts[i - 1], clubs[i]) }
+  for i in 1..clubs.size { pins = carry_over(pins, as_lines(lists[i - 1]), clubs[i]) }
 
   expect pins.all[0].lot == pins.all[1].lot
   clubs[clubs.size - 1].position_of(pins.all[1].lot)
@@ -35,8 +34,6 @@ test "a pin waits if there's no telling which copy it was on" {
   expect follow(0, ["A, 1d, fine, 5", "A, 1d, fine, 4 / A, 1d, fine, 6"]) is none
 }
 
-fn singles(values: [Int]) -> Text { values.map(value => "A, 1d, fine, {value}").join(" / ") }
-
 test "a pin waits if its copy is moved while any of them is retyped, and not if that's two edits" {
   expect follow(each(0, 1), [singles([4, 8]), singles([8, 5])]) is none
   expect follow(0, [singles([4, 8]), singles([8, 4]), singles([8, 5])]) == 1
@@ -56,7 +53,7 @@ test "a waiting pin takes its own copy when that's retyped back, and no other" {
 
 test "a pin that an earlier build left waiting still holds when its copy comes back" {
   saved = `{"all":[{"lot":{"gone":["a\n1d\nfine\n800",1]},"title":"A 1d","member":"Ann"}]}`
-  club = club_of(["Ann, 1"], ["A, 1d, fine, 4", "A, 1d, fine, 8"], [])
+  club = club_with(singles([4, 8]))
   pins = carry_over(json.decode<Pins>(saved), "A, 1d, fine, 4\nA, 1d, good, 8", club)
   expect club.position_of(pins.all[0].lot) == 1
 }

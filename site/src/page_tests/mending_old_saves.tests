@@ -1,11 +1,11 @@
 // An earlier build saved lists that are now in error. Their pins have to outlast the mending.
 import test_tabs { css, role }
-import ../fixtures/clubs { lists_of, read_club }
+import ../fixtures/clubs { lists_of }
+import ../fixtures/commitments { commitments_in }
 import ../fixtures/page { open_saved, wait_for_matcher }
 import ../reading/lists { Lists }
-import ../rules/club { Owner }
 import ../rules/lots { LotId }
-import ../rules/pins { Pin, pinned_owner }
+import ../rules/pins { Pin }
 import ../worksheet { Worksheet }
 
 const members = ["Ann, 50", "Ben, 50"]
@@ -15,12 +15,6 @@ fn pinned_to_ben(lists: Lists, lot: LotId) -> Worksheet {
   var sheet = Worksheet { lists }
   sheet.pins.add(Pin { lot, title: "", member: "Ben" })
   sheet
-}
-
-fn pins_after(take sheet: Worksheet, mended: Lists) -> List<Owner?> {
-  sheet.set_lists(mended)
-  club = read_club(mended)
-  club.lots.map(lot => pinned_owner(sheet.pins.all, club, lot.id))
 }
 
 test "a saved total asks to be deleted, and then the real members have it all" with test_tabs {
@@ -45,15 +39,16 @@ test "a saved total asks to be deleted, and then the real members have it all" w
 }
 
 test "a pin follows its lot if the stamps are edited as a total is deleted" {
-  sheet = pinned_to_ben(lists_of(with_total, ["A, 1d, fine, 5"], []), :single("a\n1d\nfine", 1))
-  mended = lists_of(members, ["A, 1d, fine, 4", "A, 1d, fine, 5"], [])
-  expect pins_after(sheet, mended) == [none, :member(1)]
+  var sheet = pinned_to_ben(lists_of(with_total, ["A, 1d, fine, 5"], []), :single("a\n1d\nfine", 1))
+  sheet.set_lists(lists_of(members, ["A, 1d, fine, 4", "A, 1d, fine, 5"], []))
+  expect commitments_in(sheet).pinned_to == [none, :member(1)]
 }
 
 test "a pin follows a stamp that had to stop saying both mint and used" {
   saved = lists_of(members, ["A, 1d, mint used, 5", "A, 1d, mint, 7"], [])
   mended = lists_of(members, ["A, 1d, {each("mint", "used", "fine")}, 5", "A, 1d, mint, 7"], [])
-  expect pins_after(pinned_to_ben(saved, :single("a\n1d\nmint used", 1)), mended)
-    == [:member(1), none]
-  expect pins_after(pinned_to_ben(saved, :single("a\n1d\nmint", 1)), mended) == [none, :member(1)]
+  var sheets = ["mint used", "mint"].map(it => pinned_to_ben(saved, :single("a\n1d\n{it}", 1)))
+  for edit sheet in sheets { sheet.set_lists(mended) }
+  expect commitments_in(sheets[0]).pinned_to == [:member(1), none]
+  expect commitments_in(sheets[1]).pinned_to == [none, :member(1)]
 }

@@ -1,40 +1,25 @@
-// Edits drawn collections, and checks the hand-outs against where the stamps really are.
+// Edits drawn collections, and checks the hand-outs against where the stamps really are. No two
+// items have the same value, so a value says which one was read.
 import random { Rng }
 import ../fixtures/clubs { lists_of, read_club }
+import ../fixtures/items { Item, draw_item, retype_in_place, write_shuffled }
 import ../fixtures/requests { pin_on }
 import ../reading/lists { Lists }
 import ../report/refusals { Refused }
 import ../rules/pins { pinned_owner }
 import ../worksheet { Worksheet }
 
-// A lot as it lies on the table. No two have the same value, so a value says which one was read.
-data Item { stamps: List<Int>, condition: Text = "fine", pence: Int, holder: Int? = none }
-
-fn draw_item(pence: Int, edit rng: Rng) -> Item {
-  Item { stamps: List.filled_by(1 + rng.below(2), _ => rng.below(2)), pence }
-}
-
-fn cells_of(item: Item) -> Text { "{item.condition}, {item.pence}p" }
-
-// Each time, the lines come in a new order, the pairs have new labels, and the case may change.
-fn write_out(take items: List<Item>, round: Int, edit rng: Rng) -> Lists {
-  var lines = List<Text>()
-  rng.shuffle(edit items)
-  for i, item in items {
-    label = if item.stamps.size > 1 { "pair {round}-{i}" } else { "" }
-    for stamp in item.stamps { lines.push("A, {stamp}d, {cells_of(item)}, {label}") }
-  }
-
-  rng.shuffle(edit lines)
+// Each time, the pairs have labels that they've never had, and the members may be respelled.
+fn draw_lists(items: [Item], round: Int, edit rng: Rng) -> Lists {
   names = ["Ann Lee, 1\nBen, 1", "ANN  LEE, 3\nben, 1, mint"][rng.below(2)]
-  Lists { stamps: lines.join("\n"), members: names }
+  Lists { stamps: write_shuffled(items, "pair {round}-", edit rng), members: names }
 }
 
 test "an edit is refused just if it harms a handed-out lot, and no other moves one" (seed: u32) {
   set_time_limit(3m)
   var rng = random.new(seed)
   var items = List.filled_by(6, i => draw_item(i, edit rng))
-  var sheet = Worksheet { lists: write_out(items, 0, edit rng) }
+  var sheet = Worksheet { lists: draw_lists(items, 0, edit rng) }
   for fresh in 100..120 {
     // The last item is never deleted, since an empty list is an error.
     (chosen, step) = (rng.below(items.size), if items.size == 1 { 0 } else { rng.below(7) })
@@ -53,17 +38,16 @@ test "an edit is refused just if it harms a handed-out lot, and no other moves o
       else => {}
     }
 
-    lists = write_out(edited, fresh, edit rng)
+    lists = draw_lists(edited, fresh, edit rng)
     before = copy sheet
-    if step is 3..=4 and items[chosen].holder is not none {
+    if step is 3..=4 and items[chosen].member is not none {
       expect sheet.set_lists(lists) fails Refused { .. }
       expect sheet == before
     } else {
       sheet.set_lists(lists) catch _ {
         // Sorting and retyping together may take two edits.
         expect step is 2 | 4 and sheet == before
-        stamps = before.lists.stamps.replace(cells_of(items[chosen]), cells_of(edited[chosen]))
-        sheet.set_lists(Lists { ..before.lists, stamps })
+        retype_in_place(edit sheet, items[chosen], edited[chosen])
         sheet.set_lists(lists)
       }
 
@@ -73,7 +57,7 @@ test "an edit is refused just if it harms a handed-out lot, and no other moves o
     club = sheet.club() else panic("the record fits the lists")
     for lot in club.lots {
       item = items.first_where(it => it.pence == lot.stamps[0].value) else panic("it was listed")
-      expect sheet.hand_outs.holder_of(lot.id) == item.holder.map(it => club.members[it].name)
+      expect sheet.hand_outs.holder_of(lot.id) == item.member.map(it => club.members[it].name)
     }
   }
 }
@@ -81,8 +65,8 @@ test "an edit is refused just if it harms a handed-out lot, and no other moves o
 fn toggle(edit sheet: Worksheet, edit item: Item, member: Int) {
   club = read_club(sheet.lists)
   lot = club.lots.first_where(it => it.stamps[0].value == item.pence) else panic("it's listed")
-  item.holder = if item.holder is none { member } else { none }
-  sheet.hand_outs.mark(lot.id, item.holder.map(it => club.members[it].name), 0)
+  item.member = if item.member is none { member } else { none }
+  sheet.hand_outs.mark(lot.id, item.member.map(it => club.members[it].name), 0)
 }
 
 const members = ["Ann, 1", "Ben, 1"]

@@ -3,33 +3,29 @@
 import json
 import random { Rng }
 import ../fixtures/clubs { read_club }
+import ../fixtures/commitments { commitments_in }
+import ../fixtures/items { Item, write_in_order }
 import ../fixtures/requests { pin_on }
 import ../reading/lists { Lists }
 import ../worksheet { Worksheet }
 
-// Items of the same size are copies. A label says nothing of where its pair stands.
-data Item { size: Int, condition: Text, pounds: Int }
-
-fn draw_item(size: Int, edit rng: Rng) -> Item {
-  Item { size, condition: ["fine", "fine", "good"][rng.below(3)], pounds: 1 + rng.below(3) }
+// Items of the same size are copies.
+fn draw_copy(size: Int, edit rng: Rng) -> Item {
+  Item {
+    stamps: List.filled_by(size, stamp => Int(stamp)),
+    condition: ["fine", "fine", "good"][rng.below(3)],
+    pence: 100 * (1 + rng.below(3)),
+  }
 }
 
 fn draw_items(edit rng: Rng) -> List<Item> {
-  var items = [1, 1, 1, 2, 2, 2].map(size => draw_item(size, edit rng))
+  var items = [1, 1, 1, 2, 2, 2].map(size => draw_copy(size, edit rng))
   rng.shuffle(edit items)
   items
 }
 
-fn write_out(items: [Item]) -> Lists {
-  var stamps = ""
-  for i, item in items {
-    label = if item.size > 1 { "pair {i * 5 % 7}" } else { "" }
-    for stamp in 0..item.size {
-      stamps.add("A, {stamp}d, {item.condition}, {item.pounds}, {label}\n")
-    }
-  }
-
-  Lists { stamps, members: "Ann, 1\nBen, 1" }
+fn lists_for(items: [Item]) -> Lists {
+  Lists { stamps: write_in_order(items), members: "Ann, 1\nBen, 1" }
 }
 
 // Swapped values can't be told from sorting, so an edit that comes to no more than that is redrawn.
@@ -38,7 +34,7 @@ fn retyped(items: [Item], count: Int, edit rng: Rng) -> List<Item> {
     var edited = List.filled_by(items.size, i => items[i])
     for _ in 0..count {
       edit item = edited[rng.below(items.size)]
-      item = draw_item(item.size, edit rng)
+      item = draw_copy(item.stamps.size, edit rng)
     }
 
     if not [1, 2].any(size => is_reordering(items, edited, size)) { return edited }
@@ -46,41 +42,33 @@ fn retyped(items: [Item], count: Int, edit rng: Rng) -> List<Item> {
 }
 
 fn is_reordering(before: [Item], after: [Item], size: Int) -> Bool {
-  (was, now) = (before.filter(it => it.size == size), after.filter(it => it.size == size))
+  (was, now) =
+    (before.filter(it => it.stamps.size == size), after.filter(it => it.stamps.size == size))
   was != now and was.all(item => was.count(it => it == item) == now.count(it => it == item))
-}
-
-// The position of each pin's lot, or none if the pin waits.
-fn pinned_lots(sheet: Worksheet) -> List<Int?> {
-  club = read_club(sheet.lists)
-  sheet.pins.all.map(it => club.position_of(it.lot))
-}
-
-fn holders(sheet: Worksheet) -> List<Text?> {
-  read_club(sheet.lists).lots.map(lot => sheet.hand_outs.holder_of(lot.id))
 }
 
 test "through any retyping, a pin is on its own line or waits" (seed: u32) {
   set_time_limit(3m)
   var rng = random.new(seed)
   var items = draw_items(edit rng), promised = List<Int>()
-  var sheet = Worksheet { lists: write_out(items) }
+  var sheet = Worksheet { lists: lists_for(items) }
   for _ in 0..10 {
     lot = rng.below(items.size)
     sheet.pins.add(pin_on(read_club(sheet.lists), lot, "Ann"))
     promised.push(lot)
 
-    (held, edited) = (pinned_lots(sheet), retyped(items, 1 + rng.below(4), edit rng))
-    sheet.set_lists(write_out(edited))
+    (held, edited) =
+      (commitments_in(sheet).lots_of_pins, retyped(items, 1 + rng.below(4), edit rng))
+    sheet.set_lists(lists_for(edited))
     sheet = json.decode<Worksheet>(json.encode(sheet))
-    for i, found in pinned_lots(sheet) {
+    for i, found in commitments_in(sheet).lots_of_pins {
       own = promised[i]
       expect found is none or found == own
 
       // If just one copy was retyped, only a new condition can make a pin wait.
       changes = List.filled_by(
         items.size,
-        it => items[it].size == items[own].size and items[it] != edited[it],
+        it => items[it].stamps == items[own].stamps and items[it] != edited[it],
       )
       if changes.count(it => it) <= 1 and items[own].condition == edited[own].condition {
         expect held[i] is none or found == own
@@ -96,7 +84,7 @@ test "retyping is refused, or leaves each hand-out and its pin on its own line" 
   var rng = random.new(seed)
   for _ in 0..10 {
     items = draw_items(edit rng)
-    var sheet = Worksheet { lists: write_out(items) }
+    var sheet = Worksheet { lists: lists_for(items) }
     club = read_club(sheet.lists)
     for _ in 0..=rng.below(4) {
       (lot, holder) = (rng.below(items.size), club.members[rng.below(2)].name)
@@ -104,19 +92,19 @@ test "retyping is refused, or leaves each hand-out and its pin on its own line" 
       sheet.hand_outs.mark(club.lots[lot].id, holder, 0)
     }
 
-    (before, edited) = (copy sheet, retyped(items, 1 + rng.below(4), edit rng))
+    (promised, edited) = (commitments_in(sheet), retyped(items, 1 + rng.below(4), edit rng))
     changed = club.lot_positions().filter(it => items[it] != edited[it])
     is_regraded = changed.any(
-      it => holders(before)[it] is not none and items[it].condition != edited[it].condition
+      it => promised.holders[it] is not none and items[it].condition != edited[it].condition
     )
 
-    sheet.set_lists(write_out(edited)) catch _ {
+    sheet.set_lists(lists_for(edited)) catch _ {
       // One copy that's like no other can always be revalued, and regraded if it's in the box.
       expect is_regraded or changed.size > 1 or items.count(it => it == items[changed[0]]) > 1
       continue
     }
 
     expect not is_regraded
-    expect holders(sheet) == holders(before) and pinned_lots(sheet) == pinned_lots(before)
+    expect commitments_in(sheet) == promised
   }
 }

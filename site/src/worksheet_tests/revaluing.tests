@@ -2,12 +2,11 @@
 import json
 import random
 import ../fixtures/clubs { lists_of, read_club }
+import ../fixtures/commitments { Commitments, commitments_in }
 import ../fixtures/requests { pin_on }
 import ../reading/lists { Lists }
 import ../report/report { report_on }
-import ../rules/club { Owner }
 import ../rules/ledger { Paid }
-import ../rules/pins { pinned_owner }
 import ../rules/revaluation { Percent, Revaluation, TooLarge }
 import ../worksheet { ListsChanged, Worksheet }
 
@@ -17,21 +16,14 @@ fn revalue_all(edit sheet: Worksheet, percent: Percent) {
   sheet.revalue(copy sheet.lists, Revaluation { set: none, percent })
 }
 
-// The lots keep their order, so this says who holds each, and who it's pinned to.
-fn promises_in(sheet: Worksheet) -> List<(Text?, Owner?)> {
-  club = sheet.club() else panic("the record fits the lists")
-  club.lots.map(
-    lot => (sheet.hand_outs.holder_of(lot.id), pinned_owner(sheet.pins.all, club, lot.id))
-  )
-}
-
 test "a copy that's revalued to what its fellow was worth doesn't take its pin or its holder" {
   var sheet = Worksheet { lists: lists_of(members, ["A, 1d, fine, 5", "A, 1d, fine, 10"], []) }
   club = read_club(sheet.lists)
   sheet.add_pin(sheet.pins, pin_on(club, 0, "Ann"))
   sheet.hand_outs.mark(club.lots[1].id, "Ben", 1)
   revalue_all(edit sheet, each(200, 50))
-  expect promises_in(sheet) == [(none, :member(0)), ("Ben", none)]
+  expect commitments_in(sheet)
+    == Commitments { holders: [none, "Ben"], pinned_to: [:member(0), none], lots_of_pins: [0] }
 }
 
 test "copies that are rounded to the same value keep their own holders" {
@@ -40,7 +32,8 @@ test "copies that are rounded to the same value keep their own holders" {
   for lot, member in club.members { sheet.hand_outs.mark(club.lots[lot].id, member.name, 0) }
   revalue_all(edit sheet, 10)
   expect sheet.lists.stamps == "A, 1d, fine, 0.01\nA, 1d, fine, 0.01"
-  expect promises_in(sheet) == [("Ann", none), ("Ben", none)]
+  expect commitments_in(sheet)
+    == Commitments { holders: ["Ann", "Ben"], pinned_to: [none, none], lots_of_pins: [] }
 }
 
 test "a waiting pin doesn't take a copy that's revalued to look like its own" {
@@ -49,7 +42,9 @@ test "a waiting pin doesn't take a copy that's revalued to look like its own" {
   sheet.set_lists(lists_of(members, ["A, 1d, fine, 10"], []))
   waiting = copy sheet.pins
   revalue_all(edit sheet, 50)
-  expect promises_in(sheet) == [(none, none)] and sheet.pins == waiting
+  expect commitments_in(sheet)
+    == Commitments { holders: [none], pinned_to: [none], lots_of_pins: [none] }
+  expect sheet.pins == waiting
 }
 
 test "100%, a value that's too large, and lists that he hasn't seen all change nothing" {
@@ -91,11 +86,11 @@ test "through any revaluations, each lot keeps its pin and its holder" (seed: u3
     set = if rng.below(2) == 0 { none } else { some(rng.below(2)) }
     sheet.revalue(before.lists, Revaluation { set, percent: [25, 50, 101, 200, 300][rng.below(5)] })
     sheet = json.decode<Worksheet>(json.encode(sheet))
-    expect promises_in(sheet) == promises_in(before) and sheet.paid == [paid]
+    expect commitments_in(sheet) == commitments_in(before) and sheet.paid == [paid]
   }
 
   report = report_on(sheet.request_for(read_club(sheet.lists)), none, paid: sheet.paid)
-  for lot, (holder, _) in promises_in(sheet) {
+  for lot, holder in commitments_in(sheet).holders {
     expect holder is none
       or report.division().owners[lot] == :member(if holder == "Ann" { 0 } else { 1 })
   }
