@@ -1,7 +1,7 @@
 import ../fixtures/clubs { small_club }
 import ../rules/album { finished_pages, is_finished }
 import ../rules/club { Club }
-import ../rules/hand_outs { HandOuts }
+import ./givens { Givens }
 import ./promise { Promise }
 import ./terms { Terms, terms_for }
 
@@ -64,7 +64,7 @@ test "the running score matches a plain count, and moves can be taken back" (
   moves: List<(SmallLot, SmallMember)>,
 ) {
   club = small_club(seed)
-  terms = terms_for(club, [], HandOuts {}, 300)
+  terms = terms_for(Givens { club, cash_limit: 300 })
   previous = List.filled_by(7, lot => Owner.member(lot % 3))
   var board = Board(Puzzle(club, terms, previous, promise: promise))
   start = board.score()

@@ -3,41 +3,40 @@
 import ../rules/album { fills_page, is_finished }
 import ../rules/club { Club, Owner }
 import ../rules/division { Division }
-import ../rules/hand_outs { HandOuts, bound_owner }
-import ../rules/pins { Pin, Pins }
+import ../rules/pins { Pins }
 import ../rules/settlement { settle }
+import ./givens { Givens }
 import ./terms { terms_around }
 
 // A harmless pin loses no set. If nobody needs its lot, it wins none either.
 pub type Promise = nothing | loses_no_set | changes_no_set
 
 // This is about the last of the pins. `previous` has the owners just before it.
-pub fn promise_for(
-  club: Club,
-  pins: [Pin],
-  hand_outs: HandOuts,
-  cash_limit: Int,
-  previous: [Owner],
-) -> Promise {
+pub fn promise_for(givens: Givens, previous: [Owner]) -> Promise {
   // Every harmless pin is judged so.
-  claim if pins.last() is some(pin)
-      and pin.owner(club) is not none
-      and club.position_of(pin.lot) is some(lot)
-      and is_harmless(club, cash_limit, previous, handed_over(club, pins, hand_outs, previous)) {
-    result == if club.is_needed(club.lots[lot]) { Promise.loses_no_set } else { :changes_no_set }
+  claim if givens.pins.last() is some(pin)
+      and pin.owner(givens.club) is not none
+      and givens.club.position_of(pin.lot) is some(lot)
+      and is_harmless(givens.club, givens.cash_limit, previous, givens.imposed_on(previous)) {
+    result
+      == if givens.club.is_needed(givens.club.lots[lot]) {
+        Promise.loses_no_set
+      } else {
+        :changes_no_set
+      }
   }
 
   // A pin that breaks up a set never is.
-  claim result == :nothing
-    or loses_no_set(club, previous, handed_over(club, pins, hand_outs, previous))
+  claim result == :nothing or loses_no_set(givens.club, previous, givens.imposed_on(previous))
 
-  newest = pins.last() else return :nothing
+  club = givens.club
+  newest = givens.pins.last() else return :nothing
   lot = club.position_of(newest.lot) else return :nothing
   if newest.owner(club) is none { return :nothing }
 
-  handed = handed_over(club, pins, hand_outs, previous)
+  handed = givens.imposed_on(previous)
   if not keeps_sets(club, previous, handed) { return :nothing }
-  if not is_within_limit(club, pins, hand_outs, cash_limit, handed) { return :nothing }
+  if not is_within_limit(givens, handed) { return :nothing }
 
   if club.is_needed(club.lots[lot]) { :loses_no_set } else { :changes_no_set }
 }
@@ -64,19 +63,6 @@ pub fn Promise.is_kept(self, club: Club, before: [Owner], after: [Owner]) -> Boo
   }
 }
 
-pub fn handed_over(club: Club, pins: [Pin], hand_outs: HandOuts, owners: [Owner]) -> List<Owner> {
-  require owners.size == club.lots.size
-  claim result.size == owners.size
-  claim every i, lot in club.lots {
-    result[i] == (bound_owner(pins, hand_outs, club, lot.id) else owners[i])
-  }
-
-  List.filled_by(
-    owners.size,
-    lot => bound_owner(pins, hand_outs, club, club.lots[lot].id) else owners[lot],
-  )
-}
-
 fn keeps_sets(club: Club, before: [Owner], after: [Owner]) -> Bool {
   claim result == loses_no_set(club, before, after)
 
@@ -84,13 +70,8 @@ fn keeps_sets(club: Club, before: [Owner], after: [Owner]) -> Bool {
 }
 
 // The limit is on the payments, unless a pin has overfilled a share. Then it's measured from there.
-fn is_within_limit(
-  club: Club,
-  pins: [Pin],
-  hand_outs: HandOuts,
-  cash_limit: Int,
-  owners: [Owner],
-) -> Bool {
-  settle(Division(club, Pins(), owners)).balances.all(balance => balance.abs() <= cash_limit)
-    or terms_around(club, pins, hand_outs, cash_limit, owners).are_met_by(club, owners)
+fn is_within_limit(givens: Givens, owners: [Owner]) -> Bool {
+  balances = settle(Division(givens.club, Pins(), owners)).balances
+  balances.all(balance => balance.abs() <= givens.cash_limit)
+    or terms_around(givens, owners).are_met_by(givens.club, owners)
 }

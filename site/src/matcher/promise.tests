@@ -6,13 +6,8 @@ fn promise_after(pins: [(Int, Text?)], cash_limit: Int) -> Promise {
   stamps = ["A, 1d, fine, 4", "B, 1d, fine, 2", "C, 1d, fine, 3", "D, 1d, fine, 9"]
   club = club_of(["Ann, 1", "Ben, 1"], stamps, ["Ann, A, 1d", "Ann, B, 1d, 2d"])
   previous: List<Owner> = [:member(0), :member(0), :member(0), :member(1)]
-  promise_for(
-    club,
-    pins.map(((lot, member)) => pin_on(club, lot, member)),
-    HandOuts {},
-    cash_limit,
-    previous,
-  )
+  made = pins.map(((lot, member)) => pin_on(club, lot, member))
+  promise_for(Givens { club, pins: made, cash_limit }, previous)
 }
 
 test "a pin that breaks up a set is promised nothing, and one that only opens a gap loses no set" {
@@ -35,6 +30,6 @@ test "once a pin has overfilled a share, later pins are judged by the limit from
   club = club_of(["Ann, 1", "Ben, 1", "Cy, 1"], stamps, [])
   pins = [pin_on(club, 0, "Ann"), pin_on(club, 1, "Cy")]
   previous: List<Owner> = [:member(0), :member(1), :member(2)]
-  expect promise_for(club, pins, HandOuts {}, 200, previous) == :changes_no_set
-  expect promise_for(club, pins, HandOuts {}, 199, previous) == :nothing
+  expect promise_for(Givens { club, pins, cash_limit: 200 }, previous) == :changes_no_set
+  expect promise_for(Givens { club, pins, cash_limit: 199 }, previous) == :nothing
 }

@@ -4,7 +4,8 @@ import ../rules/club { Club, Owner }
 import ../rules/division { Division }
 import ../rules/hand_outs { HandOuts, bound_owner, have_same_holders }
 import ../rules/pins { Pin, Pins }
-import ./promise { handed_over, loses_no_set, promise_for }
+import ./givens { Givens }
+import ./promise { loses_no_set, promise_for }
 import ./puzzle { Puzzle }
 import ./search { search }
 import ./terms { terms_around, terms_for }
@@ -18,6 +19,10 @@ pub data Request {
   draw: Int,
 }
 
+fn Request.givens(self) -> Givens {
+  Givens { club: @club, pins: @pins.all, hand_outs: @hand_outs, cash_limit: @cash_limit }
+}
+
 // `runs[n]` has the owners under the first n pins.
 pub type Outcome {
   pub readonly division: Division,
@@ -27,24 +32,19 @@ pub type Outcome {
 }
   // Each run starts from the one before it, and the last is the division that's shown.
   claim @runs.size == @division.pins.all.size + 1
-  claim follow_on(
-    @division.club, @cash_limit, @draw, @division.pins.all, @division.hand_outs, @runs,
-  )
+  claim follow_on(givens_of(@division, @cash_limit), @draw, @runs)
   claim @runs[@runs.size - 1] == @division.owners
-  claim obeys(@division.club, @division.pins.all, @division.hand_outs, @division.owners)
+  claim obeys(givens_of(@division, @cash_limit), @division.owners)
 
-spec fn follow_on(
-  club: Club,
-  cash_limit: Int,
-  draw: Int,
-  pins: [Pin],
-  hand_outs: HandOuts,
-  runs: [List<Owner>],
-) -> Bool {
-  runs.size <= pins.size + 1 and every n in 0..runs.size {
+pub fn givens_of(division: Division, cash_limit: Int) -> Givens {
+  Givens { club: division.club, pins: division.pins.all, hand_outs: division.hand_outs, cash_limit }
+}
+
+spec fn follow_on(givens: Givens, draw: Int, runs: [List<Owner>]) -> Bool {
+  runs.size <= givens.pins.size + 1 and every n in 0..runs.size {
     previous = if n == 0 { List<Owner>() } else { runs[n - 1] }
-    run(club, cash_limit, draw, pins[..n], hand_outs.heeded_by(n), previous) returns _
-      and runs[n] == run(club, cash_limit, draw, pins[..n], hand_outs.heeded_by(n), previous)
+    run(givens.for_run(n), draw, previous) returns _
+      and runs[n] == run(givens.for_run(n), draw, previous)
   }
 }
 
@@ -60,7 +60,7 @@ pub fn divide(request: Request, earlier: Outcome?) -> Outcome {
 
   // Marks are made on the division that the runs come to, so the two agree, unless another build
   // made them. Then it's the lots that are still here that have to move.
-  if handed_over(club, pins.all, hand_outs, runs[runs.size - 1]) != runs[runs.size - 1] {
+  if request.givens().imposed_on(runs[runs.size - 1]) != runs[runs.size - 1] {
     hand_outs = hand_outs.from_the_start()
     runs = runs_for(Request { ..request, hand_outs }, earlier)
   }
@@ -75,30 +75,19 @@ pub fn divide(request: Request, earlier: Outcome?) -> Outcome {
 
 fn runs_for(request: Request, earlier: Outcome?) -> List<List<Owner>> {
   claim result.size == request.pins.all.size + 1
-  claim follow_on(
-    request.club, request.cash_limit, request.draw, request.pins.all, request.hand_outs, result,
-  )
+  claim follow_on(request.givens(), request.draw, result)
 
-  Request { club, pins, hand_outs, cash_limit, draw } = request
+  (givens, draw) = (request.givens(), request.draw)
   var runs = if earlier is some(outcome) {
     runs_still_good(outcome, request)
   } else {
     List<List<Owner>>()
   }
 
-  for count in runs.size..pins.all.size + 1 {
-    invariant runs.size == count and follow_on(club, cash_limit, draw, pins.all, hand_outs, runs)
+  for count in runs.size..givens.pins.size + 1 {
+    invariant runs.size == count and follow_on(givens, draw, runs)
 
-    runs.push(
-      run(
-        club,
-        cash_limit,
-        draw,
-        pins.all[..count],
-        hand_outs.heeded_by(count),
-        runs.last() else [],
-      )
-    )
+    runs.push(run(givens.for_run(count), draw, runs.last() else []))
   }
 
   runs
@@ -120,15 +109,13 @@ pub proof fn a_pin_adds_one_run(before: Outcome, pin: Pin, after: Outcome) {
   require is_one_pin_later(before, pin, after)
 
   spec club = after.division.club
-  spec pins = after.division.pins.all
-  spec hand_outs = after.division.hand_outs
+  spec givens = givens_of(after.division, after.cash_limit)
   spec was = before.division.owners
   spec now = after.division.owners
-  spec promised = promise_for(club, pins, hand_outs, after.cash_limit, was)
+  spec promised = promise_for(givens, was)
   claim after.runs == before.runs + [now]
   claim if promised != :nothing { loses_no_set(club, was, now) }
-  claim if promised == :changes_no_set
-      and loses_no_set(club, handed_over(club, pins, hand_outs, was), was) {
+  claim if promised == :changes_no_set and loses_no_set(club, givens.imposed_on(was), was) {
     loses_no_set(club, now, was)
   }
 
@@ -157,81 +144,62 @@ pub proof fn new_marks_change_no_run(before: Outcome, after: Outcome) {
 // The puzzle that this division answers. A pin that moved nothing has no search of its own, so the
 // sets to keep and the promise are those of the last pin that did.
 pub fn Outcome.puzzle(self) -> Puzzle {
-  (club, pins, hand_outs) = (@division.club, @division.pins.all, @division.hand_outs)
-  terms = terms_around(club, pins, hand_outs, @cash_limit, @division.owners)
+  (club, givens) = (@division.club, givens_of(@division, @cash_limit))
+  terms = terms_around(givens, @division.owners)
   before =
     @runs.find_last_where(owners => owners != @division.owners) else return Puzzle(club, terms, [])
-  promise = promise_for(
-    club,
-    pins[..before + 1],
-    hand_outs.heeded_by(before + 1),
-    @cash_limit,
-    @runs[before],
-  )
+  promise = promise_for(givens.for_run(before + 1), @runs[before])
   Puzzle(club, terms, @runs[before], promise: promise)
 }
 
-fn run(
-  club: Club,
-  cash_limit: Int,
-  draw: Int,
-  pins: [Pin],
-  hand_outs: HandOuts,
-  previous: [Owner],
-) -> List<Owner> {
-  claim obeys(club, pins, hand_outs, result)
+// `previous` has the owners from the run before, or is empty if this is the one with no pins.
+fn run(givens: Givens, draw: Int, previous: [Owner]) -> List<Owner> {
+  claim obeys(givens, result)
 
   // A harmless pin never costs anyone a finished set, and wins none if nobody needs its lot.
-  spec promised = promise_for(club, pins, hand_outs, cash_limit, previous)
-  claim if promised != :nothing { loses_no_set(club, previous, result) }
+  spec promised = promise_for(givens, previous)
+  claim if promised != :nothing { loses_no_set(givens.club, previous, result) }
   claim if promised == :changes_no_set
-      and loses_no_set(club, handed_over(club, pins, hand_outs, previous), previous) {
-    loses_no_set(club, result, previous)
+      and loses_no_set(givens.club, givens.imposed_on(previous), previous) {
+    loses_no_set(givens.club, result, previous)
   }
 
-  promise = promise_for(club, pins, hand_outs, cash_limit, previous)
-  if not needs_search(club, pins, hand_outs, previous) {
-    return handed_over(club, pins, hand_outs, previous)
+  (club, promise) = (givens.club, promise_for(givens, previous))
+  if not needs_search(givens, previous) { return givens.imposed_on(previous) }
+  if promise == :nothing {
+    return solve(givens, Puzzle(club, terms_for(givens), previous), draw)
   }
 
-  terms = if promise == :nothing {
-    terms_for(club, pins, hand_outs, cash_limit)
-  } else {
-    terms_around(club, pins, hand_outs, cash_limit, handed_over(club, pins, hand_outs, previous))
-  }
-
-  // The search isn't proved, so the pins overrule it, and it's ignored if it breaks the promise.
-  found = handed_over(
-    club,
-    pins,
-    hand_outs,
-    search(Puzzle(club, terms, previous, promise: promise), draw),
-  )
-  if promise.is_kept(club, previous, found) {
-    found
-  } else {
-    handed_over(club, pins, hand_outs, previous)
-  }
+  // The search isn't proved, so if it breaks the promise, the pin moves just its own lot.
+  just_pinned = givens.imposed_on(previous)
+  terms = terms_around(givens, just_pinned)
+  found = solve(givens, Puzzle(club, terms, previous, promise: promise), draw)
+  if promise.is_kept(club, previous, found) { found } else { just_pinned }
 }
 
-spec fn obeys(club: Club, pins: [Pin], hand_outs: HandOuts, owners: [Owner]) -> Bool {
-  owners.size == club.lots.size and every i, lot in club.lots {
-    owners[i] == (bound_owner(pins, hand_outs, club, lot.id) else owners[i])
+// The pins and hand-outs overrule whatever the search finds.
+fn solve(givens: Givens, puzzle: Puzzle, draw: Int) -> List<Owner> {
+  givens.imposed_on(search(puzzle, draw))
+}
+
+spec fn obeys(givens: Givens, owners: [Owner]) -> Bool {
+  owners.size == givens.club.lots.size and every i, lot in givens.club.lots {
+    owners[i] == (bound_owner(givens.pins, givens.hand_outs, givens.club, lot.id) else owners[i])
   }
 }
 
 // A pin whose member has gone binds nothing, but it does free its lot from an earlier pin.
-fn needs_search(club: Club, pins: [Pin], hand_outs: HandOuts, previous: [Owner]) -> Bool {
-  newest = pins.last() else return true
-  lot = club.position_of(newest.lot) else return false
-  if bound_owner(pins, hand_outs, club, newest.lot) is some(owner) { return previous[lot] != owner }
-  bound_owner(pins[..pins.size - 1], hand_outs, club, newest.lot) is not none
+fn needs_search(givens: Givens, previous: [Owner]) -> Bool {
+  newest = givens.pins.last() else return true
+  lot = givens.club.position_of(newest.lot) else return false
+  if givens.bound_owner(newest.lot) is some(owner) { return previous[lot] != owner }
+
+  earlier_pins = givens.pins[..givens.pins.size - 1]
+  bound_owner(earlier_pins, givens.hand_outs, givens.club, newest.lot) is not none
 }
 
 fn runs_still_good(earlier: Outcome, request: Request) -> List<List<Owner>> {
-  claim follow_on(
-    request.club, request.cash_limit, request.draw, request.pins.all, request.hand_outs, result,
-  )
+  claim follow_on(request.givens(), request.draw, result)
 
   if earlier.cash_limit != request.cash_limit or earlier.draw != request.draw { return [] }
   if earlier.division.club != request.club { return [] }

@@ -2,8 +2,8 @@ import ../fixtures/clubs { club_of, read_club, small_club }
 import ../fixtures/requests { pin_on }
 import ../reading/lists { Lists }
 import ../rules/club { Club }
-import ../rules/hand_outs { HandOuts }
 import ../sample/sample { sample_lists }
+import ./givens { Givens }
 import ./terms { terms_for }
 
 fn score_of(puzzle: Puzzle, owners: [Owner]) -> Score {
@@ -26,13 +26,13 @@ fn best_possible(puzzle: Puzzle) -> Score {
 }
 
 fn owners_for(club: Club, cash_limit: Int) -> List<Owner> {
-  search(Puzzle(club, terms_for(club, [], HandOuts {}, cash_limit), []), 1)
+  search(Puzzle(club, terms_for(Givens { club, cash_limit }), []), 1)
 }
 
 test "on small clubs it finishes as many sets as trying every division does" {
   set_time_limit(2m)
   club = small_club(each(0..40))
-  puzzle = Puzzle(club, terms_for(club, [], HandOuts {}, each(200, 1000)), [])
+  puzzle = Puzzle(club, terms_for(Givens { club, cash_limit: each(200, 1000) }), [])
   (found, best) = (score_of(puzzle, search(puzzle, 1)), best_possible(puzzle))
   expect (found.overshoot, found.unfinished_sets) == (best.overshoot, best.unfinished_sets)
 }
@@ -47,7 +47,7 @@ test "weighing a small club finds the best division within the limit, if there's
   )
   choices: List<Owner> = [:member(0), :member(1), :member(2), :leftover]
   previous = List.filled_by(if pins.is_empty() { 0 } else { 7 }, _ => choices[rng.below(4)])
-  puzzle = Puzzle(club, terms_for(club, pins, HandOuts {}, rng.between(0, 400)), previous)
+  puzzle = Puzzle(club, terms_for(Givens { club, pins, cash_limit: rng.between(0, 400) }), previous)
   best = best_possible(puzzle)
   match best_within_limit(puzzle, edit rng) {
     some(owners) => expect best.overshoot == 0 and score_of(puzzle, owners) == best
@@ -58,7 +58,7 @@ test "weighing a small club finds the best division within the limit, if there's
 test "every draw finishes 31 of the sample's sets within the cash limit" {
   set_time_limit(2m)
   club = read_club(sample_lists())
-  puzzle = Puzzle(club, terms_for(club, [], HandOuts {}, 1000), [])
+  puzzle = Puzzle(club, terms_for(Givens { club, cash_limit: 1000 }), [])
   score = score_of(puzzle, search(puzzle, each(1..=6)))
   expect score.overshoot == 0 and club.pages.size - score.unfinished_sets == 31
 }
@@ -91,7 +91,7 @@ test "a member with many finished sets is still given more" {
 
   club =
     read_club(Lists { members: "Ann, 1\nBen, 1", stamps: stamps.join("\n"), gaps: gaps.join("\n") })
-  puzzle = Puzzle(club, terms_for(club, [], HandOuts {}, 100), [])
+  puzzle = Puzzle(club, terms_for(Givens { club, cash_limit: 100 }), [])
 
   // There's no 9d, so Ben can finish none of his 80 sets, and Ann should finish all of hers.
   expect score_of(puzzle, search(puzzle, 1)).unfinished_sets == 80
@@ -99,12 +99,8 @@ test "a member with many finished sets is still given more" {
 
 test "it leaves pinned lots alone, so that a run has nothing to overrule" {
   club = small_club(each(0..12))
-  terms = terms_for(
-    club,
-    [pin_on(club, 0, "Ben"), pin_on(club, 1, none), pin_on(club, 2, "Cy")],
-    HandOuts {},
-    300,
-  )
+  pins = [pin_on(club, 0, "Ben"), pin_on(club, 1, none), pin_on(club, 2, "Cy")]
+  terms = terms_for(Givens { club, pins, cash_limit: 300 })
   previous = each(List<Owner>(), owners_for(club, 300))
   expect search(Puzzle(club, terms, previous), 1)[..3] == [:member(1), :leftover, :member(2)]
 }

@@ -1,8 +1,7 @@
 // What's settled before the search begins: which lots it may move, and how large each share may be.
 import ../rules/cash { fair_shares }
 import ../rules/club { Club, Owner }
-import ../rules/hand_outs { HandOuts, bound_owner }
-import ../rules/pins { Pin }
+import ./givens { Givens }
 
 // Lots that are too poor or too valuable go to the leftover pile. One is held back there if a
 // harmless pin has made room for it, since sharing it out could break up sets.
@@ -19,8 +18,9 @@ pub table fixed_owner(standing: Standing) -> Owner? {
   :too_poor or :too_valuable or :held_back => :leftover
 }
 
-pub fn terms_for(club: Club, pins: [Pin], hand_outs: HandOuts, cash_limit: Int) -> Terms {
-  var standings = List.filled_by(club.lots.size, lot => first_standing(club, pins, hand_outs, lot))
+pub fn terms_for(givens: Givens) -> Terms {
+  Givens { club, cash_limit, .. } = givens
+  var standings = List.filled_by(club.lots.size, lot => first_standing(givens, lot))
 
   // Each lot that's set aside makes the shares smaller, so the dearest is judged first.
   for lot in dearest_first(club) {
@@ -33,14 +33,9 @@ pub fn terms_for(club: Club, pins: [Pin], hand_outs: HandOuts, cash_limit: Int) 
 }
 
 // The terms that leave over just the lots that `owners` does.
-pub fn terms_around(
-  club: Club,
-  pins: [Pin],
-  hand_outs: HandOuts,
-  cash_limit: Int,
-  owners: [Owner],
-) -> Terms {
-  var standings = terms_for(club, pins, hand_outs, cash_limit).standings
+pub fn terms_around(givens: Givens, owners: [Owner]) -> Terms {
+  Givens { club, cash_limit, .. } = givens
+  var standings = terms_for(givens).standings
   for lot, owner in owners {
     match (standings[lot], owner) {
       (:free, :leftover) => standings[lot] = :held_back
@@ -70,9 +65,9 @@ pub fn Terms.have_room_for(self, club: Club, lot: Int) -> Bool {
 }
 
 fn has_room(club: Club, standings: [Standing], cash_limit: Int, lot: Int) -> Bool {
-  pinned = pinned_values(club, standings)
+  bound = bound_values(club, standings)
   shares = fair_shares(value_to_share(club, standings), club.stakes())
-  rooms = List.filled_by(shares.size, member => shares[member] + cash_limit - pinned[member])
+  rooms = List.filled_by(shares.size, member => shares[member] + cash_limit - bound[member])
   rooms.any(room => club.lots[lot].value() <= room)
 }
 
@@ -80,19 +75,19 @@ pub fn dearest_first(club: Club) -> List<Int> {
   club.lot_positions().sorted_by(lot => -club.lots[lot].value())
 }
 
-fn first_standing(club: Club, pins: [Pin], hand_outs: HandOuts, position: Int) -> Standing {
-  lot = club.lots[position]
-  if hand_outs.owner_of(club, lot.id) is some(holder) { return :handed_out(holder) }
-  if bound_owner(pins, hand_outs, club, lot.id) is some(owner) { return :pinned(owner) }
-  if lot.is_poor() and not club.is_needed(lot) { :too_poor } else { :free }
+fn first_standing(givens: Givens, position: Int) -> Standing {
+  lot = givens.club.lots[position]
+  if givens.hand_outs.owner_of(givens.club, lot.id) is some(holder) { return :handed_out(holder) }
+  if givens.bound_owner(lot.id) is some(owner) { return :pinned(owner) }
+  if lot.is_poor() and not givens.club.is_needed(lot) { :too_poor } else { :free }
 }
 
 fn value_to_share(club: Club, standings: [Standing]) -> Int {
   value_where(club, standings, standing => fixed_owner(standing) != :leftover)
 }
 
-// A lot that has been handed out counts as if it were pinned to its holder.
-fn pinned_values(club: Club, standings: [Standing]) -> List<Int> {
+// The worth of the lots that are pinned or handed out to each member.
+fn bound_values(club: Club, standings: [Standing]) -> List<Int> {
   List.filled_by(club.members.size, member => {
     value_where(club, standings, standing => fixed_owner(standing) == :member(member))
   })
@@ -107,20 +102,20 @@ fn value_where(club: Club, standings: [Standing], counts: fn(Standing) -> Bool) 
   total
 }
 
-// If a member's pins already take them past the limit, their target is just what's pinned. The
-// others split what remains by their stakes, so that no one of them bears the whole shortfall.
+// If a member's pins and hand-outs already take them past the limit, their target is just those.
+// The others split what remains by their stakes, so that no one of them bears the whole shortfall.
 fn targets_for(club: Club, standings: [Standing], cash_limit: Int) -> List<Int> {
-  pinned = pinned_values(club, standings)
+  bound = bound_values(club, standings)
   var sharing = List.filled_by(club.members.size, member => Int(member))
   var remaining = value_to_share(club, standings), targets = List.filled(sharing.size, 0)
   loop {
     shares = fair_shares(remaining, sharing.map(member => club.members[member].stake))
     for i, member in sharing { targets[member] = shares[i] }
 
-    full = sharing.first_where(member => pinned[member] > targets[member] + cash_limit)
+    full = sharing.first_where(member => bound[member] > targets[member] + cash_limit)
       else return targets
-    targets[full] = pinned[full]
-    remaining -= pinned[full]
+    targets[full] = bound[full]
+    remaining -= bound[full]
     sharing.retain(member => member != full)
   }
 }

@@ -1,8 +1,9 @@
 // The rules on what a pin costs, proved of the reports that are on the page before and after the
 // click. They hold for a lot's first pin and for any later one, and across a reload.
-import ../matcher/promise { handed_over, is_harmless, loses_no_set }
+import ../matcher/promise { is_harmless, loses_no_set, promise_for }
 import ../matcher/runs {
-  a_pin_adds_one_run, differ_only_in_new_marks, is_one_pin_later, new_marks_change_no_run,
+  a_pin_adds_one_run, differ_only_in_new_marks, givens_of, is_one_pin_later,
+  new_marks_change_no_run,
 }
 import ../rules/club { AlbumPage, Club, Owner }
 import ../rules/hand_outs { a_new_pin_binds_its_lot, bound_owner }
@@ -55,7 +56,12 @@ pub proof fn a_harmless_pin_costs_no_set(before: Report, pin: Pin, after: Report
     a_new_pin_binds_its_lot(was, pin, now, hand_outs, club, lot.id)
   }
 
-  prove handed == handed_over(club, now, hand_outs, owners)
+  spec givens = givens_of(after.outcome.division, after.outcome.cash_limit)
+  prove handed == givens.imposed_on(owners)
+
+  // So the pin is judged harmless, and its run keeps the promise.
+  prove promise_for(givens, owners) != :nothing
+  prove loses_no_set(club, owners, after.outcome.division.owners)
   if is_unneeded(club, pin) { an_unneeded_lot_fills_no_gap(club, owners, pin, handed) }
 }
 
