@@ -2,6 +2,7 @@
 // mixes figures from two runs.
 import ../matcher/runs { Outcome, Request, divide }
 import ../rules/album { are_finished_pages, finished_pages }
+import ../rules/cash { goes_the_right_way }
 import ../rules/club { AlbumPage, Club }
 import ../rules/division { Division }
 import ../rules/hand_outs { have_same_holders }
@@ -40,6 +41,16 @@ pub fn report_on(request: Request, earlier: Outcome?, paid: [Paid] = []) -> Repo
   }
 
   claim is_direct(result.ledger.due, request.club.members.size)
+
+  // Until something is paid, each payment goes from a member who owes to one who is owed, and they
+  // add up to the total that's shown as paid in.
+  claim if paid.is_empty() {
+    every payment in result.ledger.due { goes_the_right_way(payment, result.settlement.balances) }
+  }
+
+  claim if paid.is_empty() and result.settlement.cash_in() returns paid_in {
+    result.ledger.due.sum(payment => payment.pence) == paid_in
+  }
 
   outcome = divide(request, earlier)
   settlement = settle(outcome.division)

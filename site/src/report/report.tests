@@ -10,7 +10,7 @@ fn check(report: Report) {
   stamps = club.lots.flat_map(lot => lot.stamps)
   expect settlement.received.sum() + report.division().value_of(:leftover)
     == stamps.sum(stamp => Int(stamp.value))
-  expect settlement.payments.sum(payment => payment.pence) == settlement.cash_in()
+  expect report.ledger.due.sum(payment => payment.pence) == settlement.cash_in()
 
   // The pins' separate costs add up to what they cost together.
   net_cost = report.pin_costs.sum(cost => cost.effect.lost.size - cost.effect.won.size)
@@ -58,7 +58,7 @@ test "a lot is left over when a pin has taken the only room for it" {
   club = club_of(["Ann, 3", "Ben, 1"], stamps, [])
   report = report_on(request_for(club, [pin_on(club, 2, "Ann")]), none)
   expect report.division().owners == [:leftover, :member(1), :member(0)]
-  expect report.settlement.payments.is_empty()
+  expect report.ledger.due.is_empty()
 }
 
 test "a leftover that a pin has made room for says so, and pinning it hands it out" {

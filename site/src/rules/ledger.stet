@@ -1,6 +1,6 @@
 // The payments that have been made, and those that are still needed to even things up.
 import json { Json }
-import ./cash { Payment, paid_by, paid_to, payments_for }
+import ./cash { Payment, goes_the_right_way, paid_by, paid_to, payments_for, positive_part }
 import ./club { Club }
 
 // A payment that has been made. It has names, since an edit may move the members in their list.
@@ -44,6 +44,7 @@ pub fn ledger_for(club: Club, balances: [Int], paid: [Paid]) -> Ledger {
   }
 
   claim is_direct(result.due, balances.size)
+  claim if paid.is_empty() { pays_just_what_is_owed(result.due, balances) }
 
   made = paid.map(record => record.among(club) else panic("only members pay or are paid"))
   Ledger { due: still_due(balances, made), made }
@@ -59,6 +60,7 @@ fn still_due(balances: [Int], made: [Payment]) -> List<Payment> {
   }
 
   claim is_direct(result, balances.size)
+  claim if made.is_empty() { pays_just_what_is_owed(result, balances) }
 
   var owing: List<Int> = balances, due = payments_for(balances)
   for at, payment in made {
@@ -81,6 +83,13 @@ fn still_due(balances: [Int], made: [Payment]) -> List<Payment> {
 
 pub spec fn net_paid(payments: [Payment], member: Int) -> Int {
   paid_by(payments, member) - paid_to(payments, member)
+}
+
+// Whether each payment goes from a member who owes to one who is owed, and they add up to the
+// debts.
+spec fn pays_just_what_is_owed(payments: [Payment], balances: [Int]) -> Bool {
+  payments.sum(payment => payment.pence) == balances.sum(positive_part)
+    and every payment in payments { goes_the_right_way(payment, balances) }
 }
 
 // Whether each payment is a real sum between members, and nobody both pays and is paid.

@@ -1,18 +1,11 @@
 // What a division comes to in money. The leftover pile still belongs to everyone, so it's in
-// nobody's share, and only what the members get is evened up.
-import ./cash {
-  Payment, fair_shares, goes_the_right_way, paid_by, paid_to, payments_for, positive_part,
-}
+// nobody's share, and only what the members get is evened up. ledger.stet works out who pays whom.
+import ./cash { fair_shares, positive_part }
 import ./division { Division }
 
-// The first three lists have an entry for each member. A balance is what the member has to pay, or
-// is owed if it's negative.
-pub data Settlement {
-  received: List<Int>,
-  fair: List<Int>,
-  balances: List<Int>,
-  payments: List<Payment>,
-}
+// Each list has an entry for each member. A balance is what the member has to pay, or is owed if
+// it's negative.
+pub data Settlement { received: List<Int>, fair: List<Int>, balances: List<Int> }
 
 pub fn settle(division: Division) -> Settlement {
   spec stakes = division.club.stakes()
@@ -25,23 +18,14 @@ pub fn settle(division: Division) -> Settlement {
     -stakes.sum() < result.received.sum() * stakes[i] - result.fair[i] * stakes.sum() < stakes.sum()
   }
 
-  // Once the payments are made, nobody is a penny better or worse off than their fair share.
-  claim every i in 0..stakes.size {
-    result.received[i] - paid_by(result.payments, i) + paid_to(result.payments, i) == result.fair[i]
-  }
-
-  // Each payment goes from a member who owes to one who is owed.
-  claim every payment in result.payments { goes_the_right_way(payment, result.balances) }
-
   claim result.balances == differences(result.received, result.fair)
   claim result.cash_in() == result.cash_out()
-  claim result.cash_in() == result.payments.sum(payment => payment.pence)
 
   received = List.filled_by(division.club.members.size, i => division.value_of(:member(i)))
   fair = fair_shares(received.sum(), division.club.stakes())
   balances = differences(received, fair)
   proof sum_by_sign(balances)
-  Settlement { received, fair, balances, payments: payments_for(balances) }
+  Settlement { received, fair, balances }
 }
 
 pub fn Settlement.cash_in(self) -> Int { @balances.sum(positive_part) }
