@@ -4,7 +4,7 @@
 // pins in such a save have to outlast its mending, and all that allows for that is in this file.
 import ../reading/cells { read_grade, says_both_kinds }
 import ../reading/draft { ClubDraft }
-import ../reading/entries { entries_of }
+import ../reading/entries { stamp_entries }
 import ../reading/rows { Row, read_row }
 import ../reading/singles { single_id, tell_apart }
 import ../rules/club { Club }
@@ -18,7 +18,7 @@ const condition_column = 2
 // may have what's now an error.
 pub fn with_old_stamps(club: Club, old_stamps: Str) -> Club {
   var draft = ClubDraft(), stamps = List<Stamp>()
-  for entry in entries_of(old_stamps, :stamps) {
+  for entry in stamp_entries(old_stamps) {
     stamps.push(read_old_stamp(edit draft, read_row(entry.text)))
   }
 

@@ -7,18 +7,25 @@ import ./rows { lines_of, read_row }
 // `line` counts from 1.
 pub data Entry { line: Int, text: Text }
 
-// The keys of the names in Members, and of the sets in Stamps.
-pub data Listed { members: Set<Text> = Set(), sets: Set<Text> = Set() }
+// The keys of the names in Members, and of the sets in Stamps. Other files can only get this from
+// `listed_in`, so none can turn off the rule on first lines by leaving it empty.
+pub type Listed { members: Set<Text>, sets: Set<Text> }
+
+// Stamps and Members are read without any names, since a line of data there has a figure in it.
+const nothing_listed = Listed { members: Set(), sets: Set() }
 
 pub fn listed_in(lists: Lists) -> Listed {
   Listed {
-    members: first_column(lists.members, :members),
-    sets: first_column(lists.stamps, :stamps),
+    members: first_column(member_entries(lists.members)),
+    sets: first_column(stamp_entries(lists.stamps)),
   }
 }
 
-// Only Gaps and Sets need `listed`, since a line of the other two has a figure in it.
-pub fn entries_of(text: Str, list: ListKind, listed: Listed = Listed {}) -> List<Entry> {
+pub fn stamp_entries(text: Str) -> List<Entry> { entries_of(text, :stamps, nothing_listed) }
+
+pub fn member_entries(text: Str) -> List<Entry> { entries_of(text, :members, nothing_listed) }
+
+pub fn entries_of(text: Str, list: ListKind, listed: Listed) -> List<Entry> {
   spec lines = lines_of(text)
 
   // Each entry is one of the lines, and none comes twice.
@@ -63,8 +70,8 @@ fn is_about(line: Str, list: ListKind, listed: Listed) -> Bool {
   }
 }
 
-fn first_column(text: Str, list: ListKind) -> Set<Text> {
-  Set.of(entries_of(text, list).map(entry => key_in(entry.text, 0)))
+fn first_column(entries: [Entry]) -> Set<Text> {
+  Set.of(entries.map(entry => key_in(entry.text, 0)))
 }
 
 // A line that can't be split into cells names nothing, and gets its error when it's read.

@@ -2,7 +2,7 @@
 import ../rules/club { Club }
 import ../rules/lots { Stamp, bundle }
 import ./draft { ClubDraft, is_read_from }
-import ./entries { Entry, Listed, entries_of, listed_in }
+import ./entries { Entry, entries_of, listed_in, member_entries, stamp_entries }
 import ./headings { may_be_heading, wrong_column }
 import ./lists { ListKind, Lists, Problem }
 import ./rows { Row, Unreadable, read_row }
@@ -19,8 +19,7 @@ pub fn read_lists(lists: Lists) -> Reading {
 
   // Unless there's an error, each line has become a stamp, and the lots are made of just those.
   claim if result.club is some(club) {
-    are_read_from(result.stamps, entries_of(lists.stamps, :stamps))
-      and club.lots == bundle(result.stamps)
+    are_read_from(result.stamps, stamp_entries(lists.stamps)) and club.lots == bundle(result.stamps)
   }
 
   // A stamp shares its lot if it has a label, and otherwise doesn't.
@@ -32,10 +31,10 @@ pub fn read_lists(lists: Lists) -> Reading {
   var draft = ClubDraft(), problems = List<Problem>()
 
   // Each list may refer to those before it.
-  problems += read_list(edit draft, :sets, lists.sets, listed: listed)
-  problems += read_list(edit draft, :members, lists.members)
-  problems += read_list(edit draft, :stamps, lists.stamps)
-  problems += read_list(edit draft, :gaps, lists.gaps, listed: listed)
+  problems += read_list(edit draft, :sets, entries_of(lists.sets, :sets, listed))
+  problems += read_list(edit draft, :members, member_entries(lists.members))
+  problems += read_stamps(edit draft, stamp_entries(lists.stamps))
+  problems += read_gaps(edit draft, entries_of(lists.gaps, :gaps, listed))
 
   if draft.stamps.is_empty() { report_empty(edit problems, :stamps) }
   if draft.members.is_empty() { report_empty(edit problems, :members) }
@@ -67,51 +66,57 @@ proof fn partners_stay(before: [Stamp], after: [Stamp]) {
   claim every i, stamp in after { has_partner(after, i) or stamp.lot is :single(_, _) }
 }
 
-fn read_list(
-  edit draft: ClubDraft,
-  list: ListKind,
-  text: Str,
-  listed: Listed = Listed {},
-) -> List<Problem> {
+// Reads Sets or Members, which need no check beyond that of each line.
+fn read_list(edit draft: ClubDraft, list: ListKind, entries: [Entry]) -> List<Problem> {
   claim if list != :stamps { draft.stamps == old draft.stamps }
-  claim if list == :stamps {
-    every problem in result { problem.severity == :error }
+
+  var problems = List<Problem>()
+  for entry in entries {
+    _ = add_entry(edit draft, list, entry) catch problem { problems.push(problem) }
   }
 
-  claim if list == :stamps and (old draft.stamps).is_empty() and result.is_empty() {
-    are_read_from(draft.stamps, entries_of(text, list, listed: listed))
-      and every i, stamp in draft.stamps {
-        has_partner(draft.stamps, i) or stamp.lot is :single(_, _)
-      }
+  problems
+}
+
+fn read_stamps(edit draft: ClubDraft, entries: [Entry]) -> List<Problem> {
+  claim every problem in result { problem.severity == :error }
+  claim if (old draft.stamps).is_empty() and result.is_empty() {
+    are_read_from(draft.stamps, entries) and every i, stamp in draft.stamps {
+      has_partner(draft.stamps, i) or stamp.lot is :single(_, _)
+    }
   }
 
-  entries = entries_of(text, list, listed: listed)
   var problems = List<Problem>()
   for at, entry in entries {
-    invariant if list == :stamps and (old draft.stamps).is_empty() and problems.is_empty() {
+    invariant if (old draft.stamps).is_empty() and problems.is_empty() {
       are_read_from(draft.stamps, entries[..at])
     }
 
-    line = entry.line
-    {
-      row = read_row(entry.text)
-      add_row(edit draft, list, row)
-      if list == :gaps and not draft.has_stamps_from(row.cell(1)) {
-        message =
-          "The collection has nothing from “{row.cell(1)}”. Is it spelled the same in both lists?"
-        problems.push(Problem { list, line, message, severity: :doubt })
-      }
-    } catch e {
-      problems.push(Problem { list, line, message: e.reason })
-    }
+    _ = add_entry(edit draft, :stamps, entry) catch problem { problems.push(problem) }
   }
 
   // A label's other half may be on a line that was refused, so those are mended first.
-  if list == :stamps and problems.is_empty() {
-    lone_labels(entries, draft.stamps)
-  } else {
-    problems
+  if problems.is_empty() { lone_labels(entries, draft.stamps) } else { problems }
+}
+
+// A gap in a set that the collection lacks is allowed, but its name may well be mistyped.
+fn read_gaps(edit draft: ClubDraft, entries: [Entry]) -> List<Problem> {
+  claim draft.stamps == old draft.stamps
+
+  var problems = List<Problem>()
+  for entry in entries {
+    row = add_entry(edit draft, :gaps, entry) catch problem {
+      problems.push(problem)
+      continue
+    }
+
+    if draft.has_stamps_from(row.cell(1)) { continue }
+    message =
+      "The collection has nothing from “{row.cell(1)}”. Is it spelled the same in both lists?"
+    problems.push(Problem { list: :gaps, line: entry.line, message, severity: :doubt })
   }
+
+  problems
 }
 
 // A label that's on just one stamp is most likely half of a pair whose other label was mistyped.
@@ -131,6 +136,17 @@ fn lone_labels(entries: [Entry], stamps: [Stamp]) -> List<Problem> {
   }
 
   problems
+}
+
+// Gives the row that was added, or fails with the error on its line.
+fn add_entry(edit draft: ClubDraft, list: ListKind, entry: Entry) -> Row {
+  {
+    row = read_row(entry.text)
+    add_row(edit draft, list, row)
+    row
+  } catch e {
+    fail Problem { list, line: entry.line, message: e.reason }
+  }
 }
 
 fn add_row(edit draft: ClubDraft, list: ListKind, row: Row) {

@@ -3,7 +3,7 @@ import ../rules/club { Club }
 import ../rules/lots { LotId, Stamp }
 import ../rules/money { Pence }
 import ../rules/revaluation { Revaluation, exact_worth, is_chosen }
-import ./entries { entries_of }
+import ./entries { stamp_entries }
 import ./lists { Lists }
 import ./reader { read_lists }
 import ./rows { read_row }
@@ -61,7 +61,7 @@ fn differ_only_in_ids(planned: [Stamp], found: [Stamp]) -> Bool {
 // `stamps` has a stamp for each entry of the list.
 fn with_values(list: Str, stamps: [Stamp], set: Int?) -> Text {
   var written = "", rest = list
-  for i, entry in entries_of(list, :stamps) {
+  for i, entry in stamp_entries(list) {
     // An entry has a figure in it, so it can't be found among the blank lines or the headings.
     (skipped, some(after)) = rest.cut_text(entry.text) else panic("an entry is a line of its list")
     written.add(skipped)

@@ -39,7 +39,8 @@ fn pick(choices: [Str], edit rng: Rng) -> Text { choices[rng.below(choices.size)
 
 fn in_figures(pence: Int) -> Text { "{pence / 100}.{pence / 10 % 10}{pence % 10}" }
 
-// This goes by the ticket's words.
+// A value is rounded to the nearest penny, and half a penny goes up. A stamp that was worth
+// something is still worth at least 1p.
 fn by_hand(pence: Int, percent: Int) -> Int {
   (whole, hundredths) = (pence * percent / 100, pence * percent % 100)
   if hundredths >= 50 or (whole == 0 and pence > 0) { whole + 1 } else { whole }
