@@ -10,6 +10,8 @@
 //   just one of those is revalued      goes by its place            is refused, if holders differ
 //   a label and its values part ways   follows the values           is refused
 //   its lot isn't found                waits for it to come back    is refused
+//
+// Among retyped copies, both are followed only if they keep their place, as retyping.stet says.
 import ../rules/lots { LotId }
 import ./looks { Look }
 import ./retyping { Retyping }
