@@ -29,7 +29,9 @@ pub fn Givens.bound_owner(self, lot: LotId) -> Owner? { bound_owner(@pins, @hand
 pub fn Givens.imposed_on(self, owners: [Owner]) -> List<Owner> {
   require owners.size == @club.lots.size
   claim result.size == owners.size
-  claim every i, lot in @club.lots { result[i] == (@bound_owner(lot.id) else owners[i]) }
+  claim every i, lot in @club.lots {
+    result[i] == (bound_owner(@pins, @hand_outs, @club, lot.id) else owners[i])
+  }
 
   List.filled_by(owners.size, lot => @bound_owner(@club.lots[lot].id) else owners[lot])
 }

@@ -43,8 +43,8 @@ pub fn givens_of(division: Division, cash_limit: Int) -> Givens {
 spec fn follow_on(givens: Givens, draw: Int, runs: [List<Owner>]) -> Bool {
   runs.size <= givens.pins.size + 1 and every n in 0..runs.size {
     previous = if n == 0 { List<Owner>() } else { runs[n - 1] }
-    run(givens.for_run(n), draw, previous) returns _
-      and runs[n] == run(givens.for_run(n), draw, previous)
+    so_far = Givens { ..givens, pins: givens.pins[..n], hand_outs: givens.hand_outs.heeded_by(n) }
+    run(so_far, draw, previous) returns _ and runs[n] == run(so_far, draw, previous)
   }
 }
 
